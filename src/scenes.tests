@@ -1,0 +1,24 @@
+// Helpers for the tests that run the real server, on a simulated network, disk and clock.
+import json
+import server/scenarios { TestClient, anonymous, as_user }
+
+pub const settings: List<Text> = ["ADMIN_NAME=admin", "ADMIN_PASSWORD=admin password"]
+
+pub fn log_in(name: Str) -> TestClient {
+  login = json.object().put("name", name).put("password", "{name} password").finish()
+  as_user(name).with_login(anonymous().post("/login", login))
+}
+
+// A boutique that sells coats, `meters` along one long street that runs north.
+pub fn profile_at(name: Str, meters: Int) -> Text {
+  json.object()
+    .put("name", "Chez {name}")
+    .put("latitude", 45.0 + F64(meters) / 111_195.0)
+    .put("longitude", 9.0)
+    .put("categories", ["coats"])
+    .finish()
+}
+
+pub fn put_boutique(staff: TestClient, id: Str, meters: Int) {
+  expect staff.put("/showroom/boutiques/{id}", profile_at(id, meters)).status() == 200
+}

@@ -1,0 +1,26 @@
+// The stored data, and the rules that every change follows. Each change is on disk before its
+// response is sent.
+part access
+
+import server/saved_state { Tx }
+import server/store
+import ./showroom { Showroom }
+
+// The fields are private, so routes reach them only through access.stet.
+pub type State { showroom: Showroom = Showroom.new() }
+pub State is store.Tables
+
+pub const database = saved_state.Database<State>.new()
+
+pub State is saved_state.Stored {
+  keeps_members = true
+
+  fn rules(before: State, after: State, edit tx: Tx) {
+    State { showroom } = after  // A new table won't compile until it's listed here.
+    is_staff = tx.role >= staff_role
+
+    only_staff =
+      is_staff or showroom.boutiques.all_changes(before.showroom.boutiques, (_, _, _) => false)
+    tx.guard_rule("only staff can change a boutique", only_staff)
+  }
+}
