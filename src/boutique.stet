@@ -1,5 +1,6 @@
 // What the showroom knows about one boutique.
 import json { Json }
+import ./place { Latitude, Longitude, Place, Radius }
 
 // A short name that staff choose, for a boutique or a category. It has only one spelling, so that
 // "Coats" and "coats" can't be two categories.
@@ -13,9 +14,6 @@ pub type Name = Text
 // A wholesale price, in the smallest unit of the house's currency.
 pub type Price = Int where it >= 0
 
-pub type Latitude = F64 where -90.0 <= it <= 90.0
-pub type Longitude = F64 where -180.0 <= it <= 180.0
-pub type Radius = Int where 0 <= it <= 200_000
 pub type Categories = List<Code> where it.size <= 50
 
 // What staff enter. The boutique competes with every other that's within `radius_m` meters of it.
@@ -31,4 +29,8 @@ pub data Profile {
 
 pub Profile is Json { writes_null = true }
 
-pub data Boutique { profile: Profile }
+pub data Boutique {
+  profile: Profile,
+  place: Place,
+  excluded_by: Set<Text> = Set(),  // the boutiques whose agreed exclusives name this one
+}

@@ -1,5 +1,5 @@
 // These tests run the real server on a simulated network, disk and clock.
-import server/scenarios { anonymous, stored_rows }
+import server/scenarios { TestClient, anonymous, stored_rows }
 import ./scenes { log_in, profile_at, put_boutique }
 
 fn with_server(scene: fn()) { scenarios.run(main, settings: scenes.settings, scene) }
@@ -25,5 +25,58 @@ test "a profile that makes no sense is refused" with scenarios {
     ] {
       expect staff.put("/showroom/boutiques/ann", body).status() == 400
     }
+  })
+}
+
+test "boutiques are listed in pages" with scenarios {
+  with_server(() => {
+    staff = log_in("admin")
+    for id in ["cy", "ann", "bo"] { put_boutique(staff, id, 0) }
+    first = staff.get("/showroom/boutiques?limit=2")
+    expect first.text_at("items.0.id") == "ann" and first.int_at("items.size") == 2
+    rest = staff.get("/showroom/boutiques?from={first.text_at("next")}")
+    expect rest.text_at("items.0.id") == "cy" and rest.json_at("next") == "null"
+    expect staff.get("/showroom/boutiques/bo").text_at("profile.name") == "Chez bo"
+    expect staff.get("/showroom/boutiques/di").status() == 404
+  })
+}
+
+fn rivals_of(staff: TestClient, id: Str) -> Text {
+  staff.get("/showroom/boutiques/{id}/rivals").json_at("rivals")
+}
+
+test "boutiques are rivals if either is within the other's radius" with scenarios {
+  with_server(() => {
+    staff = log_in("admin")
+    for (id, meters) in [("ann", 0), ("bo", 990), ("cy", -1010)] { put_boutique(staff, id, meters) }
+    expect rivals_of(staff, "ann") == `[{"id":"bo","reasons":["distance"]}]`
+    expect rivals_of(staff, "cy") == "[]"
+
+    wide = profile_at("cy", -1010).replace(`"name"`, `"radius_m":1500,"name"`)
+    expect staff.put("/showroom/boutiques/cy", wide).status() == 200
+    expect rivals_of(staff, "cy") == `[{"id":"ann","reasons":["distance"]}]`
+    expect rivals_of(staff, "ann").contains("cy")
+  })
+}
+
+test "an agreed exclusive makes two boutiques rivals until it's ended" with scenarios {
+  with_server(() => {
+    staff = log_in("admin")
+    put_boutique(staff, "ann", 0)
+    put_boutique(staff, "bo", 50_000)
+    expect staff.put("/showroom/boutiques/ann/agreements/ann", "").status() == 400
+    expect staff.put("/showroom/boutiques/ann/agreements/di", "").status() == 404
+    expect staff.put("/showroom/boutiques/di/agreements/ann", "").status() == 404
+
+    expect staff.put("/showroom/boutiques/ann/agreements/bo", "").status() == 204
+    put_boutique(staff, "bo", 60_000)
+    expect rivals_of(staff, "ann") == `[{"id":"bo","reasons":["agreed_exclusive"]}]`
+
+    // Bo has no agreement to end, and Ann's stands.
+    expect staff.delete("/showroom/boutiques/bo/agreements/ann").status() == 204
+    expect rivals_of(staff, "bo") == `[{"id":"ann","reasons":["agreed_exclusive"]}]`
+
+    expect staff.delete("/showroom/boutiques/ann/agreements/bo").status() == 204
+    expect rivals_of(staff, "ann") == "[]"
   })
 }

@@ -1,19 +1,73 @@
-// The routes by which staff keep the list of boutiques.
+// The routes by which staff keep the list of boutiques, and see who competes with whom.
 import json { Json }
 import server/http { Request, Response, Staff }
 import server/verbs { Verbs }
 import ../boutique { Code, Profile }
+import ../rivalry
 import ../state { database }
+import ./paging { Page, Paging }
 
 pub fn add_routes(edit router: http.Router<Text>) {
+  router.read("GET /showroom/boutiques", list)
+  router.read("GET /showroom/boutiques/:boutique", show)
   router.write("PUT /showroom/boutiques/:boutique", save)
+  router.read("GET /showroom/boutiques/:boutique/rivals", list_rivals)
+  router.write("PUT /showroom/boutiques/:boutique/agreements/:rival", agree)
+  router.write("DELETE /showroom/boutiques/:boutique/agreements/:rival", end_agreement)
 }
 
 data BoutiqueView is Json { id: Text, profile: Profile }
+
+fn list(staff: Staff<Text>, request: Request, paging: Paging) -> Page<BoutiqueView> {
+  database.read(request, state => {
+    rows = state.showroom_for(staff).boutiques.all()
+    Page.of(rows.page(paging.from, paging.limit, (id, row) => BoutiqueView {
+      id,
+      profile: row.profile,
+    }))
+  })
+}
+
+fn show(staff: Staff<Text>, request: Request, boutique: Code) -> BoutiqueView {
+  database.read(request, state => {
+    BoutiqueView { id: boutique, profile: state.showroom_for(staff).boutique(boutique).profile }
+  })
+}
 
 fn save(staff: Staff<Text>, request: Request, boutique: Code, profile: Profile) -> Response {
   database.write(request, staff, (state, _) => {
     state.showroom_for(staff).set_profile(boutique, profile)
     http.json_of(200, BoutiqueView { id: boutique, profile })
+  })
+}
+
+data Rival { id: Text, reasons: List<rivalry.Reason> }
+data Rivals is Json { rivals: List<Rival> }
+
+fn list_rivals(staff: Staff<Text>, request: Request, boutique: Code) -> Rivals {
+  database.read(request, state => {
+    showroom = state.showroom_for(staff)
+    own = showroom.boutique(boutique)
+    var rivals = List<Rival>()
+    for row in showroom.boutiques.all() {
+      reasons = rivalry.reasons(boutique, own, row.key(), row.value())
+      if not reasons.is_empty() { rivals.push(Rival { id: row.key(), reasons }) }
+    }
+
+    Rivals { rivals }
+  })
+}
+
+fn agree(staff: Staff<Text>, request: Request, boutique: Code, rival: Code) -> Response {
+  database.write(request, staff, (state, _) => {
+    state.showroom_for(staff).set_agreement(boutique, rival, is_agreed: true)
+    http.empty(204)
+  })
+}
+
+fn end_agreement(staff: Staff<Text>, request: Request, boutique: Code, rival: Code) -> Response {
+  database.write(request, staff, (state, _) => {
+    state.showroom_for(staff).set_agreement(boutique, rival, is_agreed: false)
+    http.empty(204)
   })
 }
