@@ -33,4 +33,9 @@ pub data Boutique {
   profile: Profile,
   place: Place,
   excluded_by: Set<Text> = Set(),  // the boutiques whose agreed exclusives name this one
+  overlaps: Overlaps = Overlaps {},
 }
+
+// The boutiques that this one shared customers with when its list was last uploaded. Uploads are
+// numbered across the showroom, and of two boutiques, the one with the later upload is right.
+pub data Overlaps { upload: Size = 0, boutiques: Set<Text> = Set() }

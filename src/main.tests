@@ -1,6 +1,6 @@
 // These tests run the real server on a simulated network, disk and clock.
-import server/scenarios { TestClient, anonymous, stored_rows }
-import ./scenes { log_in, profile_at, put_boutique }
+import server/scenarios { TestClient, anonymous, count_writes_containing, stored_rows }
+import ./scenes { log_in, profile_at, put_boutique, put_customers }
 
 fn with_server(scene: fn()) { scenarios.run(main, settings: scenes.settings, scene) }
 
@@ -78,5 +78,24 @@ test "an agreed exclusive makes two boutiques rivals until it's ended" with scen
 
     expect staff.delete("/showroom/boutiques/ann/agreements/bo").status() == 204
     expect rivals_of(staff, "ann") == "[]"
+  })
+}
+
+test "boutiques are rivals while they share customers, whichever list changed last" with scenarios {
+  with_server(() => {
+    staff = log_in("admin")
+    put_boutique(staff, "ann", 0)
+    put_boutique(staff, "bo", 50_000)
+    put_customers(staff, "ann", ["zoe@example.com", "yan@example.com"])
+    expect rivals_of(staff, "ann") == "[]"
+
+    put_customers(staff, "bo", ["zoe@example.com", "xia@example.com"])
+    expect rivals_of(staff, "ann") == `[{"id":"bo","reasons":["shared_customers"]}]`
+    expect rivals_of(staff, "bo") == `[{"id":"ann","reasons":["shared_customers"]}]`
+
+    put_customers(staff, "ann", ["yan@example.com"])
+    expect rivals_of(staff, "ann") == "[]" and rivals_of(staff, "bo") == "[]"
+    expect staff.put("/showroom/boutiques/di/customers", `{"customers":[]}`).status() == 404
+    expect count_writes_containing("zoe@example.com") == 0
   })
 }

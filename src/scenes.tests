@@ -19,6 +19,11 @@ pub fn profile_at(name: Str, meters: Int) -> Text {
     .finish()
 }
 
+pub fn put_customers(staff: TestClient, id: Str, customers: [Text]) {
+  body = json.object().put("customers", customers).finish()
+  expect staff.put("/showroom/boutiques/{id}/customers", body).status() == 204
+}
+
 pub fn put_boutique(staff: TestClient, id: Str, meters: Int) {
   expect staff.put("/showroom/boutiques/{id}", profile_at(id, meters)).status() == 200
 }

@@ -1,13 +1,19 @@
 // The showroom's own records, which no buyer may see. Only this module can edit them.
 import error
 import server/store
-import ./boutique { Boutique, Profile }
+import ./boutique { Boutique, Overlaps, Profile }
+import ./customers { Customers }
 import ./place { Place }
 
 // A wave is dealt in one change, which may compare every pair of boutiques.
 const max_boutiques = 2000
 
-pub type Showroom { pub readonly boutiques: store.Table<Text, Boutique> = store.Table() }
+pub type Showroom {
+  pub readonly boutiques: store.Table<Text, Boutique> = store.Table(),
+  pub readonly customers: store.Table<Text, Customers> = store.Table(),  // by boutique
+  customer_uploads: Size = 0,
+}
+
 pub Showroom is store.Tables
 
 pub fn Showroom.new() -> Showroom { Showroom {} }
@@ -26,6 +32,19 @@ pub fn Showroom.set_profile(edit self, id: Str, profile: Profile) {
   }
 
   @save_boutique(id, Boutique { profile, place })
+}
+
+// Replaces a boutique's list of customers.
+pub fn Showroom.set_customers(edit self, id: Str, take own: Customers) {
+  known = @boutique(id)
+  @customer_uploads += 1
+  var overlaps = Overlaps { upload: @customer_uploads }
+  for row in @customers.all() {
+    if row.key() != id and own.overlap(row.value()) { overlaps.boutiques.add(row.key()) }
+  }
+
+  @customers.put(id, own)
+  @save_boutique(id, Boutique { ..known, overlaps })
 }
 
 // Records whether the house has agreed to keep `holder` apart from `rival`.

@@ -3,6 +3,7 @@ import json { Json }
 import server/http { Request, Response, Staff }
 import server/verbs { Verbs }
 import ../boutique { Code, Profile }
+import ../customers { CustomerKeys, Customers }
 import ../rivalry
 import ../state { database }
 import ./paging { Page, Paging }
@@ -14,6 +15,9 @@ pub fn add_routes(edit router: http.Router<Text>) {
   router.read("GET /showroom/boutiques/:boutique/rivals", list_rivals)
   router.write("PUT /showroom/boutiques/:boutique/agreements/:rival", agree)
   router.write("DELETE /showroom/boutiques/:boutique/agreements/:rival", end_agreement)
+  router.with(http.Options { max_body: 2_000_000 }, group => {
+    group.write("PUT /showroom/boutiques/:boutique/customers", save_customers)
+  })
 }
 
 data BoutiqueView is Json { id: Text, profile: Profile }
@@ -38,6 +42,21 @@ fn save(staff: Staff<Text>, request: Request, boutique: Code, profile: Profile) 
   database.write(request, staff, (state, _) => {
     state.showroom_for(staff).set_profile(boutique, profile)
     http.json_of(200, BoutiqueView { id: boutique, profile })
+  })
+}
+
+data CustomerList is Json { customers: CustomerKeys }
+
+fn save_customers(
+  staff: Staff<Text>,
+  request: Request,
+  boutique: Code,
+  sent: CustomerList,
+) -> Response {
+  customers = Customers.of(sent.customers)
+  database.write(request, staff, (state, _) => {
+    state.showroom_for(staff).set_customers(boutique, customers)
+    http.empty(204)
   })
 }
 
