@@ -1,7 +1,9 @@
 // Who may see and do what. Routes don't test the caller themselves.
 part of state
 
+import error
 import server/http { Staff }
+import server/members
 
 pub const staff_role = 1
 
@@ -10,3 +12,28 @@ pub const admin_role = 2
 
 // The only way for a route to reach the showroom's records, so a buyer's route can't show them.
 pub fn State.showroom_for(self, _: Staff<Text>) -> edit Showroom { @showroom }
+
+pub fn admin_permission(staff: Staff<Text>) -> members.Permission {
+  if staff.role < admin_role { fail error.forbidden("only the admin can do that") }
+  members.as_staff(staff)
+}
+
+// ## Buyers' accounts
+
+pub fn State.add_buyer(edit self, staff: Staff<Text>, account: Str, boutique: Str) {
+  if not @showroom.boutiques.has(boutique) { fail error.not_found() }
+  @buyers.put(account, BuyerAccount { boutique, invited_by: staff.id })
+}
+
+pub fn State.remove_buyer(edit self, _: Staff<Text>, account: Str) { @buyers.remove(account) }
+
+pub fn State.boutique_of(self, _: Staff<Text>, account: Str) -> Text? {
+  @buyers.get(account)?.boutique
+}
+
+// Staff see the codes that they hand out, so those stop working when they're removed.
+pub fn State.check_invitation(self, tx: Tx, account: Str) {
+  if @buyers.get(account) is some(buyer) and tx.members.get(buyer.invited_by) is none {
+    fail error.forbidden("the invitation has been withdrawn", code: "bad_code")
+  }
+}

@@ -1,6 +1,6 @@
 // These tests run the real server on a simulated network, disk and clock.
 import server/scenarios { TestClient, anonymous, count_writes_containing, stored_rows }
-import ./scenes { log_in, profile_at, put_boutique, put_customers }
+import ./scenes { add_person, invite, join, log_in, profile_at, put_boutique, put_customers }
 
 fn with_server(scene: fn()) { scenarios.run(main, settings: scenes.settings, scene) }
 
@@ -97,5 +97,50 @@ test "boutiques are rivals while they share customers, whichever list changed la
     expect rivals_of(staff, "ann") == "[]" and rivals_of(staff, "bo") == "[]"
     expect staff.put("/showroom/boutiques/di/customers", `{"customers":[]}`).status() == 404
     expect count_writes_containing("zoe@example.com") == 0
+  })
+}
+
+test "a buyer joins once by invitation, and is shut out when removed" with scenarios {
+  with_server(() => {
+    staff = log_in("admin")
+    expect invite(staff, "/showroom/boutiques/ann/buyers", "ann").status() == 404
+    put_boutique(staff, "ann", 0)
+    invitation = invite(staff, "/showroom/boutiques/ann/buyers", "ann")
+    expect join("ann", invitation).status() == 204
+    expect join("mallory", invitation).status() == 403
+    expect invite(staff, "/showroom/boutiques/ann/buyers", "ann").status() == 409
+
+    ann = log_in("ann")
+    expect ann.get("/showroom/boutiques").status() == 403
+    expect staff.get("/showroom/people").contains(`"name":"ann","boutique":"ann","has_joined":true`)
+    expect staff.delete("/showroom/people/{invitation.text_at("id")}").status() == 204
+    expect ann.post("/logout", "").status() == 401
+  })
+}
+
+test "only the admin adds and removes staff, whose invitations end with them" with scenarios {
+  with_server(() => {
+    admin = log_in("admin")
+    for_sam = invite(admin, "/showroom/staff", "sam")
+    expect join("sam", for_sam).status() == 204
+    (sam, tim) = (log_in("sam"), add_person(admin, "/showroom/staff", "tim"))
+    expect invite(sam, "/showroom/staff", "uma").status() == 403
+
+    put_boutique(sam, "ann", 0)
+    for_ann = invite(sam, "/showroom/boutiques/ann/buyers", "ann")
+    expect tim.delete("/showroom/people/{for_sam.text_at("id")}").status() == 403
+    expect admin.delete("/showroom/people/{for_sam.text_at("id")}").status() == 204
+    expect join("ann", for_ann).status() == 403
+  })
+}
+
+test "someone invited as staff, and then as a buyer, is only a buyer" with scenarios {
+  with_server(() => {
+    admin = log_in("admin")
+    put_boutique(admin, "ann", 0)
+    mistake = invite(admin, "/showroom/staff", "ann")
+    ann = add_person(admin, "/showroom/boutiques/ann/buyers", "ann")
+    expect ann.get("/showroom/boutiques").status() == 403
+    expect join("ann", mistake).status() == 403
   })
 }

@@ -1,12 +1,27 @@
 // Helpers for the tests that run the real server, on a simulated network, disk and clock.
 import json
-import server/scenarios { TestClient, anonymous, as_user }
+import server/scenarios { Reply, TestClient, anonymous, as_user }
 
 pub const settings: List<Text> = ["ADMIN_NAME=admin", "ADMIN_PASSWORD=admin password"]
 
 pub fn log_in(name: Str) -> TestClient {
   login = json.object().put("name", name).put("password", "{name} password").finish()
   as_user(name).with_login(anonymous().post("/login", login))
+}
+
+pub fn invite(staff: TestClient, path: Str, name: Str) -> Reply {
+  staff.post(path, json.object().put("name", name).finish())
+}
+
+pub fn join(name: Str, invitation: Reply) -> Reply {
+  form = json.object().put("code", invitation.text_at("code")).put("password", "{name} password")
+  anonymous().post("/join", form.finish())
+}
+
+// Invites someone, who joins and logs in.
+pub fn add_person(staff: TestClient, path: Str, name: Str) -> TestClient {
+  expect join(name, invite(staff, path, name)).status() == 204
+  log_in(name)
 }
 
 // A boutique that sells coats, `meters` along one long street that runs north.

@@ -16,3 +16,9 @@ test "only staff can change a boutique" {
   expect is_allowed("sam", staff_role, state => state.showroom.set_profile("ann", shop))
   expect not is_allowed("ann", 0, state => state.showroom.set_profile("ann", shop))
 }
+
+test "only staff can say who buys for a boutique" {
+  account = BuyerAccount { boutique: "bo", invited_by: "sam" }
+  expect is_allowed("sam", staff_role, state => state.buyers.put("ann", account))
+  expect not is_allowed("ann", 0, state => state.buyers.put("ann", account))
+}

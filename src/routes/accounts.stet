@@ -1,21 +1,102 @@
-// Logging in and out.
-import server/http { Anyone, NoLimit, Request, Response, SignedIn }
+// Inviting people, logging in and removing them. Nobody signs up alone or picks their own name,
+// since being told that a name is taken would show a buyer who else is here.
+import json { Json }
+import server/account
+import server/auth
+import server/http { Anyone, NoLimit, Request, Response, SignedIn, Staff }
 import server/members
+import server/password_reset
+import server/saved_state { Draft }
 import server/verbs { Verbs }
-import ../state { database }
+import ../boutique { Code }
+import ../state { admin_permission, database, staff_role }
+import ./paging { Page, Paging }
 
 pub fn add_routes(edit router: http.Router<Text>) {
   router.write("POST /logout", log_out)
+  router.write("POST /showroom/boutiques/:boutique/buyers", invite_buyer)
+  router.write("POST /showroom/staff", invite_staff)
+  router.read("GET /showroom/people", list)
+  router.write("DELETE /showroom/people/:id", remove)
 
   // These hash a password, so they get a longer time limit.
-  router.with(members.slow, group => { group.write("POST /login", log_in) })
+  router.with(members.slow, group => {
+    group.write("POST /join", join)
+    group.write("POST /login", log_in)
+  })
 }
 
-// server/members limits the attempts itself.
+data Invitee is Json { name: Text }
+data Invited is Json { id: Text }
+
+fn invite_buyer(
+  staff: Staff<Text>,
+  request: Request,
+  boutique: Code,
+  invitee: Invitee,
+) -> Response {
+  code = auth.new_token()
+  database.write(request, staff, (state, tx) => {
+    permission = members.as_staff(staff)
+    member = password_reset.invite_by_hand(edit tx, invitee.name, code, permission, database)
+
+    // Someone who's invited again keeps their account, which may have been meant for staff.
+    members.set_role(edit tx, member.id, 0, permission, database)
+    state.add_buyer(staff, member.id, boutique)
+    http.json_of(201, Invited { id: member.id }).with_token("code", code)
+  })
+}
+
+fn invite_staff(staff: Staff<Text>, request: Request, invitee: Invitee) -> Response {
+  code = auth.new_token()
+  database.write(request, staff, (state, tx) => {
+    permission = admin_permission(staff)
+    member = password_reset.invite_by_hand(edit tx, invitee.name, code, permission, database)
+    members.set_role(edit tx, member.id, staff_role, permission, database)
+    state.remove_buyer(staff, member.id)
+    http.json_of(201, Invited { id: member.id }).with_token("code", code)
+  })
+}
+
+// server/members limits the attempts at this and at logging in.
+fn join(_: Anyone<NoLimit>, request: Request) -> Response {
+  (code, password) = (account.text_in(request, "code"), account.password_in(request))
+  password_reset.finish(request, code, password, database, (Draft { state, tx }, member) => {
+    state.check_invitation(tx, member.id)
+    http.empty(204)
+  })
+}
+
 fn log_in(_: Anyone<NoLimit>, request: Request) -> Response {
   members.log_in_by_name(request, database)
 }
 
 fn log_out(caller: SignedIn<Text>, request: Request) -> Response {
   members.log_out(request, caller, database)
+}
+
+// Staff have no boutique.
+data Person { id: Text, name: Text, boutique: Text?, has_joined: Bool }
+Person is Json { writes_null = true }
+
+fn list(staff: Staff<Text>, paging: Paging) -> Page<Person> {
+  page = database.members().list(paging.from, paging.limit)
+  saved = database.state()
+  people = page.items.map(member => Person {
+    id: member.id,
+    name: member.name,
+    boutique: saved.boutique_of(staff, member.id),
+    has_joined: not member.invited,
+  })
+
+  Page { items: people, next: page.next }
+}
+
+// Staff can remove a buyer, and the admin can remove staff too.
+fn remove(staff: Staff<Text>, request: Request, id: Str) -> Response {
+  database.write(request, staff, (state, tx) => {
+    members.remove_account(edit tx, id, members.as_staff(staff), database)
+    state.remove_buyer(staff, id)
+    http.empty(204)
+  })
 }
