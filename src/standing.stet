@@ -1,0 +1,59 @@
+// How a boutique has fared in past waves, which decides who goes first in the next.
+import time
+
+// A boutique's waits are forgotten once it has gone this long without one.
+const memory = 720h
+
+// `waits` counts the waves that it has sat out since its last first look, and `first_looks` counts
+// those in that first look's season.
+pub data Standing {
+  waits: Size = 0,
+  last_wait: Moment = Moment.epoch(),
+  first_looks: Size = 0,
+  last_first_look: Moment = Moment.epoch(),
+}
+
+// A standing as it counts at one moment.
+pub data Priority { recent_waits: Size, first_looks: Size }
+
+pub fn Standing.priority(self, now: Moment) -> Priority {
+  claim result.recent_waits == if now - @last_wait < 720h { @waits } else { 0 }
+
+  Priority {
+    recent_waits: if now - @last_wait < memory { @waits } else { 0 },
+    first_looks: if are_same_season(@last_first_look, now) { @first_looks } else { 0 },
+  }
+}
+
+pub fn Priority.beats(self, other: Priority) -> Bool {
+  @recent_waits > other.recent_waits
+    or (@recent_waits == other.recent_waits and @first_looks < other.first_looks)
+}
+
+pub fn Standing.after_wait(self, now: Moment) -> Standing {
+  claim result.waits == @priority(now).recent_waits + 1 and result.last_wait == now
+  claim result.priority(now).first_looks == @priority(now).first_looks
+
+  Standing { ..self, waits: @priority(now).recent_waits + 1, last_wait: now }
+}
+
+pub fn Standing.after_first_look(self, now: Moment) -> Standing {
+  claim result.waits == 0
+  claim result.priority(now).first_looks == @priority(now).first_looks + 1
+
+  Standing { ..self, waits: 0, first_looks: @priority(now).first_looks + 1, last_first_look: now }
+}
+
+// Whatever went before, a boutique that has just had to wait is ahead of one that has just had a
+// first look, and stays ahead for 30 days.
+pub proof fn waiting_pays(waited: Standing, looked: Standing, now: Moment, later: Moment) {
+  require 0s <= later - now < 720h
+  claim if waited.after_wait(now) returns a and looked.after_first_look(now) returns b {
+    a.priority(later).beats(b.priority(later))
+  }
+}
+
+fn are_same_season(a: Moment, b: Moment) -> Bool {
+  (first, second) = (time.date(a), time.date(b))
+  first.year == second.year and (first.month <= 6) == (second.month <= 6)
+}
