@@ -11,11 +11,14 @@ import server/members
 import server/saved_state
 import ./routes/accounts
 import ./routes/boutiques
+import ./routes/styles
 import ./state { admin_role, database, staff_role }
 
 fn add_routes(edit router: http.Router<Text>) {
   accounts.add_routes(edit router)
   boutiques.add_routes(edit router)
+  styles.add_routes(edit router)
+  router.background(() => state.keep_dealing())
   router.health("/healthz", () => true)
 }
 
@@ -27,7 +30,11 @@ fn main() {
   system.private_file_modes()  // so that this machine's other users can't read what it saves
   host = settings.host("HOST") else "127.0.0.1"
   port = settings.port("PORT") else 8080
-  http_config = http.Config { max_body: 65_536, staff_role, logged_params: ["boutique", "rival"] }
+  http_config = http.Config {
+    max_body: 65_536,
+    staff_role,
+    logged_params: ["boutique", "rival", "style"],
+  }
 
   // Check the settings first, since opening the data may upgrade it, and that can't be undone.
   http_config.validate(host)

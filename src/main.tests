@@ -1,6 +1,8 @@
 // These tests run the real server on a simulated network, disk and clock.
-import server/scenarios { TestClient, anonymous, count_writes_containing, stored_rows }
-import ./scenes { add_person, invite, join, log_in, profile_at, put_boutique, put_customers }
+import server/scenarios { TestClient, anonymous, count_writes_containing, stored_rows, wait }
+import ./scenes {
+  add_person, invite, join, log_in, holders, post_coat, profile_at, put_boutique, put_customers,
+}
 
 fn with_server(scene: fn()) { scenarios.run(main, settings: scenes.settings, scene) }
 
@@ -142,5 +144,51 @@ test "someone invited as staff, and then as a buyer, is only a buyer" with scena
     ann = add_person(admin, "/showroom/boutiques/ann/buyers", "ann")
     expect ann.get("/showroom/boutiques").status() == 403
     expect join("ann", mistake).status() == 403
+  })
+}
+
+test "a style goes to one wave after another until everyone has had it" with scenarios {
+  with_server(() => {
+    staff = log_in("admin")
+    for (id, meters) in [("ann", 0), ("bo", 20), ("cy", 9000)] { put_boutique(staff, id, meters) }
+    coat = post_coat(staff)
+    expect holders(staff, coat) == ["ann", "cy"]
+
+    put_boutique(staff, "di", 20_000)  // A newcomer joins the later waves.
+    wait(59m)
+    expect holders(staff, coat) == ["ann", "cy"]
+    wait(2m)
+    expect holders(staff, coat) == ["bo", "di"]
+    wait(1h)
+    shown = staff.get("/showroom/styles/{coat}")
+    expect shown.json_at("holders") == "[]" and shown.json_at("wave_ends") == "null"
+    expect shown.int_at("wave") == 2 and shown.int_at("served.size") == 4
+  })
+}
+
+test "rivals take turns at the first look" with scenarios {
+  with_server(() => {
+    staff = log_in("admin")
+    for id in ["ann", "bo", "cy"] { put_boutique(staff, id, 0) }
+    var last = ""
+    for first in ["ann", "bo", "cy", "ann", "bo", "cy"] {
+      wait(1s)
+      last = post_coat(staff)
+      expect holders(staff, last) == [first]
+    }
+
+    expect staff.get("/showroom/boutiques/ann/standing").body
+      == `{"recent_waits":2,"first_looks_this_season":2}`
+    expect staff.get("/showroom/styles").text_at("items.0.id") == last
+  })
+}
+
+test "a style that suits nobody isn't posted" with scenarios {
+  with_server(() => {
+    staff = log_in("admin")
+    put_boutique(staff, "ann", 0)
+    hat = `{"name":"Cloche","category":"hats","price":9000}`
+    expect staff.post("/showroom/styles", hat).text_at("error") == "suits_nobody"
+    expect staff.get("/showroom/styles").int_at("items.size") == 0
   })
 }

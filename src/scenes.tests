@@ -42,3 +42,13 @@ pub fn put_customers(staff: TestClient, id: Str, customers: [Text]) {
 pub fn put_boutique(staff: TestClient, id: Str, meters: Int) {
   expect staff.put("/showroom/boutiques/{id}", profile_at(id, meters)).status() == 200
 }
+
+// Posts a style whose waves last an hour, and returns its id.
+pub fn post_coat(staff: TestClient) -> Text {
+  coat = `{"name":"Loden coat","category":"coats","price":42000,"preview_hours":1}`
+  staff.post("/showroom/styles", coat).text_at("id")
+}
+
+pub fn holders(staff: TestClient, style: Str) -> List<Text> {
+  json.decode<List<Text>>(staff.get("/showroom/styles/{style}").json_at("holders"))
+}

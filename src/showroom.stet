@@ -1,17 +1,27 @@
 // The showroom's own records, which no buyer may see. Only this module can edit them.
+part waves
+
 import error
 import server/store
 import ./boutique { Boutique, Overlaps, Profile }
 import ./customers { Customers }
 import ./place { Place }
+import ./rotation { Rotation, RotationIndexes }
+import ./standing { Standing }
+import ./style { Style }
 
 // A wave is dealt in one change, which may compare every pair of boutiques.
-const max_boutiques = 2000
+const max_boutiques = 1000
 
 pub type Showroom {
   pub readonly boutiques: store.Table<Text, Boutique> = store.Table(),
   pub readonly customers: store.Table<Text, Customers> = store.Table(),  // by boutique
   customer_uploads: Size = 0,
+  standings: store.Table<Text, Standing> = store.Table(),  // by boutique
+  pub readonly styles: store.Table<Text, Style> = store.Table(),
+  // by style
+  pub readonly rotations: store.Table<Text, Rotation, store.InMemory, RotationIndexes> =
+    store.Table(),
 }
 
 pub Showroom is store.Tables

@@ -2,6 +2,7 @@
 // response is sent.
 part access
 
+import server/jobs
 import server/saved_state { Tx }
 import server/store
 import ./showroom { Showroom }
@@ -17,6 +18,15 @@ pub type State {
 pub State is store.Tables
 
 pub const database = saved_state.Database<State>.new()
+
+// Deals each style's next wave when its current one ends, for as long as the server runs.
+pub fn keep_dealing() {
+  jobs.when_due(
+    database,
+    state => state.showroom.rotations.times(it => it.ends),
+    (state, tx, style) => state.showroom.deal_next_wave(style, tx.now),
+  )
+}
 
 pub State is saved_state.Stored {
   keeps_members = true

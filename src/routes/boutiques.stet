@@ -1,4 +1,5 @@
 // The routes by which staff keep the list of boutiques, and see who competes with whom.
+import error
 import json { Json }
 import server/http { Request, Response, Staff }
 import server/verbs { Verbs }
@@ -13,6 +14,7 @@ pub fn add_routes(edit router: http.Router<Text>) {
   router.read("GET /showroom/boutiques/:boutique", show)
   router.write("PUT /showroom/boutiques/:boutique", save)
   router.read("GET /showroom/boutiques/:boutique/rivals", list_rivals)
+  router.read("GET /showroom/boutiques/:boutique/standing", show_standing)
   router.write("PUT /showroom/boutiques/:boutique/agreements/:rival", agree)
   router.write("DELETE /showroom/boutiques/:boutique/agreements/:rival", end_agreement)
   router.with(http.Options { max_body: 2_000_000 }, group => {
@@ -74,6 +76,21 @@ fn list_rivals(staff: Staff<Text>, request: Request, boutique: Code) -> Rivals {
     }
 
     Rivals { rivals }
+  })
+}
+
+data StandingView is Json { recent_waits: Int, first_looks_this_season: Int }
+
+fn show_standing(staff: Staff<Text>, request: Request, boutique: Code) -> StandingView {
+  now = Clock.now()
+  database.read(request, state => {
+    showroom = state.showroom_for(staff)
+    if not showroom.boutiques.has(boutique) { fail error.not_found() }
+    priority = showroom.standing(boutique).priority(now)
+    StandingView {
+      recent_waits: priority.recent_waits,
+      first_looks_this_season: priority.first_looks,
+    }
   })
 }
 
