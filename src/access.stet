@@ -2,8 +2,10 @@
 part of state
 
 import error
-import server/http { Staff }
+import json { Json }
+import server/http { SignedIn, Staff }
 import server/members
+import ./style { Style }
 
 pub const staff_role = 1
 
@@ -36,4 +38,31 @@ pub fn State.check_invitation(self, tx: Tx, account: Str) {
   if @buyers.get(account) is some(buyer) and tx.members.get(buyer.invited_by) is none {
     fail error.forbidden("the invitation has been withdrawn", code: "bad_code")
   }
+}
+
+// ## What a buyer sees
+
+// A caller who buys for a boutique. Only this module can make one.
+pub check Buyer { boutique: Text }
+
+pub fn State.buyer(self, caller: SignedIn<Text>) -> Buyer {
+  account = @buyers.get(caller.id) else fail error.forbidden("only a buyer can do that")
+  Buyer { boutique: account.boutique }
+}
+
+// It has no wave number or time of posting, which would tell a buyer that someone went before them.
+pub data Preview { id: Text, style: Style, until: Moment }
+pub Preview is Json
+
+// The styles that the buyer may see now, from the one that ends last.
+pub fn State.feed(self, buyer: Buyer, now: Moment) -> List<Preview> {
+  var feed = List<Preview>()
+  for row in @showroom.rotations.all_by(it => it.ends.index).reversed() {
+    id = row.key()
+    if row.value().preview_end(buyer.boutique, now) is some(until) {
+      feed.push(Preview { id, style: @showroom.style(id), until })
+    }
+  }
+
+  feed
 }

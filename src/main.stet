@@ -11,6 +11,7 @@ import server/members
 import server/saved_state
 import ./routes/accounts
 import ./routes/boutiques
+import ./routes/feed
 import ./routes/styles
 import ./state { admin_role, database, staff_role }
 
@@ -18,6 +19,7 @@ fn add_routes(edit router: http.Router<Text>) {
   accounts.add_routes(edit router)
   boutiques.add_routes(edit router)
   styles.add_routes(edit router)
+  feed.add_routes(edit router)
   router.background(() => state.keep_dealing())
   router.health("/healthz", () => true)
 }

@@ -1,7 +1,10 @@
 // These tests run the real server on a simulated network, disk and clock.
-import server/scenarios { TestClient, anonymous, count_writes_containing, stored_rows, wait }
+import server/scenarios {
+  TestClient, anonymous, becomes_true, count_writes_containing, set_disk_fault, stored_rows, wait,
+}
 import ./scenes {
-  add_person, invite, join, log_in, holders, post_coat, profile_at, put_boutique, put_customers,
+  add_person, feed_of, open_boutique, invite, join, log_in, holders, post_coat, profile_at,
+  put_boutique, put_customers,
 }
 
 fn with_server(scene: fn()) { scenarios.run(main, settings: scenes.settings, scene) }
@@ -190,5 +193,48 @@ test "a style that suits nobody isn't posted" with scenarios {
     hat = `{"name":"Cloche","category":"hats","price":9000}`
     expect staff.post("/showroom/styles", hat).text_at("error") == "suits_nobody"
     expect staff.get("/showroom/styles").int_at("items.size") == 0
+  })
+}
+
+test "a buyer's feed has a style during their wave only" with scenarios {
+  with_server(() => {
+    staff = log_in("admin")
+    (ann, bo) = (open_boutique(staff, "ann", 0), open_boutique(staff, "bo", 20))
+    coat = post_coat(staff)
+    expect feed_of(ann) == [coat] and feed_of(bo).is_empty()
+    expect ann.get("/feed").text_at("previews.0.style.name") == "Loden coat"
+    expect ann.get("/feed").is_time_near("previews.0.until", 1h)
+    expect staff.get("/feed").status() == 403
+
+    wait(61m)
+    expect feed_of(ann).is_empty() and feed_of(bo) == [coat]
+  })
+}
+
+test "a preview ends on time when the next wave can't be saved, which then gets its full time"
+    with scenarios {
+  with_server(() => {
+    staff = log_in("admin")
+    (ann, bo) = (open_boutique(staff, "ann", 0), open_boutique(staff, "bo", 20))
+    coat = post_coat(staff)
+    set_disk_fault(:full)
+    wait(3h)
+    expect feed_of(ann).is_empty() and feed_of(bo).is_empty()
+
+    set_disk_fault(:ok)
+    expect becomes_true(2m, () => feed_of(bo) == [coat])
+    wait(55m)
+    expect feed_of(bo) == [coat]
+  })
+}
+
+test "a withdrawn style leaves every feed for good" with scenarios {
+  with_server(() => {
+    staff = log_in("admin")
+    (ann, bo) = (open_boutique(staff, "ann", 0), open_boutique(staff, "bo", 20))
+    expect staff.post("/showroom/styles/{post_coat(staff)}/withdraw", "").status() == 204
+    expect feed_of(ann).is_empty()
+    wait(61m)
+    expect feed_of(bo).is_empty()
   })
 }

@@ -29,3 +29,10 @@ pub fn Rotation.end_wave(edit self) {
   @holders = Set()
   @ends = none
 }
+
+// When the boutique's preview ends, or none if it has none now. This doesn't wait for the next wave
+// to be dealt, which may be late.
+pub fn Rotation.preview_end(self, boutique: Str, now: Moment) -> Moment? {
+  ends = try @ends
+  if @holders.has(boutique) and now < ends { ends } else { none }
+}

@@ -52,3 +52,15 @@ pub fn post_coat(staff: TestClient) -> Text {
 pub fn holders(staff: TestClient, style: Str) -> List<Text> {
   json.decode<List<Text>>(staff.get("/showroom/styles/{style}").json_at("holders"))
 }
+
+// Adds a boutique and a buyer of the same name, and returns the buyer.
+pub fn open_boutique(staff: TestClient, id: Str, meters: Int) -> TestClient {
+  put_boutique(staff, id, meters)
+  add_person(staff, "/showroom/boutiques/{id}/buyers", id)
+}
+
+// The ids of the styles in a buyer's feed.
+pub fn feed_of(buyer: TestClient) -> List<Text> {
+  feed = buyer.get("/feed")
+  List.filled_by(feed.int_at("previews.size"), i => feed.text_at("previews.{i}.id"))
+}

@@ -40,6 +40,13 @@ pub fn Showroom.deal_next_wave(edit self, id: Str, now: Moment) {
   @rotations.put(id, rotation)
 }
 
+// Ends the style's wave, and deals no more.
+pub fn Showroom.withdraw_style(edit self, id: Str) {
+  var rotation = @rotation(id)
+  rotation.end_wave()
+  @rotations.put(id, rotation)
+}
+
 fn Showroom.waiting_for(self, style: Style, rotation: Rotation, now: Moment) -> List<Candidate> {
   var waiting = List<Candidate>()
   for (id, boutique) in @boutiques.all().to_list() {

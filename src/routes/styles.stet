@@ -13,6 +13,7 @@ pub fn add_routes(edit router: http.Router<Text>) {
   router.write("POST /showroom/styles", post)
   router.read("GET /showroom/styles", list)
   router.read("GET /showroom/styles/:style", show)
+  router.write("POST /showroom/styles/:style/withdraw", withdraw)
 }
 
 data StyleSummary { id: Text, name: Text, posted_at: Moment, wave: Int, wave_ends: Moment? }
@@ -71,4 +72,11 @@ fn list(staff: Staff<Text>, request: Request, paging: Paging) -> Page<StyleSumma
 
 fn show(staff: Staff<Text>, request: Request, style: Str) -> StyleView {
   database.read(request, state => view(state.showroom_for(staff), style))
+}
+
+fn withdraw(staff: Staff<Text>, request: Request, style: Str) -> Response {
+  database.write(request, staff, (state, _) => {
+    state.showroom_for(staff).withdraw_style(style)
+    http.empty(204)
+  })
 }
