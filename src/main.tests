@@ -238,3 +238,28 @@ test "a withdrawn style leaves every feed for good" with scenarios {
     expect feed_of(bo).is_empty()
   })
 }
+
+type NewRivalry = moves_in | gains_customers | is_named
+
+test "a boutique that becomes a holder's rival leaves the wave, and has its turn later"
+    with scenarios {
+  cause = each(NewRivalry.all)
+  with_server(() => {
+    staff = log_in("admin")
+    (ann, bo) = (open_boutique(staff, "ann", 0), open_boutique(staff, "bo", 50_000))
+    put_customers(staff, "ann", ["zoe"])
+    coats = [post_coat(staff), post_coat(staff)]
+    expect feed_of(bo).size == 2
+
+    match cause {
+      :moves_in => put_boutique(staff, "bo", 20)
+      :gains_customers => put_customers(staff, "bo", ["zoe"])
+      :is_named => expect staff.put("/showroom/boutiques/ann/agreements/bo", "").status() == 204
+    }
+
+    expect feed_of(ann).size == 2 and feed_of(bo).is_empty()
+    expect staff.get("/showroom/styles/{coats[0]}").json_at("cut_short") == `["bo"]`
+    wait(61m)
+    expect feed_of(ann).is_empty() and feed_of(bo).size == 2
+  })
+}

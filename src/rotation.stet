@@ -7,6 +7,7 @@ pub data Rotation {
   ends: Moment? = none,             // when that wave ends, or none once the rotation is over
   holders: Set<Text> = Set(),       // the boutiques in that wave
   served: Map<Text, Size> = Map(),  // those who have had their preview, and in which wave
+  cut_short: Set<Text> = Set(),     // those who have lost a preview partway through
 }
 
 pub data RotationIndexes { posted: store.Index<Moment>, ends: store.Due }
@@ -28,6 +29,20 @@ pub fn Rotation.end_wave(edit self) {
   for holder in @holders { @served[holder] = @wave }
   @holders = Set()
   @ends = none
+}
+
+// Whether the wave can't stay as it is, now that `boutique` has these rivals.
+pub fn Rotation.clashes(self, boutique: Str, rivals: Set<Text>) -> Bool {
+  @holders.has(boutique) and @holders.has_any(rivals)
+}
+
+// Takes the boutique out of the wave if one of its rivals is there. It isn't counted as served, so
+// it gets a whole preview later.
+pub fn Rotation.separate(edit self, boutique: Str, rivals: Set<Text>) {
+  if @clashes(boutique, rivals) {
+    @holders.swap_remove(boutique)
+    @cut_short.add(boutique)
+  }
 }
 
 // When the boutique's preview ends, or none if it has none now. This doesn't wait for the next wave

@@ -6,6 +6,7 @@ import server/store
 import ./boutique { Boutique, Overlaps, Profile }
 import ./customers { Customers }
 import ./place { Place }
+import ./rivalry
 import ./rotation { Rotation, RotationIndexes }
 import ./standing { Standing }
 import ./style { Style }
@@ -57,7 +58,8 @@ pub fn Showroom.set_customers(edit self, id: Str, take own: Customers) {
   @save_boutique(id, Boutique { ..known, overlaps })
 }
 
-// Records whether the house has agreed to keep `holder` apart from `rival`.
+// Records whether the house has agreed to keep `holder` apart from `rival`. It's saved in the
+// rival's row, so that if they share a wave, it's the rival who leaves.
 pub fn Showroom.set_agreement(edit self, holder: Str, rival: Str, is_agreed: Bool) {
   error.check(holder != rival, "a boutique can't be its own rival")
   if not @boutiques.has(holder) { fail error.not_found() }
@@ -72,6 +74,23 @@ pub fn Showroom.set_agreement(edit self, holder: Str, rival: Str, is_agreed: Boo
   @save_boutique(rival, excluded)
 }
 
+// Every edit to a boutique comes here, since any may give it a new rival in a wave that's running.
 fn Showroom.save_boutique(edit self, id: Str, take boutique: Boutique) {
   @boutiques.put(id, boutique)
+  rivals = @rivals_of(id)
+  for style in @rotations.keys_in(:all) {
+    if @rotations.read(style, rotation => rotation.clashes(id, rivals)) == some(true) {
+      _ = @rotations.update(style, rotation => rotation.separate(id, rivals))
+    }
+  }
+}
+
+fn Showroom.rivals_of(self, id: Str) -> Set<Text> {
+  own = @boutique(id)
+  var rivals = Set<Text>()
+  for row in @boutiques.all() {
+    if rivalry.are_rivals(id, own, row.key(), row.value()) { rivals.add(row.key()) }
+  }
+
+  rivals
 }

@@ -29,6 +29,7 @@ data StyleView {
   wave_ends: Moment?,
   holders: List<Text>,
   served: List<Served>,
+  cut_short: List<Text>,
 }
 
 StyleView is Json { writes_null = true }
@@ -43,6 +44,7 @@ fn view(showroom: Showroom, id: Str) -> StyleView {
     wave_ends: rotation.ends,
     holders: rotation.holders.keys().sorted(),
     served: rotation.served.map((boutique, wave) => Served { boutique, wave }),
+    cut_short: rotation.cut_short.keys().sorted(),
   }
 }
 
