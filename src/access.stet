@@ -5,6 +5,7 @@ import error
 import json { Json }
 import server/http { SignedIn, Staff }
 import server/members
+import server/private_rows { Reader }
 import ./style { Style }
 
 pub const staff_role = 1
@@ -65,4 +66,22 @@ pub fn State.feed(self, buyer: Buyer, now: Moment) -> List<Preview> {
   }
 
   feed
+}
+
+// ## Conversations
+
+// The right to read one boutique's conversations, and to write in them for one side.
+pub check Mailbox { reader: Reader, side: Side }
+
+pub fn State.own_mailbox(self, caller: SignedIn<Text>) -> Mailbox {
+  claim succeeds == (@buyers.row(caller.id) is not none)
+  claim if succeeds {
+    @buyers.row(caller.id) is some(account) and result.reader.owner == account.boutique
+  }
+
+  Mailbox { reader: private_rows.read_as(@buyer(caller).boutique), side: :buyer }
+}
+
+pub fn mailbox_for_staff(_: Staff<Text>, boutique: Str) -> Mailbox {
+  Mailbox { reader: private_rows.read_as(boutique), side: :showroom }
 }

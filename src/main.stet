@@ -8,18 +8,24 @@ import server/auth
 import server/config
 import server/http
 import server/members
+import server/private_rows
 import server/saved_state
 import ./routes/accounts
 import ./routes/boutiques
+import ./routes/conversations
 import ./routes/feed
 import ./routes/styles
 import ./state { admin_role, database, staff_role }
+
+// A saved conversation is only read for its boutique's own buyers, or for staff.
+claim never uses private_rows.read_as except [state.State.own_mailbox, state.mailbox_for_staff]
 
 fn add_routes(edit router: http.Router<Text>) {
   accounts.add_routes(edit router)
   boutiques.add_routes(edit router)
   styles.add_routes(edit router)
   feed.add_routes(edit router)
+  conversations.add_routes(edit router)
   router.background(() => state.keep_dealing())
   router.health("/healthz", () => true)
 }

@@ -4,7 +4,7 @@ import server/scenarios {
 }
 import ./scenes {
   add_person, feed_of, open_boutique, invite, join, log_in, holders, post_coat, profile_at,
-  put_boutique, put_customers,
+  put_boutique, put_customers, say,
 }
 
 fn with_server(scene: fn()) { scenarios.run(main, settings: scenes.settings, scene) }
@@ -261,5 +261,41 @@ test "a boutique that becomes a holder's rival leaves the wave, and has its turn
     expect staff.get("/showroom/styles/{coats[0]}").json_at("cut_short") == `["bo"]`
     wait(61m)
     expect feed_of(ann).is_empty() and feed_of(bo).size == 2
+  })
+}
+
+test "a reply opens a private conversation, which outlasts the preview" with scenarios {
+  with_server(() => {
+    staff = log_in("admin")
+    (ann, bo) = (open_boutique(staff, "ann", 0), open_boutique(staff, "bo", 20))
+    coat = post_coat(staff)
+    with_ann = "/showroom/conversations/ann/{coat}/messages"
+    expect staff.post(with_ann, `{"text":"Interested?"}`).status() == 404
+    expect say(bo, coat, "Me too").body == say(bo, "no-such-style", "Me too").body
+    expect say(ann, coat, "Does it come in green?").int_at("number") == 1
+
+    wait(61m)
+    expect staff.post(with_ann, `{"text":"It does."}`).status() == 201
+    expect say(ann, coat, "Twelve, please.").status() == 201
+    expect bo.get("/conversations/{coat}/messages").status() == 404
+    wait(1s)
+    expect say(bo, coat, "Is it wool?").int_at("number") == 1
+
+    anns = ann.get("/conversations/{coat}/messages")
+    expect anns.int_at("items.size") == 3 and anns.text_at("items.1.sender") == "showroom"
+    expect anns.body == staff.get(with_ann).body
+    expect bo.get("/conversations").int_at("items.size") == 1
+    inbox = staff.get("/showroom/conversations")
+    expect inbox.text_at("items.0.boutique") == "bo" and inbox.int_at("items.1.messages") == 3
+  })
+}
+
+test "it's too late to open a conversation once the preview is over" with scenarios {
+  with_server(() => {
+    staff = log_in("admin")
+    ann = open_boutique(staff, "ann", 0)
+    coat = post_coat(staff)
+    wait(61m)
+    expect say(ann, coat, "Is it too late?").status() == 404
   })
 }

@@ -64,3 +64,8 @@ pub fn feed_of(buyer: TestClient) -> List<Text> {
   feed = buyer.get("/feed")
   List.filled_by(feed.int_at("previews.size"), i => feed.text_at("previews.{i}.id"))
 }
+
+// Sends a buyer's message.
+pub fn say(buyer: TestClient, style: Str, text: Str) -> Reply {
+  buyer.post("/conversations/{style}/messages", json.object().put("text", text).finish())
+}

@@ -1,18 +1,24 @@
 // The stored data, and the rules that every change follows. Each change is on disk before its
 // response is sent.
-part access
+part access, messaging
 
 import server/jobs
+import server/private_rows { Private }
 import server/saved_state { Tx }
 import server/store
+import ./conversation { ConversationIndexes, ConversationKey }
 import ./showroom { Showroom }
 
 data BuyerAccount { boutique: Text, invited_by: Text }
 
-// The fields are private, so routes reach them only through access.stet.
+// The fields are private, so routes reach them only through access.stet and messaging.stet.
 pub type State {
   showroom: Showroom = Showroom.new(),
   buyers: store.Table<Text, BuyerAccount> = store.Table(),  // by account id
+  conversations: store.Table<ConversationKey, Private<Conversation>, store.InMemory, ConversationIndexes> =
+    store.Table(),
+  // by conversation and number
+  messages: store.Table<(Text, Text, Int), Private<Message>> = store.Table(),
 }
 
 pub State is store.Tables
@@ -32,7 +38,8 @@ pub State is saved_state.Stored {
   keeps_members = true
 
   fn rules(before: State, after: State, edit tx: Tx) {
-    State { showroom, buyers } = after  // A new table won't compile until it's listed here.
+    // A new table won't compile until it's listed here.
+    State { showroom, buyers, conversations, messages } = after
     is_staff = tx.role >= staff_role
 
     only_staff =
@@ -41,5 +48,18 @@ pub State is saved_state.Stored {
 
     only_invited = is_staff or buyers.all_changes(before.buyers, (_, _, _) => false)
     tx.guard_rule("only staff can say who buys for a boutique", only_invited)
+
+    own_boutique = before.buyers.get(tx.user_id)?.boutique
+    only_own = conversations.all_changes(before.conversations, ((boutique, _), _, row) => {
+      row?.owner == some(boutique) and (is_staff or own_boutique == some(boutique))
+    })
+
+    tx.guard_rule("a conversation is between one boutique and the showroom", only_own)
+
+    only_added = messages.all_changes(before.messages, ((boutique, _, _), was, row) => {
+      was is none and row?.owner == some(boutique) and (is_staff or own_boutique == some(boutique))
+    })
+
+    tx.guard_rule("only its two sides add to a conversation, and nobody edits it", only_added)
   }
 }

@@ -4,8 +4,19 @@ import ./boutique { Profile }
 
 const shop = Profile { name: "Shop", latitude: 45.0, longitude: 9.0, categories: ["coats"] }
 
+fn add_message(edit state: State, boutique: Str, number: Int, owner: Str) {
+  message = Message { sender: :buyer, text: "Hello", sent_at: Moment.epoch() }
+  state.messages.put((boutique, "coat", number), Private(owner, message))
+}
+
+// Whether the rules allow the edit, where Ann and Bo are buyers and Ann has sent one message.
 fn is_allowed(user_id: Str, role: Int, make_edit: fn(edit State)) -> Bool {
-  before = State {}
+  var before = State {}
+  for id in ["ann", "bo"] {
+    before.buyers.put(id, BuyerAccount { boutique: id, invited_by: "sam" })
+  }
+
+  add_message(edit before, "ann", 1, owner: "ann")
   var after = copy before, tx = saved_state.fake_tx(user_id, Moment.epoch(), role)
   make_edit(edit after)
   saved_state.run_rules(before, after, edit tx)
@@ -21,4 +32,21 @@ test "only staff can say who buys for a boutique" {
   account = BuyerAccount { boutique: "bo", invited_by: "sam" }
   expect is_allowed("sam", staff_role, state => state.buyers.put("ann", account))
   expect not is_allowed("ann", 0, state => state.buyers.put("ann", account))
+}
+
+test "a conversation is between one boutique and the showroom" {
+  opened = Conversation { size: 1, last_sender: :buyer, last_sent_at: Moment.epoch() }
+  key: ConversationKey = ("ann", "coat")
+  (for_ann, for_bo) = (Private("ann", opened), Private("bo", opened))
+  expect is_allowed("ann", 0, state => state.conversations.put(key, for_ann))
+  expect not is_allowed("bo", 0, state => state.conversations.put(key, for_ann))
+  expect not is_allowed("sam", staff_role, state => state.conversations.put(key, for_bo))
+}
+
+test "only its two sides add to a conversation, and nobody edits it" {
+  expect is_allowed("ann", 0, state => add_message(edit state, "ann", 2, owner: "ann"))
+  expect is_allowed("sam", staff_role, state => add_message(edit state, "ann", 2, owner: "ann"))
+  expect not is_allowed("bo", 0, state => add_message(edit state, "ann", 2, owner: "ann"))
+  expect not is_allowed("ann", 0, state => add_message(edit state, "ann", 2, owner: "bo"))
+  expect not is_allowed("sam", staff_role, state => state.messages.remove(("ann", "coat", 1)))
 }

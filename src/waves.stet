@@ -10,6 +10,10 @@ pub fn Showroom.style(self, id: Str) -> Style { error.found(@styles.get(id)) }
 pub fn Showroom.rotation(self, id: Str) -> Rotation { error.found(@rotations.get(id)) }
 pub fn Showroom.standing(self, id: Str) -> Standing { @standings.get(id) else Standing {} }
 
+pub fn Showroom.is_previewing(self, boutique: Str, style: Str, now: Moment) -> Bool {
+  @rotations.get(style) is some(rotation) and rotation.preview_end(boutique, now) is not none
+}
+
 pub fn Showroom.post_style(edit self, id: Str, style: Style, now: Moment) {
   if @rotations.all_by(it => it.ends.index).count() >= max_running {
     fail error.conflict("too many styles are in preview", code: "too_many_styles")
