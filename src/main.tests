@@ -3,7 +3,7 @@ import server/scenarios {
   TestClient, anonymous, becomes_true, count_writes_containing, set_disk_fault, stored_rows, wait,
 }
 import ./scenes {
-  add_person, feed_of, open_boutique, invite, join, log_in, holders, post_coat, profile_at,
+  add_person, confirm, feed_of, open_boutique, invite, join, log_in, holders, post_coat, profile_at,
   put_boutique, put_customers, say,
 }
 
@@ -297,5 +297,59 @@ test "it's too late to open a conversation once the preview is over" with scenar
     coat = post_coat(staff)
     wait(61m)
     expect say(ann, coat, "Is it too late?").status() == 404
+  })
+}
+
+test "a confirmed exclusive keeps the style out of rivals' later waves, and nobody else's"
+    with scenarios {
+  with_server(() => {
+    staff = log_in("admin")
+    ann = open_boutique(staff, "ann", 0)
+    for (id, meters) in [("bo", 20), ("cy", 9000), ("di", 9020)] { put_boutique(staff, id, meters) }
+    coat = post_coat(staff)
+    expect confirm(staff, "ann", coat).status() == 404
+
+    expect say(ann, coat, "Can we have it to ourselves?").status() == 201
+    expect ann.get("/conversations").json_at("items.0.is_exclusive") == "false"
+    for _ in 0..2 { expect confirm(staff, "ann", coat).status() == 200 }
+    expect ann.get("/conversations").json_at("items.0.is_exclusive") == "true"
+    expect feed_of(ann) == [coat]
+
+    wait(61m)
+    expect holders(staff, coat) == ["di"]
+    wait(1h)
+    expect holders(staff, coat).is_empty()
+    expect staff.get("/showroom/boutiques/bo/standing").int_at("recent_waits") == 1
+  })
+}
+
+test "an exclusive that's confirmed late ends the rival's preview, and bars their own"
+    with scenarios {
+  with_server(() => {
+    staff = log_in("admin")
+    (ann, bo) = (open_boutique(staff, "ann", 0), open_boutique(staff, "bo", 20))
+    coat = post_coat(staff)
+    _ = say(ann, coat, "Ours, please.")
+    wait(61m)
+    _ = say(bo, coat, "No, ours.")
+    expect confirm(staff, "ann", coat).status() == 200
+    expect feed_of(bo).is_empty()
+    expect confirm(staff, "bo", coat).text_at("error") == "rival_has_exclusive"
+    expect bo.get("/conversations").json_at("items.0.is_exclusive") == "false"
+  })
+}
+
+test "an exclusive also holds against a new rival, whichever of the two moves" with scenarios {
+  (mover, meters) = each(("ann", 50_000), ("bo", 0))
+  with_server(() => {
+    staff = log_in("admin")
+    (ann, bo) = (open_boutique(staff, "ann", 0), open_boutique(staff, "bo", 50_000))
+    coat = post_coat(staff)
+    _ = say(ann, coat, "Ours, please.")
+    expect confirm(staff, "ann", coat).status() == 200
+    put_boutique(staff, mover, meters)
+    expect feed_of(ann) == [coat] and feed_of(bo).is_empty()
+    wait(61m)
+    expect feed_of(bo).is_empty()
   })
 }

@@ -14,6 +14,7 @@ pub data ConversationView {
   boutique: Text,
   style: Text,
   style_name: Text,
+  is_exclusive: Bool,  // for this boutique. It says nothing about any other.
   messages: Int,
   last_sender: Side,
   last_sent_at: Moment,
@@ -32,6 +33,7 @@ pub fn State.conversation_view(self, mailbox: Mailbox, style: Str) -> Conversati
     boutique: mailbox.reader.owner,
     style,
     style_name: @showroom.style(style).name,
+    is_exclusive: @showroom.has_exclusive(mailbox.reader.owner, style),
     messages: found.size,
     last_sender: found.last_sender,
     last_sent_at: found.last_sent_at,

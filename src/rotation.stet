@@ -8,6 +8,7 @@ pub data Rotation {
   holders: Set<Text> = Set(),       // the boutiques in that wave
   served: Map<Text, Size> = Map(),  // those who have had their preview, and in which wave
   cut_short: Set<Text> = Set(),     // those who have lost a preview partway through
+  exclusives: Set<Text> = Set(),    // those whose rivals are kept from the style
 }
 
 pub data RotationIndexes { posted: store.Index<Moment>, ends: store.Due }
@@ -33,13 +34,22 @@ pub fn Rotation.end_wave(edit self) {
 
 // Whether the wave can't stay as it is, now that `boutique` has these rivals.
 pub fn Rotation.clashes(self, boutique: Str, rivals: Set<Text>) -> Bool {
-  @holders.has(boutique) and @holders.has_any(rivals)
+  @must_leave(boutique, rivals) or (@exclusives.has(boutique) and @holders.has_any(rivals))
 }
 
-// Takes the boutique out of the wave if one of its rivals is there. It isn't counted as served, so
-// it gets a whole preview later.
+fn Rotation.must_leave(self, boutique: Str, rivals: Set<Text>) -> Bool {
+  @holders.has(boutique) and (@holders.has_any(rivals) or @exclusives.has_any(rivals))
+}
+
+// Ends a clash. If the boutique has the style exclusively, its rivals leave the wave, and otherwise
+// it does. Whoever leaves isn't counted as served, so they may get a whole preview later.
 pub fn Rotation.separate(edit self, boutique: Str, rivals: Set<Text>) {
-  if @clashes(boutique, rivals) {
+  if @exclusives.has(boutique) {
+    @cut_short.add_all(@holders.intersection(rivals))
+    @holders.remove_all(rivals)
+  }
+
+  if @must_leave(boutique, rivals) {
     @holders.swap_remove(boutique)
     @cut_short.add(boutique)
   }

@@ -69,3 +69,7 @@ pub fn feed_of(buyer: TestClient) -> List<Text> {
 pub fn say(buyer: TestClient, style: Str, text: Str) -> Reply {
   buyer.post("/conversations/{style}/messages", json.object().put("text", text).finish())
 }
+
+pub fn confirm(staff: TestClient, boutique: Str, style: Str) -> Reply {
+  staff.put("/showroom/conversations/{boutique}/{style}/exclusive", "")
+}

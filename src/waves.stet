@@ -14,6 +14,10 @@ pub fn Showroom.is_previewing(self, boutique: Str, style: Str, now: Moment) -> B
   @rotations.get(style) is some(rotation) and rotation.preview_end(boutique, now) is not none
 }
 
+pub fn Showroom.has_exclusive(self, boutique: Str, style: Str) -> Bool {
+  @rotations.read(style, rotation => rotation.exclusives.has(boutique)) == some(true)
+}
+
 pub fn Showroom.post_style(edit self, id: Str, style: Style, now: Moment) {
   if @rotations.all_by(it => it.ends.index).count() >= max_running {
     fail error.conflict("too many styles are in preview", code: "too_many_styles")
@@ -51,10 +55,34 @@ pub fn Showroom.withdraw_style(edit self, id: Str) {
   @rotations.put(id, rotation)
 }
 
+// Keeps the style from the boutique's rivals, starting now.
+pub fn Showroom.confirm_exclusive(edit self, style: Str, boutique: Str) {
+  var rotation = @rotation(style)
+  if rotation.exclusives.has(boutique) { return }
+
+  rivals = @rivals_of(boutique)
+  if rotation.exclusives.has_any(rivals) {
+    fail error.conflict("a rival already has this style exclusively", code: "rival_has_exclusive")
+  }
+
+  rotation.exclusives.add(boutique)
+  rotation.separate(boutique, rivals)
+  @rotations.put(style, rotation)
+}
+
 fn Showroom.waiting_for(self, style: Style, rotation: Rotation, now: Moment) -> List<Candidate> {
+  boutiques = @boutiques.all().to_list()
+  with_exclusives = boutiques.filter(((id, _)) => rotation.exclusives.has(id))
+
   var waiting = List<Candidate>()
-  for (id, boutique) in @boutiques.all().to_list() {
+  for (id, boutique) in boutiques {
     if not style.suits(boutique.profile) or rotation.served.has(id) { continue }
+    if with_exclusives.any(
+      ((other_id, other)) => rivalry.are_rivals(id, boutique, other_id, other)
+    ) {
+      continue
+    }
+
     standing = @standing(id)
     waiting.push(Candidate {
       id,

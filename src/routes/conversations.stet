@@ -15,6 +15,7 @@ pub fn add_routes(edit router: http.Router<Text>) {
   router.read("GET /showroom/conversations", list_all)
   router.read("GET /showroom/conversations/:boutique/:style/messages", read_any)
   router.write("POST /showroom/conversations/:boutique/:style/messages", answer)
+  router.write("PUT /showroom/conversations/:boutique/:style/exclusive", confirm_exclusive)
 }
 
 data NewMessage is Json { text: MessageText }
@@ -68,5 +69,15 @@ fn answer(
 ) -> Response {
   database.write(request, staff, (state, tx) => {
     http.json_of(201, state.send(mailbox_for_staff(staff, boutique), style, new.text, tx.now))
+  })
+}
+
+// An exclusive is confirmed in a conversation, so only a boutique that has replied can have one.
+fn confirm_exclusive(staff: Staff<Text>, request: Request, boutique: Code, style: Str) -> Response {
+  database.write(request, staff, (state, _) => {
+    mailbox = mailbox_for_staff(staff, boutique)
+    _ = state.conversation_view(mailbox, style)
+    state.showroom_for(staff).confirm_exclusive(style, boutique)
+    http.json_of(200, state.conversation_view(mailbox, style))
   })
 }

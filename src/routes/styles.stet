@@ -30,6 +30,7 @@ data StyleView {
   holders: List<Text>,
   served: List<Served>,
   cut_short: List<Text>,
+  exclusives: List<Text>,
 }
 
 StyleView is Json { writes_null = true }
@@ -45,6 +46,7 @@ fn view(showroom: Showroom, id: Str) -> StyleView {
     holders: rotation.holders.keys().sorted(),
     served: rotation.served.map((boutique, wave) => Served { boutique, wave }),
     cut_short: rotation.cut_short.keys().sorted(),
+    exclusives: rotation.exclusives.keys().sorted(),
   }
 }
 
