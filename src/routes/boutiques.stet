@@ -12,13 +12,17 @@ import ./paging { Page, Paging }
 pub fn add_routes(edit router: http.Router<Text>) {
   router.read("GET /showroom/boutiques", list)
   router.read("GET /showroom/boutiques/:boutique", show)
-  router.write("PUT /showroom/boutiques/:boutique", save)
   router.read("GET /showroom/boutiques/:boutique/rivals", list_rivals)
   router.read("GET /showroom/boutiques/:boutique/standing", show_standing)
-  router.write("PUT /showroom/boutiques/:boutique/agreements/:rival", agree)
-  router.write("DELETE /showroom/boutiques/:boutique/agreements/:rival", end_agreement)
-  router.with(http.Options { max_body: 2_000_000 }, group => {
-    group.write("PUT /showroom/boutiques/:boutique/customers", save_customers)
+
+  // A new rivalry may change every running wave, which takes about 0.3 s at the limits.
+  router.with(http.Options { cpu: 5s }, edits => {
+    edits.write("PUT /showroom/boutiques/:boutique", save)
+    edits.write("PUT /showroom/boutiques/:boutique/agreements/:rival", agree)
+    edits.write("DELETE /showroom/boutiques/:boutique/agreements/:rival", end_agreement)
+    edits.with(http.Options { max_body: 2_000_000 }, uploads => {
+      uploads.write("PUT /showroom/boutiques/:boutique/customers", save_customers)
+    })
   })
 }
 
