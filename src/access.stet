@@ -57,6 +57,10 @@ pub Preview is Json
 
 // The styles that the buyer may see now, from the one that ends last.
 pub fn State.feed(self, buyer: Buyer, now: Moment) -> List<Preview> {
+  claim if succeeds {
+    every preview in result { @showroom.holds(buyer.boutique, preview.id) }
+  }
+
   var feed = List<Preview>()
   for row in @showroom.rotations.all_by(it => it.ends.index).reversed() {
     id = row.key()

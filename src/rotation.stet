@@ -27,6 +27,12 @@ pub fn Rotation.start_wave(edit self, take holders: Set<Text>, ends: Moment) {
 }
 
 pub fn Rotation.end_wave(edit self) {
+  claim @holders.is_empty() and @ends is none
+  claim @wave == old @wave and identical(@exclusives, old @exclusives)
+  claim every boutique: Text {
+    @served.has(boutique) == ((old @served).has(boutique) or (old @holders).has(boutique))
+  }
+
   for holder in @holders { @served[holder] = @wave }
   @holders = Set()
   @ends = none

@@ -1,5 +1,5 @@
 // The showroom's own records, which no buyer may see. Only this module can edit them.
-part waves
+part guarantees, waves
 
 import error
 import server/store
@@ -76,16 +76,54 @@ pub fn Showroom.set_agreement(edit self, holder: Str, rival: Str, is_agreed: Boo
 
 // Every edit to a boutique comes here, since any may give it a new rival in a wave that's running.
 fn Showroom.save_boutique(edit self, id: Str, take boutique: Boutique) {
+  claim if succeeds and (old self).keeps_rivals_apart() { @keeps_rivals_apart() }
+
+  spec was_apart = @keeps_rivals_apart()
   @boutiques.put(id, boutique)
+  spec edited = @boutiques
   rivals = @rivals_of(id)
-  for style in @rotations.keys_in(:all) {
-    if @rotations.read(style, rotation => rotation.clashes(id, rivals)) == some(true) {
-      _ = @rotations.update(style, rotation => rotation.separate(id, rivals))
+  styles = @rotations.keys_in(:all)
+  for done, style in styles {
+    invariant identical(@boutiques, edited)
+    invariant every other: Text {
+      if @rotations.row(other) is not none { styles.has(other) }
     }
+
+    invariant if was_apart {
+      every other: Text {
+        if @rotations.row(other) is some(rotation) { is_peaceful_without(edited, rotation, id) }
+      }
+    }
+
+    invariant if was_apart {
+      every i in 0..done {
+        if @rotations.row(styles[i]) is some(rotation) { is_peaceful(edited, rotation) }
+      }
+    }
+
+    @separate(style, id, rivals)
+  }
+}
+
+fn Showroom.separate(edit self, style: Str, id: Str, rivals: Set<Text>) {
+  proved require every other: Text { rivals.has(other) == compete(@boutiques, id, other) }
+  claim identical(@boutiques, old @boutiques) and @rotations.differs_only_at(old @rotations, style)
+  claim (@rotations.row(style) is none) == ((old @rotations).row(style) is none)
+  claim if (old @rotations).row(style) is some(was) and is_peaceful_without(@boutiques, was, id) {
+    @rotations.row(style) is some(rotation) and is_peaceful(@boutiques, rotation)
+  }
+
+  // Most rotations have no clash, and aren't copied or saved.
+  if @rotations.read(style, rotation => rotation.clashes(id, rivals)) == some(true) {
+    _ = @rotations.update(style, rotation => rotation.separate(id, rivals))
   }
 }
 
 fn Showroom.rivals_of(self, id: Str) -> Set<Text> {
+  claim if succeeds {
+    every other: Text { result.has(other) == compete(@boutiques, id, other) }
+  }
+
   own = @boutique(id)
   var rivals = Set<Text>()
   for row in @boutiques.all() {

@@ -61,5 +61,10 @@ pub State is saved_state.Stored {
     })
 
     tx.guard_rule("only its two sides add to a conversation, and nobody edits it", only_added)
+
+    // No route or job can let a rival of a preview's holder have that preview, or an exclusive.
+    if not tx.skips_proof {
+      proved require if before.showroom.keeps_rivals_apart() { showroom.keeps_rivals_apart() }
+    }
   }
 }

@@ -34,14 +34,33 @@ pub fn Showroom.post_style(edit self, id: Str, style: Style, now: Moment) {
 // Ends the style's wave, and starts another if anyone is still waiting. A wave that starts late,
 // as after an outage, still gets its full time.
 pub fn Showroom.deal_next_wave(edit self, id: Str, now: Moment) {
+  claim if succeeds and (old self).keeps_rivals_apart() { @keeps_rivals_apart() }
+
+  // The style goes only to those who were waiting for it, and to none ahead of their turn.
+  claim if succeeds {
+    every a: Text {
+      if @holds(a, id) {
+        (old self).awaits(a, id) and every b: Text {
+          if (old self).awaits(b, id) and compete(@boutiques, b, a) {
+            not (old self).is_ahead(b, a, now)
+          }
+        }
+      }
+    }
+  }
+
+  // If anyone was waiting, someone gets it.
+  claim if succeeds and (any b: Text { (old self).awaits(b, id) }) {
+    any a: Text { @holds(a, id) }
+  }
+
   style = @style(id)
   var rotation = @rotation(id)
   rotation.end_wave()
 
   waiting = @waiting_for(style, rotation, now)
   if not waiting.is_empty() {
-    chosen = Set.of(dealing.choose_wave(waiting).map(candidate => candidate.id))
-    rotation.start_wave(chosen, ends: now + style.preview_hours * 1h)
+    rotation.start_wave(@choose(waiting, now), ends: now + style.preview_hours * 1h)
     @record_standings(waiting, rotation, now)
   }
 
@@ -57,6 +76,8 @@ pub fn Showroom.withdraw_style(edit self, id: Str) {
 
 // Keeps the style from the boutique's rivals, starting now.
 pub fn Showroom.confirm_exclusive(edit self, style: Str, boutique: Str) {
+  claim if succeeds and (old self).keeps_rivals_apart() { @keeps_rivals_apart() }
+
   var rotation = @rotation(style)
   if rotation.exclusives.has(boutique) { return }
 
@@ -71,32 +92,90 @@ pub fn Showroom.confirm_exclusive(edit self, style: Str, boutique: Str) {
 }
 
 fn Showroom.waiting_for(self, style: Style, rotation: Rotation, now: Moment) -> List<Candidate> {
-  boutiques = @boutiques.all().to_list()
-  with_exclusives = boutiques.filter(((id, _)) => rotation.exclusives.has(id))
+  proved require rotation.holders.is_empty()
+  claim every candidate in result {
+    @describes(candidate, now) and is_waiting(@boutiques, style, rotation, candidate.id)
+  }
 
-  var waiting = List<Candidate>()
-  for (id, boutique) in boutiques {
-    if not style.suits(boutique.profile) or rotation.served.has(id) { continue }
-    if with_exclusives.any(
-      ((other_id, other)) => rivalry.are_rivals(id, boutique, other_id, other)
-    ) {
-      continue
+  claim every id: Text {
+    if is_waiting(@boutiques, style, rotation, id) {
+      any candidate in result { candidate.id == id }
     }
+  }
 
+  everyone = @candidates(now)
+  with_exclusives = everyone.filter(candidate => rotation.exclusives.has(candidate.id))
+  everyone.filter(candidate => {
+    style.suits(candidate.boutique.profile)
+      and not rotation.served.has(candidate.id)
+      and not with_exclusives.any(other => candidate.competes_with(other))
+  })
+}
+
+fn Showroom.candidates(self, now: Moment) -> List<Candidate> {
+  claim every candidate in result { @describes(candidate, now) }
+  claim every id: Text {
+    if @boutiques.row(id) is not none {
+      any candidate in result { candidate.id == id }
+    }
+  }
+
+  @boutiques.all().to_list().map(((id, boutique)) => {
     standing = @standing(id)
-    waiting.push(Candidate {
+    Candidate {
       id,
       boutique,
       priority: standing.priority(now),
       last_first_look: standing.last_first_look,
-    })
+    }
+  })
+}
+
+// The ids of those who go next.
+fn Showroom.choose(self, waiting: [Candidate], now: Moment) -> Set<Text> {
+  proved require every candidate in waiting { @describes(candidate, now) }
+  claim result.is_empty() == waiting.is_empty()
+  claim every a in result {
+    any candidate in waiting { candidate.id == a }
   }
 
-  waiting
+  claim every a in result {
+    every b in result { not compete(@boutiques, a, b) }
+  }
+
+  claim every a in result {
+    every other in waiting {
+      if compete(@boutiques, other.id, a) { not @is_ahead(other.id, a, now) }
+    }
+  }
+
+  prove every a in waiting {
+    every b in waiting { a.competes_with(b) == compete(@boutiques, a.id, b.id) }
+  }
+
+  wave = dealing.choose_wave(waiting)
+  prove every a in wave {
+    every b in wave { not compete(@boutiques, a.id, b.id) }
+  }
+
+  prove every a in wave {
+    every b in waiting {
+      if compete(@boutiques, b.id, a.id) { not @is_ahead(b.id, a.id, now) }
+    }
+  }
+
+  chosen = Set.of(wave.map(candidate => candidate.id))
+  prove every id in chosen {
+    any a in wave { a.id == id }
+  }
+
+  chosen
 }
 
 // A first look is a place in a style's first wave.
 fn Showroom.record_standings(edit self, waiting: [Candidate], rotation: Rotation, now: Moment) {
+  claim identical(self, Showroom { ..old self, standings: @standings })
+
   for candidate in waiting {
     standing = @standing(candidate.id)
     if not rotation.holders.has(candidate.id) {

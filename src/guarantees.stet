@@ -1,0 +1,73 @@
+// The terms in which the showroom's claims are stated. None of this is compiled.
+part of showroom
+
+type Boutiques = store.Table<Text, Boutique>
+
+spec fn compete(boutiques: Boutiques, a: Str, b: Str) -> Bool {
+  boutiques.row(a) is some(first)
+    and boutiques.row(b) is some(second)
+    and rivalry.are_rivals(a, first, b, second)
+}
+
+// Nobody in the wave has a rival who is in it too, or who has the style exclusively.
+spec fn is_peaceful(boutiques: Boutiques, rotation: Rotation) -> Bool {
+  every a: Text {
+    every b: Text {
+      if rotation.holders.has(a) and (rotation.holders.has(b) or rotation.exclusives.has(b)) {
+        not compete(boutiques, a, b)
+      }
+    }
+  }
+}
+
+// The same, leaving out one boutique.
+spec fn is_peaceful_without(boutiques: Boutiques, rotation: Rotation, left_out: Str) -> Bool {
+  every a: Text {
+    every b: Text {
+      if rotation.holders.has(a) and (rotation.holders.has(b) or rotation.exclusives.has(b)) {
+        a == left_out or b == left_out or not compete(boutiques, a, b)
+      }
+    }
+  }
+}
+
+// The style suits the boutique, which hasn't had its turn and has no rival with an exclusive.
+spec fn is_waiting(boutiques: Boutiques, style: Style, rotation: Rotation, id: Str) -> Bool {
+  boutiques.row(id) is some(boutique)
+    and style.suits(boutique.profile)
+    and not rotation.served.has(id)
+    and not rotation.holders.has(id)
+    and every other: Text {
+      if rotation.exclusives.has(other) { not compete(boutiques, id, other) }
+    }
+}
+
+spec fn Showroom.awaits(self, boutique: Str, id: Str) -> Bool {
+  @styles.row(id) is some(style)
+    and @rotations.row(id) is some(rotation)
+    and is_waiting(@boutiques, style, rotation, boutique)
+}
+
+pub spec fn Showroom.holds(self, boutique: Str, style: Str) -> Bool {
+  @rotations.row(style) is some(rotation) and rotation.holders.has(boutique)
+}
+
+// The candidate is a true copy of what's stored.
+spec fn Showroom.describes(self, candidate: Candidate, now: Moment) -> Bool {
+  @boutiques.row(candidate.id) is some(boutique)
+    and identical(boutique, candidate.boutique)
+    and candidate.priority == @standing(candidate.id).priority(now)
+}
+
+spec fn Showroom.is_ahead(self, a: Str, b: Str, now: Moment) -> Bool {
+  dealing.goes_before(@standing(a).priority(now), @standing(b).priority(now))
+}
+
+// `State.rules` proves that every change keeps this true.
+pub spec fn Showroom.keeps_rivals_apart(self) -> Bool {
+  every style: Text {
+    if @rotations.row(style) is some(rotation) { is_peaceful(@boutiques, rotation) }
+  }
+}
+
+pub proof fn new_showroom_keeps_rivals_apart() { claim Showroom.new().keeps_rivals_apart() }
