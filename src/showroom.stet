@@ -80,24 +80,23 @@ fn Showroom.save_boutique(edit self, id: Str, take boutique: Boutique) {
 
   spec was_apart = @keeps_rivals_apart()
   @boutiques.put(id, boutique)
-  spec edited = @boutiques
   rivals = @rivals_of(id)
   styles = @rotations.keys_in(:all)
   for done, style in styles {
-    invariant identical(@boutiques, edited)
+    // Only this boutique can be in a clash, and only in a style that's still to come.
     invariant every other: Text {
       if @rotations.row(other) is not none { styles.has(other) }
     }
 
     invariant if was_apart {
       every other: Text {
-        if @rotations.row(other) is some(rotation) { is_peaceful_without(edited, rotation, id) }
+        if @rotations.row(other) is some(rotation) { is_peaceful_without(@boutiques, rotation, id) }
       }
     }
 
     invariant if was_apart {
       every i in 0..done {
-        if @rotations.row(styles[i]) is some(rotation) { is_peaceful(edited, rotation) }
+        if @rotations.row(styles[i]) is some(rotation) { is_peaceful(@boutiques, rotation) }
       }
     }
 
