@@ -2,7 +2,8 @@
 
 ## Open questions about the spec
 - **What is a season?** Here it's a calendar half-year in UTC, from January or from July.
-- **Which rivals are "otherwise equal"?** Here it's those who have recently sat out as many waves.
+- **Which rivals are "otherwise equal"?** Here it's those who have had to wait for as many
+  styles since their last first look.
   The rule then has no exception: a boutique waits for a rival with a better claim, even while that
   rival is itself waiting for a third. That makes some waves smaller than they could be.
 - **What if two boutiques become rivals during a preview?** Here one of the two previews ends at once.

@@ -4,8 +4,8 @@ import time
 // A boutique's waits are forgotten once it has gone this long without one.
 const memory = 720h
 
-// `waits` counts the waves that it has sat out since its last first look, and `first_looks` counts
-// those in that first look's season.
+// `waits` counts the styles that it has had to wait for since its last first look, and
+// `first_looks` counts the first looks in that one's season.
 pub data Standing {
   waits: Size = 0,
   last_wait: Moment = Moment.epoch(),

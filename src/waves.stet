@@ -61,7 +61,7 @@ pub fn Showroom.deal_next_wave(edit self, id: Str, now: Moment) {
   waiting = @waiting_for(style, rotation, now)
   if not waiting.is_empty() {
     rotation.start_wave(@choose(waiting, now), ends: now + style.preview_hours * 1h)
-    @record_standings(waiting, rotation, now)
+    if rotation.wave == 1 { @record_first_wave(waiting, rotation.holders, now) }
   }
 
   @rotations.put(id, rotation)
@@ -172,16 +172,17 @@ fn Showroom.choose(self, waiting: [Candidate], now: Moment) -> Set<Text> {
   chosen
 }
 
-// A first look is a place in a style's first wave.
-fn Showroom.record_standings(edit self, waiting: [Candidate], rotation: Rotation, now: Moment) {
+// A first look is a place in a style's first wave. Only that wave changes standings: if each later
+// one counted as another wait, whoever came last could get two first looks to a rival's none.
+fn Showroom.record_first_wave(edit self, waiting: [Candidate], holders: Set<Text>, now: Moment) {
   claim identical(self, Showroom { ..old self, standings: @standings })
 
   for candidate in waiting {
     standing = @standing(candidate.id)
-    if not rotation.holders.has(candidate.id) {
-      @standings.put(candidate.id, standing.after_wait(now))
-    } else if rotation.wave == 1 {
+    if holders.has(candidate.id) {
       @standings.put(candidate.id, standing.after_first_look(now))
+    } else {
+      @standings.put(candidate.id, standing.after_wait(now))
     }
   }
 }
