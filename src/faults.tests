@@ -1,0 +1,98 @@
+// Requests that race, and a server that crashes.
+import tasks
+import server/scenarios {
+  Reply, TestClient, becomes_true, kill, move_clock, power_loss, start, wait,
+}
+import ./main
+import ./scenes {
+  confirm, feed_of, holders, log_in, open_boutique, post_coat, profile_at, put_boutique, say,
+}
+
+fn with_server(scene: fn()) { scenarios.run(main.main, settings: scenes.settings, scene) }
+
+test "of two rivals' exclusives that are confirmed at once, only one stands" with scenarios {
+  with_server(() => {
+    staff = log_in("admin")
+    (ann, bo) = (open_boutique(staff, "ann", 0), open_boutique(staff, "bo", 50_000))
+    coat = post_coat(staff)
+    for buyer in [ann, bo] { expect say(buyer, coat, "Ours, please.").status() == 201 }
+    put_boutique(staff, "bo", 20)
+
+    replies = simulate(only: [], () => tasks.map(["ann", "bo"], id => confirm(staff, id, coat)))
+    expect replies.map(reply => reply.status()).sorted() == [200, 409]
+    expect staff.get("/showroom/styles/{coat}").int_at("exclusives.size") == 1
+  })
+}
+
+test "a boutique that moves in while a style is posted never shares it with its rival"
+    with scenarios {
+  with_server(() => {
+    staff = log_in("admin")
+    (ann, bo) = (open_boutique(staff, "ann", 0), open_boutique(staff, "bo", 50_000))
+    (coat, _) = simulate(
+      only: [],
+      () => tasks.all(() => post_coat(staff), () => put_boutique(staff, "bo", 20)),
+    )
+    expect feed_of(ann) == [coat] and feed_of(bo).is_empty()
+  })
+}
+
+fn post_with_key(staff: TestClient, key: Int) -> Reply {
+  coat = `{"name":"Coat","category":"coats","price":1}`
+  staff.with_header("idempotency-key", "key-{key}").post("/showroom/styles", coat)
+}
+
+test "whatever fails, styles posted together are each dealt once, and rivals share them evenly"
+    with scenarios {
+  with_server(() => {
+    staff = log_in("admin")
+    for id in ["ann", "bo"] { put_boutique(staff, id, 0) }
+    replies = simulate(() => tasks.map_index(2, key => post_with_key(staff, key)))
+
+    saved = staff.get("/showroom/styles")
+    for reply in replies {
+      if reply.end is :status(201) { expect saved.contains(reply.text_at("id")) }
+    }
+
+    // A client that got no reply can't tell if its style was saved, so it tries again.
+    coats = tasks.map_index(2, key => post_with_key(staff, key).text_at("id"))
+    expect coats.flat_map(coat => holders(staff, coat)).sorted() == ["ann", "bo"]
+    expect staff.get("/showroom/styles").int_at("items.size") == 2
+    for id in ["ann", "bo"] {
+      expect staff.get("/showroom/boutiques/{id}/standing").int_at("first_looks_this_season") == 1
+    }
+  })
+}
+
+test "whatever fails as a wave ends, the next is dealt once" with scenarios {
+  with_server(() => {
+    staff = log_in("admin")
+    for id in ["ann", "bo", "cy"] { put_boutique(staff, id, 0) }
+    coat = post_coat(staff)
+    simulate(() => {
+      move_clock(1h)
+      wait(5s)
+    })
+
+    expect becomes_true(2m, () => holders(staff, coat) == ["bo"])
+    expect staff.get("/showroom/styles/{coat}").int_at("wave") == 2
+  })
+}
+
+test "a long outage skips nobody's wave, and loses no reply" with scenarios {
+  with_server(() => {
+    staff = log_in("admin")
+    (ann, bo) = (open_boutique(staff, "ann", 0), open_boutique(staff, "bo", 20))
+    coat = post_coat(staff)
+    expect say(ann, coat, "Twelve").status() == 201
+    power_loss()
+    move_clock(100h)
+    start([])
+    expect becomes_true(10s, () => feed_of(bo) == [coat])
+    expect ann.get("/conversations/{coat}/messages").text_at("items.0.text") == "Twelve"
+
+    // Setting the clock back doesn't give the first wave its preview again.
+    move_clock(-100h)
+    expect feed_of(ann).is_empty() and feed_of(bo) == [coat]
+  })
+}
