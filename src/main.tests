@@ -77,6 +77,8 @@ test "an agreed exclusive makes two boutiques rivals until it's ended" with scen
     put_boutique(staff, "bo", 60_000)
     expect rivals_of(staff, "ann") == `[{"id":"bo","reasons":["agreed_exclusive"]}]`
 
+    expect staff.get("/showroom/boutiques/bo").json_at("excluded_by") == `["ann"]`
+
     // Bo has no agreement to end, and Ann's stands.
     expect staff.delete("/showroom/boutiques/bo/agreements/ann").status() == 204
     expect rivals_of(staff, "bo") == `[{"id":"ann","reasons":["agreed_exclusive"]}]`

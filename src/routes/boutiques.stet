@@ -3,7 +3,7 @@ import error
 import json { Json }
 import server/http { Request, Response, Staff }
 import server/verbs { Verbs }
-import ../boutique { Code, Profile }
+import ../boutique { Boutique, Code, Profile }
 import ../customers { CustomerKeys, Customers }
 import ../rivalry
 import ../state { database }
@@ -26,28 +26,28 @@ pub fn add_routes(edit router: http.Router<Text>) {
   })
 }
 
-data BoutiqueView is Json { id: Text, profile: Profile }
+// `excluded_by` lists the boutiques whose agreements name this one.
+data BoutiqueView is Json { id: Text, profile: Profile, excluded_by: List<Text> }
+
+fn view(id: Str, boutique: Boutique) -> BoutiqueView {
+  BoutiqueView { id, profile: boutique.profile, excluded_by: boutique.excluded_by.keys().sorted() }
+}
 
 fn list(staff: Staff<Text>, request: Request, paging: Paging) -> Page<BoutiqueView> {
   database.read(request, state => {
     rows = state.showroom_for(staff).boutiques.all()
-    Page.of(rows.page(paging.from, paging.limit, (id, row) => BoutiqueView {
-      id,
-      profile: row.profile,
-    }))
+    Page.of(rows.page(paging.from, paging.limit, view))
   })
 }
 
 fn show(staff: Staff<Text>, request: Request, boutique: Code) -> BoutiqueView {
-  database.read(request, state => {
-    BoutiqueView { id: boutique, profile: state.showroom_for(staff).boutique(boutique).profile }
-  })
+  database.read(request, state => view(boutique, state.showroom_for(staff).boutique(boutique)))
 }
 
 fn save(staff: Staff<Text>, request: Request, boutique: Code, profile: Profile) -> Response {
   database.write(request, staff, (state, _) => {
     state.showroom_for(staff).set_profile(boutique, profile)
-    http.json_of(200, BoutiqueView { id: boutique, profile })
+    http.json_of(200, view(boutique, state.showroom_for(staff).boutique(boutique)))
   })
 }
 
