@@ -2,18 +2,43 @@
 
 ## Open questions about the spec
 - **What is a season?** Here it's a calendar half-year in UTC, from January or from July.
-- **Which rivals are "otherwise equal"?** Here it's those who have had to wait for as many
-  styles since their last first look.
-  The rule then has no exception: a boutique waits for a rival with a better claim, even while that
-  rival is itself waiting for a third. That makes some waves smaller than they could be.
+- **Which rivals are "otherwise equal"?** Here it's those who have had to wait for as many styles
+  since their last first look. The rule then has no exception: a boutique waits for a rival with a
+  better claim, even while that rival is itself waiting for a third. That makes some waves smaller
+  than they could be.
+- **What are "agreed exclusives"?** Here they're standing agreements, each of which makes two named
+  boutiques rivals for every style. One gives neither of them priority. A *confirmed* exclusive is
+  for one style, and makes no new rivalry.
 - **What if two boutiques become rivals during a preview?** Here one of the two previews ends at once.
 - **Does a confirmed exclusive end a rival's current preview?** The spec only names later waves. Here
-  it does, since the style is no longer on offer to that rival.
+  it does, since the style is no longer on offer to that rival. That buyer may guess why, but isn't told.
+- **Can a confirmed exclusive be taken back?** Here it can't. If two boutiques with exclusives on one
+  style become rivals later, both keep them, and neither has a preview.
 
 ## Rules that must always hold
 1. The shop across the street never has a preview of a style while I have it.
 2. Other buyers never see my replies, or learn who I am.
 3. If my rival and I have waited alike, and I've had fewer first looks this season, I go first.
-4. If I've had to wait, I go ahead of the rival who had the first look.
+4. If I've just had to wait, I go ahead of the rival who had the first look.
 5. Once my exclusive is confirmed, no rival of mine is offered the style.
-6. Every style that suits my shop reaches me in the end, unless a rival has it exclusively.
+6. A style in preview that suits my shop reaches me in the end, unless it's withdrawn or a rival has
+   it exclusively.
+
+## Other rules
+- When an edit makes rivals of two boutiques in a wave, the edited one leaves it. For an agreement,
+  that's the named rival. If just one has the exclusive, the other leaves.
+- A boutique that leaves a wave early waits for a later one. Its first look still counts.
+- A wave runs its full time, even if everyone has left it. After an outage, the next wave starts
+  when the server is back, and also gets its full time.
+- Each wave is dealt from the boutiques as they are then, so a newcomer joins a style's later waves.
+  A style whose waves have ended isn't dealt again.
+- A boutique keeps a preview that stops suiting it. To retire a boutique, empty its categories.
+- A style that suits no boutique is refused with 409, and a posted style can't be edited.
+- A buyer isn't told which wave they're in, or when the style was posted.
+- Only a buyer opens a conversation, and only during their preview. It stays open afterward, and then
+  shows the style's name but not its details. All of a boutique's buyers share its conversations.
+- A buyer can't add to a conversation that has 1,000 messages, but staff can.
+- An exclusive needs a conversation, and is refused with 409 if a rival already has one on the style.
+- Customers' keys are compared without regard to case or surrounding spaces. Only hashes are kept.
+- An invitation works once, for seven days, and a buyer's ends if whoever sent it is removed. For a
+  forgotten password, remove the account and invite them again. The conversations stay.

@@ -1,3 +1,121 @@
 # First Look for Boutiques
 
-An HTTP showroom feed that previews each new style to boutiques that don't compete with each other.
+An HTTP showroom feed that previews each new style to boutiques that don't compete with each other,
+and rotates the advantage among rivals. Staff post a style, and it's dealt to one wave of boutiques
+after another. A buyer's reply opens a private conversation, where staff can confirm an exclusive.
+
+## Running it
+
+    stet build
+    ADMIN_NAME=admin ADMIN_PASSWORD='a long password' tmp/main
+
+It listens on `HOST` and `PORT` (127.0.0.1:8080), and keeps its data in the folder `DATA` (data/).
+The two admin settings make the first account. In another shell:
+
+```sh
+api() { curl -s -X "$2" "127.0.0.1:8080$3" -H "Authorization: Bearer $1" ${4:+--json "$4"}; }
+public() { curl -s "127.0.0.1:8080$1" --json "$2"; }
+field() { python3 -c "import json, sys; print(json.load(sys.stdin)['$1'])"; }
+
+staff=$(public /login '{"name": "admin", "password": "a long password"}' | field token)
+
+# Two shops across the street from each other, and a buyer for the first.
+api $staff PUT /showroom/boutiques/alba \
+  '{"name": "Alba", "latitude": 45.4685, "longitude": 9.1950, "categories": ["coats"]}'
+api $staff PUT /showroom/boutiques/brera \
+  '{"name": "Brera", "latitude": 45.4686, "longitude": 9.1952, "categories": ["coats"]}'
+code=$(api $staff POST /showroom/boutiques/alba/buyers '{"name": "ann"}' | field code)
+public /join '{"code": "'$code'", "password": "the password of ann"}'
+ann=$(public /login '{"name": "ann", "password": "the password of ann"}' | field token)
+
+# Alba has the first look, and asks to keep the coat from Brera.
+coat=$(api $staff POST /showroom/styles '{"name": "Loden", "category": "coats", "price": 42000}' | field id)
+api $ann GET /feed
+api $ann POST /conversations/$coat/messages '{"text": "Twelve, if it is ours alone."}'
+api $staff PUT /showroom/conversations/alba/$coat/exclusive
+```
+
+## How a style is dealt
+
+A style **suits** a boutique that carries its category at its price. Two boutiques are **rivals** if:
+- either is within the other's radius,
+- at least a fifth of the shorter of their customer lists is on the other one too, or
+- staff have recorded an agreed exclusive between them.
+
+A place in a style's first wave is a **first look**. Between two rivals, the one who goes first is:
+1. the one who has had to wait for more styles since its last first look, counting none if its last
+   wait was 30 days ago or more;
+2. or else the one with fewer first looks this season;
+3. or else, unless another rival in the wave keeps it out, the one whose last first look was longer
+   ago, and then the one whose id sorts first.
+
+A wave has every suitable boutique that hasn't had the style, apart from those who must wait for a
+rival, or whose rival has it exclusively. When it ends, the next is dealt, until nobody is left.
+NOTES.md has the finer points.
+
+## Routes
+
+Bodies are JSON, and errors look like `{"error": "not_found", "message": "…"}`. A list marked *paged*
+takes `?limit=` (up to 200) and `?from=`, and returns `items` and the `next` to pass as `from`. To
+retry a write safely, send it with an `Idempotency-Key` header.
+
+| Anyone | |
+|-|-|
+| `POST /join` | Accepts an invitation: `code`, `password` |
+| `POST /login`, `POST /logout` | `name` and `password` get a bearer `token` |
+| `GET /healthz` | Says that the server is up |
+
+| A buyer | |
+|-|-|
+| `GET /feed` | The styles that their boutique is previewing, each with its `until` |
+| `GET /conversations` | Their boutique's conversations, with `is_exclusive`. Paged |
+| `GET`, `POST /conversations/:style/messages` | Reads one (paged), or adds a `text` |
+
+| Staff, under `/showroom` | |
+|-|-|
+| `GET /boutiques` | Paged |
+| `GET`, `PUT /boutiques/:boutique` | `name`, `latitude`, `longitude`, `categories`, and optionally `radius_m` (1000), `min_price`, `max_price` |
+| `PUT /boutiques/:boutique/customers` | Replaces its `customers`, a list of emails or other keys that all boutiques share |
+| `PUT`, `DELETE /boutiques/:boutique/agreements/:rival` | Records or ends its agreed exclusive against that rival |
+| `GET /boutiques/:boutique/rivals` | Its rivals, and the reasons |
+| `GET /boutiques/:boutique/standing` | Its recent waits, and its first looks this season |
+| `POST /boutiques/:boutique/buyers` | Invites a buyer by `name`, and returns a `code` to hand over |
+| `POST /staff` | The same for staff. Only the admin may |
+| `GET /people`, `DELETE /people/:id` | Lists accounts (paged), or removes one of a lower role |
+| `POST /styles` | `name`, `category`, `price`, and optionally `description`, `image_url`, `preview_hours` (48) |
+| `GET /styles`, `GET /styles/:style` | Lists them (paged), or shows who holds one and who has had it |
+| `POST /styles/:style/withdraw` | Ends its previews |
+| `GET /conversations` | All of them, latest first. Paged |
+| `GET`, `POST /conversations/:boutique/:style/messages` | Reads one (paged), or adds a `text` |
+| `PUT /conversations/:boutique/:style/exclusive` | Confirms an exclusive |
+
+Ids of boutiques and categories are up to 40 lower-case letters, digits or hyphens. Prices are whole
+numbers, in the smallest unit of the house's currency. The limits are 1,000 boutiques, 5,000
+customers and 50 categories for each, a radius of 200 km, 1,000 styles in preview at once, 720 hours
+for a wave, and 2,000 characters for a message or a description.
+
+## What's proved, and what's tested
+
+The proofs trust the library's store and sign-in.
+
+**Proved**
+- No route or background job can leave two rivals holding the same style's preview, or leave a
+  boutique holding one while its rival has the exclusive. A feed has only styles that its boutique holds.
+- A wave has only boutiques that were waiting for the style. None of them goes before a waiting rival
+  with more recent waits, or with as many and fewer first looks this season. If anyone is waiting,
+  the wave isn't empty.
+- A standing that has just recorded a wait beats one that has just recorded a first look, for 30 days.
+- Rivalry is mutual.
+- A saved conversation or message is only opened for staff, or for a buyer of the boutique that owns it.
+
+**Checked on every change:** only staff edit a boutique or say who buys for it, only a conversation's
+two sides add to it, and no message is edited or removed.
+
+**Only tested**
+- What those proofs take as given: who is a rival, which styles suit a boutique, when a season turns,
+  and that each wait, first look and exclusive is recorded. A slow model checks these on generated
+  histories, and that a style reaches everyone who may have it.
+- That waves end on time, and that nothing is lost or dealt twice in a race, a crash or an outage.
+- That a buyer can't learn who the others are, or that they replied. Buyers' routes have no way to
+  the showroom's records but src/access.stet and src/messaging.stet, and tests compare what each
+  buyer is sent with and without the secret.
