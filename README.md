@@ -46,7 +46,7 @@ A place in a style's first wave is a **first look**. Between two rivals, the one
 1. the one who has had to wait for more styles since its last first look, counting none if its last
    wait was 30 days ago or more;
 2. or else the one with fewer first looks this season;
-3. or else, unless another rival in the wave keeps it out, the one whose last first look was longer
+3. or else, unless it has to wait for a third boutique, the one whose last first look was longer
    ago, and then the one whose id sorts first.
 
 A wave has every suitable boutique that hasn't had the style, apart from those who must wait for a
@@ -113,8 +113,8 @@ two sides add to it, and no message is edited or removed.
 
 **Only tested**
 - What those proofs take as given: who is a rival, which styles suit a boutique, when a season turns,
-  and that each wait, first look and exclusive is recorded. A slow model checks these on generated
-  histories, and that a style reaches everyone who may have it.
+  and that each wait, first look and exclusive is recorded. Besides examples, a slow model runs
+  generated histories, and checks that a style reaches everyone who may have it.
 - That waves end on time, and that nothing is lost or dealt twice in a race, a crash or an outage.
 - That a buyer can't learn who the others are, or that they replied. Buyers' routes have no way to
   the showroom's records but src/access.stet and src/messaging.stet, and tests compare what each
