@@ -1,0 +1,134 @@
+// These run the real server, where rivals with different ranges take turns at the first look.
+import json
+import server/scenarios { TestClient, wait }
+import ./main
+import ./scenes { holders, log_in, profile_at }
+
+fn with_server(scene: fn()) { scenarios.run(main.main, settings: scenes.settings, scene) }
+
+fn put_range(staff: TestClient, id: Str, meters: Int, categories: [Text], min_price: Int = 0) {
+  profile = profile_at(id, meters)
+    .replace(`["coats"]`, "{json.encode(categories)},\"min_price\":{min_price}")
+  expect staff.put("/showroom/boutiques/{id}", profile).status() == 200
+}
+
+// Alba carries coats and hats, and Brera, across the street, carries only coats.
+fn open_street() -> TestClient {
+  staff = log_in("admin")
+  put_range(staff, "alba", 0, ["coats", "hats"])
+  put_range(staff, "brera", 20, ["coats"])
+  staff
+}
+
+// Posts a style, and returns its first wave, such as "alba duomo".
+fn post(staff: TestClient, category: Str, price: Int = 42_000) -> Text {
+  style = json.object().put("name", "Style").put("category", category).put("price", price).finish()
+  holders(staff, staff.post("/showroom/styles", style).text_at("id")).join(" ")
+}
+
+fn post_each(staff: TestClient, categories: [Str]) -> List<Text> {
+  categories.map(category => post(staff, category))
+}
+
+// A boutique's recent waits, and its first looks this season.
+fn standing_of(staff: TestClient, id: Str) -> (Int, Int) {
+  standing = staff.get("/showroom/boutiques/{id}/standing")
+  (standing.int_at("recent_waits"), standing.int_at("first_looks_this_season"))
+}
+
+test "a boutique keeps its turn through a first look that no rival waited for" with scenarios {
+  with_server(() => {
+    staff = open_street()
+    expect post_each(staff, ["coats", "hats", "coats", "hats"]) == ["alba", "alba", "brera", "alba"]
+    expect standing_of(staff, "alba") == (1, 3) and standing_of(staff, "brera") == (0, 1)
+    expect post(staff, "coats") == "alba"
+    expect standing_of(staff, "alba") == (0, 4) and standing_of(staff, "brera") == (1, 1)
+  })
+}
+
+test "rivals share twenty coats evenly, though one also has twenty hats" with scenarios {
+  with_server(() => {
+    staff = open_street()
+    var coats = List<Text>()
+    for _ in 0..20 {
+      coats.push(post(staff, "coats"))
+      expect post(staff, "hats") == "alba"
+    }
+
+    expect coats.count(wave => wave == "alba") == 10 and coats.count(wave => wave == "brera") == 10
+  })
+}
+
+test "a wider range of prices doesn't cost a boutique its turn" with scenarios {
+  with_server(() => {
+    staff = log_in("admin")
+    put_range(staff, "alba", 0, ["coats"])
+    put_range(staff, "brera", 20, ["coats"], min_price: 50_000)
+    waves = [60_000, 20_000, 60_000, 20_000, 60_000].map(price => post(staff, "coats", price))
+    expect waves == ["alba", "alba", "brera", "alba", "alba"]
+  })
+}
+
+test "sharing a first look with a boutique that's no rival clears no waits" with scenarios {
+  with_server(() => {
+    staff = open_street()
+    put_range(staff, "duomo", 50_000, ["hats"])
+    expect post_each(staff, ["coats", "hats", "coats", "hats", "coats"])
+      == ["alba", "alba duomo", "brera", "alba duomo", "alba"]
+  })
+}
+
+test "a first look clears no waits if only someone else's rival waited for it" with scenarios {
+  with_server(() => {
+    staff = open_street()
+    put_range(staff, "duomo", 50_000, ["hats"])
+    put_range(staff, "emilia", 50_020, ["hats"])
+    expect post_each(staff, ["coats", "coats", "hats", "coats"])
+      == ["alba", "brera", "alba duomo", "alba"]
+  })
+}
+
+test "a first look that any rival waited for clears a boutique's waits" with scenarios {
+  with_server(() => {
+    staff = open_street()
+    put_range(staff, "corso", 40, ["hats"])
+    expect post_each(staff, ["coats", "coats", "hats", "coats"])
+      == ["alba", "brera", "alba", "brera"]
+  })
+}
+
+test "a rival who only joins a later wave clears no waits" with scenarios {
+  with_server(() => {
+    staff = open_street()
+    expect post_each(staff, ["coats", "coats", "hats"]) == ["alba", "brera", "alba"]
+    put_range(staff, "brera", 20, ["coats", "hats"])
+    wait(49h)
+    expect standing_of(staff, "alba") == (1, 2) and standing_of(staff, "brera") == (0, 1)
+  })
+}
+
+test "waits that a first look left are forgotten 30 days after the last wait" with scenarios {
+  with_server(() => {
+    expect post_each(open_street(), ["coats", "coats"]) == ["alba", "brera"]
+    wait(24h * 29)
+    staff = log_in("admin")
+    expect post(staff, "hats") == "alba"
+    expect standing_of(staff, "alba") == (1, 2)
+
+    wait(48h)
+    expect standing_of(staff, "alba") == (0, 2) and standing_of(staff, "brera") == (0, 1)
+    expect post(staff, "coats") == "brera"
+  })
+}
+
+test "between rivals who have waited alike, every first look counts" with scenarios {
+  with_server(() => {
+    staff = log_in("admin")
+    for id in ["alba", "corso"] { put_range(staff, id, 0, ["coats"]) }
+    put_range(staff, "brera", 20, ["coats", "hats"])
+
+    // The hat puts Brera behind Corso, who waited for the same coat, but not behind Alba.
+    expect post_each(staff, ["coats", "hats", "coats", "coats"])
+      == ["alba", "brera", "corso", "brera"]
+  })
+}
