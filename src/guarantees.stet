@@ -63,6 +63,33 @@ spec fn Showroom.is_ahead(self, a: Str, b: Str, now: Moment) -> Bool {
   dealing.goes_before(@standing(a).priority(now), @standing(b).priority(now))
 }
 
+// The boutique has the style, and a rival that could have had it is left waiting.
+spec fn Showroom.keeps_rival_waiting(self, boutique: Str, style: Str) -> Bool {
+  @holds(boutique, style) and any rival: Text {
+    @awaits(rival, style) and compete(@boutiques, boutique, rival)
+  }
+}
+
+spec fn Showroom.has_been_dealt(self, style: Str) -> Bool {
+  @rotations.row(style) is some(rotation) and rotation.wave > 0
+}
+
+spec fn Showroom.recent_waits(self, boutique: Str, now: Moment) -> Int {
+  @standing(boutique).priority(now).recent_waits
+}
+
+// No boutique has lost a recent wait since `before`, unless it has had the turn that it waited for:
+// the first look at a new style, ahead of a rival. `State.rules` proves this of every change.
+pub spec fn Showroom.keeps_turns(self, before: Showroom, now: Moment) -> Bool {
+  every boutique: Text {
+    if @recent_waits(boutique, now) < before.recent_waits(boutique, now) {
+      any style: Text {
+        not before.has_been_dealt(style) and @keeps_rival_waiting(boutique, style)
+      }
+    }
+  }
+}
+
 // `State.rules` proves that every change keeps this true.
 pub spec fn Showroom.keeps_rivals_apart(self) -> Bool {
   every style: Text {

@@ -22,7 +22,7 @@ data ModelShop {
   block: Int,
   carries_hats: Bool = false,
   customers: Set<Int> = Set(),
-  waits: List<Moment> = [],  // since its last first look
+  waits: List<Moment> = [],  // since the last first look that one of its rivals waited for
   first_looks: List<Moment> = [],
 }
 
@@ -91,7 +91,10 @@ fn Model.deal(edit self, style: Int, is_first: Bool) {
     if is_first and not wave.has(shop) {
       @shops[shop].waits.push(@now)
     } else if is_first {
-      @shops[shop].waits = []
+      if waiting.any(other => not wave.has(other) and @compete(shop, other)) {
+        @shops[shop].waits = []
+      }
+
       @shops[shop].first_looks.push(@now)
     }
   }
@@ -224,5 +227,39 @@ test "however the shops stand, none has to wait for six styles in a row" (blocks
     for shop in 0..6 {
       expect model.now - showroom.standing("{shop}").last_first_look <= 24h * 6
     }
+  }
+}
+
+type Line = coats | hats
+type Tier = Int where 0 <= it <= 2
+data Range { lines: List<Line>, from: Tier, to: Tier }
+
+// This says what the rotation is for, and knows nothing of waits or how they're counted.
+test "two rivals alternate on the styles that suit both, whatever else each carries" (
+  ranges: [Range; 2],
+  posts: List<(Line, Tier)>,
+) {
+  var showroom = Showroom.new(), profiles = List<Profile>()
+  for shop, range in ranges {
+    profiles.push(Profile {
+      ..profile_of(0, carries_hats: false),
+      categories: Line.all.filter(line => range.lines.has(line)).map(line => Code(line.name)),
+      min_price: min(range.from, range.to),
+      max_price: max(range.from, range.to),
+    })
+
+    showroom.set_profile("{shop}", profiles[shop])
+  }
+
+  var last_wave = Set<Text>()
+  for number, (line, price) in posts + posts {
+    style = Style { name: "Style", category: Code(line.name), price }
+    suited = profiles.count(profile => style.suits(profile))
+    if suited == 0 { continue }
+    showroom.post_style("{number}", style, Moment.from_seconds(1_800_000_000 + number))
+    if suited == 1 { continue }
+    wave = showroom.rotation("{number}").holders
+    expect wave.size == 1 and wave != last_wave
+    last_wave = wave
   }
 }

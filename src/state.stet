@@ -66,5 +66,10 @@ pub State is saved_state.Stored {
     if not tx.skips_proof {
       proved require if before.showroom.keeps_rivals_apart() { showroom.keeps_rivals_apart() }
     }
+
+    // Nor can one take away a turn that a boutique has waited for.
+    if not tx.skips_proof {
+      proved require showroom.keeps_turns(before.showroom, tx.now)
+    }
   }
 }

@@ -54,6 +54,15 @@ pub fn Showroom.deal_next_wave(edit self, id: Str, now: Moment) {
     any a: Text { @holds(a, id) }
   }
 
+  // Nobody loses a wait, except to a first look that keeps a rival waiting.
+  claim if succeeds {
+    every a: Text {
+      if @recent_waits(a, now) < (old self).recent_waits(a, now) {
+        not (old self).has_been_dealt(id) and @keeps_rival_waiting(a, id)
+      }
+    }
+  }
+
   style = @style(id)
   var rotation = @rotation(id)
   rotation.end_wave()
