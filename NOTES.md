@@ -2,8 +2,8 @@
 
 ## Open questions about the spec
 - **What is a season?** Here it's a calendar half-year in UTC, from January or from July.
-- **Which rivals are "otherwise equal"?** Here it's those who have had to wait for as many styles
-  since their last first look. The rule then has no exception: a boutique waits for a rival with a
+- **Which rivals are "otherwise equal"?** Those with as many recent waits.
+  The rule then has no exception: a boutique waits for a rival with a
   better claim, even while that rival is itself waiting for a third. That makes some waves smaller
   than they could be.
 - **What are "agreed exclusives"?** Here they're standing agreements, each of which makes two named
@@ -23,8 +23,14 @@
 5. Once my exclusive is confirmed, no rival of mine is offered the style.
 6. A style in preview that suits my shop reaches me in the end, unless it's withdrawn or a rival has
    it exclusively.
+7. A first look at a style that none of my rivals could have had never costs me the turn that I've
+   waited for.
 
 ## Other rules
+- A first look clears a boutique's waits only if one of its rivals had to wait for that style when it
+  was posted. Any other leaves them as they were, to be forgotten 30 days after the last wait.
+- A first look that clears no waits still counts as one. So it can put a boutique behind a rival with
+  as many recent waits (rule 3), but never behind one with fewer (rule 7).
 - When an edit makes rivals of two boutiques in a wave, the edited one leaves it. For an agreement,
   that's the named rival. If just one has the exclusive, the other leaves.
 - A boutique that leaves a wave early waits for a later one. Its first look still counts.

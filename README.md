@@ -42,12 +42,18 @@ A style **suits** a boutique that carries its category at its price. Two boutiqu
 - at least a fifth of the shorter of their customer lists is on the other one too, or
 - staff have recorded an agreed exclusive between them.
 
-A place in a style's first wave is a **first look**. Between two rivals, the one who goes first is:
-1. the one who has had to wait for more styles since its last first look, counting none if its last
-   wait was 30 days ago or more;
+A place in a style's first wave is a **first look**, and a suitable boutique that's left out of that
+wave has a **wait**. A first look clears a boutique's waits only if at least one of its rivals had to
+wait for that style, as things stood when it was posted. Any other first look leaves them as they
+were. They're forgotten 30 days after the last wait, and until then they're its **recent waits**.
+
+Between two rivals, the one who goes first is:
+1. the one with more recent waits;
 2. or else the one with fewer first looks this season;
 3. or else, unless it has to wait for a third boutique, the one whose last first look was longer
    ago, and then the one whose id sorts first.
+
+Every first look counts in 2 and 3, whether or not a rival waited for it. Later waves change no standing.
 
 A wave has every suitable boutique that hasn't had the style, apart from those who must wait for a
 rival, or whose rival has it exclusively. When it ends, the next is dealt, until nobody is left.
@@ -104,7 +110,10 @@ The proofs trust the library's store and sign-in.
 - A wave has only boutiques that were waiting for the style. None of them goes before a waiting rival
   with more recent waits, or with as many and fewer first looks this season. If anyone is waiting,
   the wave isn't empty.
-- A standing that has just recorded a wait beats one that has just recorded a first look, for 30 days.
+- No route or background job takes a recent wait from a boutique, unless it gives that boutique the
+  first look at a new style while a rival is left waiting for it.
+- A standing that has just recorded a wait beats one that has just recorded a first look that a rival
+  waited for, for 30 days.
 - Rivalry is mutual.
 - A saved conversation or message is only opened for staff, or for a buyer of the boutique that owns it.
 
@@ -115,6 +124,7 @@ two sides add to it, and no message is edited or removed.
 - What those proofs take as given: who is a rival, which styles suit a boutique, when a season turns,
   and that each wait, first look and exclusive is recorded. Besides examples, a slow model runs
   generated histories, and checks that a style reaches everyone who may have it.
+- That two rivals alternate on the styles that suit both, whatever else each carries.
 - That waves end on time, and that nothing is lost or dealt twice in a race, a crash or an outage.
 - That a buyer can't learn who the others are, or that they replied. Buyers' routes have no way to
   the showroom's records but src/access.stet and src/messaging.stet, and tests compare what each

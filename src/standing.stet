@@ -4,8 +4,8 @@ import time
 // A boutique's waits are forgotten once it has gone this long without one.
 const memory = 720h
 
-// `waits` counts the styles that it has had to wait for since its last first look, and
-// `first_looks` counts the first looks in that one's season.
+// `waits` counts the styles that it has had to wait for since it last kept a rival waiting, and
+// `first_looks` counts the first looks in the season of its last one.
 pub data Standing {
   waits: Size = 0,
   last_wait: Moment = Moment.epoch(),
@@ -37,18 +37,26 @@ pub fn Standing.after_wait(self, now: Moment) -> Standing {
   Standing { ..self, waits: @priority(now).recent_waits + 1, last_wait: now }
 }
 
-pub fn Standing.after_first_look(self, now: Moment) -> Standing {
-  claim result.waits == 0
+// Every first look is counted, but only one that a rival waited for uses up the boutique's turn.
+pub fn Standing.after_first_look(self, now: Moment, rival_waited: Bool) -> Standing {
+  claim result.waits == (if rival_waited { 0 } else { @waits }) and result.last_wait == @last_wait
   claim result.priority(now).first_looks == @priority(now).first_looks + 1
+  claim result.last_first_look == now
 
-  Standing { ..self, waits: 0, first_looks: @priority(now).first_looks + 1, last_first_look: now }
+  Standing {
+    ..self,
+    waits: if rival_waited { 0 } else { @waits },
+    first_looks: @priority(now).first_looks + 1,
+    last_first_look: now,
+  }
 }
 
-// Whatever went before, a boutique that has just had to wait is ahead of one that has just had a
-// first look, and stays ahead for 30 days.
+// Whatever went before, a boutique that has just had to wait is ahead of the rival whose first look
+// it waited for, and stays ahead for 30 days.
 pub proof fn waiting_pays(waited: Standing, looked: Standing, now: Moment, later: Moment) {
   require 0s <= later - now < 720h
-  claim if waited.after_wait(now) returns a and looked.after_first_look(now) returns b {
+  claim if waited.after_wait(now) returns a
+      and looked.after_first_look(now, rival_waited: true) returns b {
     a.priority(later).beats(b.priority(later))
   }
 }

@@ -185,11 +185,21 @@ fn Showroom.choose(self, waiting: [Candidate], now: Moment) -> Set<Text> {
 // one counted as another wait, whoever came last could get two first looks to a rival's none.
 fn Showroom.record_first_wave(edit self, waiting: [Candidate], holders: Set<Text>, now: Moment) {
   claim identical(self, Showroom { ..old self, standings: @standings })
+  claim every id: Text {
+    if @recent_waits(id, now) < (old self).recent_waits(id, now) {
+      holders.has(id) and any own in waiting {
+        own.id == id
+          and any other in waiting { not holders.has(other.id) and own.competes_with(other) }
+      }
+    }
+  }
 
+  left_waiting = waiting.filter(candidate => not holders.has(candidate.id))
   for candidate in waiting {
     standing = @standing(candidate.id)
     if holders.has(candidate.id) {
-      @standings.put(candidate.id, standing.after_first_look(now))
+      rival_waited = left_waiting.any(other => candidate.competes_with(other))
+      @standings.put(candidate.id, standing.after_first_look(now, rival_waited))
     } else {
       @standings.put(candidate.id, standing.after_wait(now))
     }
