@@ -110,10 +110,10 @@ The proofs trust the library's store and sign-in.
 - A wave has only boutiques that were waiting for the style. None of them goes before a waiting rival
   with more recent waits, or with as many and fewer first looks this season. If anyone is waiting,
   the wave isn't empty.
-- No route or background job takes a recent wait from a boutique, unless it gives that boutique the
-  first look at a new style while a rival is left waiting for it.
-- A standing that has just recorded a wait beats one that has just recorded a first look that a rival
-  waited for, for 30 days.
+- No route or background job leaves a boutique with fewer recent waits than it found, unless it gives
+  that boutique the first look at a new style while a rival is left waiting for it.
+- Once a first wave is dealt, each boutique that's left waiting is ahead of every rival in that wave.
+  Those two standings stay in that order for 30 days, unless one of them records something more.
 - Rivalry is mutual.
 - A saved conversation or message is only opened for staff, or for a buyer of the boutique that owns it.
 
@@ -122,8 +122,9 @@ two sides add to it, and no message is edited or removed.
 
 **Only tested**
 - What those proofs take as given: who is a rival, which styles suit a boutique, when a season turns,
-  and that each wait, first look and exclusive is recorded. Besides examples, a slow model runs
-  generated histories, and checks that a style reaches everyone who may have it.
+  and that each wait, first look and exclusive is recorded just once, with the right time. Besides
+  examples, a slow model runs generated histories, and checks that a style reaches everyone who may
+  have it.
 - That two rivals alternate on the styles that suit both, whatever else each carries.
 - That waves end on time, and that nothing is lost or dealt twice in a race, a crash or an outage.
 - That a buyer can't learn who the others are, or that they replied. Buyers' routes have no way to

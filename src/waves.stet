@@ -63,6 +63,15 @@ pub fn Showroom.deal_next_wave(edit self, id: Str, now: Moment) {
     }
   }
 
+  // Whoever has to wait for a first look is then ahead of each rival who got it.
+  claim if succeeds and not (old self).has_been_dealt(id) {
+    every a: Text {
+      every b: Text {
+        if @holds(a, id) and @awaits(b, id) and compete(@boutiques, a, b) { @is_ahead(b, a, now) }
+      }
+    }
+  }
+
   style = @style(id)
   var rotation = @rotation(id)
   rotation.end_wave()
@@ -194,8 +203,26 @@ fn Showroom.record_first_wave(edit self, waiting: [Candidate], holders: Set<Text
     }
   }
 
+  claim every own in waiting {
+    every other in waiting {
+      if holders.has(own.id) and not holders.has(other.id) and own.competes_with(other) {
+        @recent_waits(own.id, now) == 0 and @recent_waits(other.id, now) > 0
+      }
+    }
+  }
+
   left_waiting = waiting.filter(candidate => not holders.has(candidate.id))
-  for candidate in waiting {
+  for at, candidate in waiting {
+    invariant every done in waiting[..at] {
+      if not holders.has(done.id) { @recent_waits(done.id, now) > 0 }
+    }
+
+    invariant every done in waiting[..at] {
+      if holders.has(done.id) and left_waiting.any(other => done.competes_with(other)) {
+        @recent_waits(done.id, now) == 0
+      }
+    }
+
     standing = @standing(candidate.id)
     if holders.has(candidate.id) {
       rival_waited = left_waiting.any(other => candidate.competes_with(other))
