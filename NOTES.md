@@ -1,19 +1,7 @@
 # Notes
 
 ## Open questions about the spec
-- **What is a season?** Here it's a calendar half-year in UTC, from January or from July.
-- **Which rivals are "otherwise equal"?** Those with as many recent waits.
-  The rule then has no exception: a boutique waits for a rival with a
-  better claim, even while that rival is itself waiting for a third. That makes some waves smaller
-  than they could be.
-- **What are "agreed exclusives"?** Here they're standing agreements, each of which makes two named
-  boutiques rivals for every style. One gives neither of them priority. A *confirmed* exclusive is
-  for one style, and makes no new rivalry.
-- **What if two boutiques become rivals during a preview?** Here one of the two previews ends at once.
-- **Does a confirmed exclusive end a rival's current preview?** The spec only names later waves. Here
-  it does, since the style is no longer on offer to that rival. That buyer may guess why, but isn't told.
-- **Can a confirmed exclusive be taken back?** Here it can't. If two boutiques with exclusives on one
-  style become rivals later, both keep them, and neither has a preview.
+None.
 
 ## Rules that must always hold
 1. The shop across the street never has a preview of a style while I have it.
@@ -27,12 +15,21 @@
    waited for.
 
 ## Other rules
+- A season is a calendar half-year in UTC, from January or from July.
+- Rivals are "otherwise equal", or have "waited alike", if they have as many recent waits.
+- A boutique waits for a rival with a better claim, even while that rival is itself waiting for a
+  third. That makes some waves smaller than they could be.
 - A first look clears a boutique's waits only if one of its rivals had to wait for that style when it
   was posted. Any other leaves them as they were, to be forgotten 30 days after the last wait.
 - A first look that clears no waits still counts as one. So it can put a boutique behind a rival with
   as many recent waits (rule 3), but never behind one with fewer (rule 7).
-- When an edit makes rivals of two boutiques in a wave, the edited one leaves it. For an agreement,
-  that's the named rival. If just one has the exclusive, the other leaves.
+- An *agreed* exclusive is a standing agreement that makes two named boutiques rivals for every style,
+  and gives neither of them priority. A *confirmed* exclusive is for one style, and makes no new rivalry.
+- When an edit makes rivals of two boutiques in a wave, the edited one leaves it at once. For an
+  agreement, that's the named rival. If just one has the exclusive, the other leaves.
+- A confirmed exclusive also ends a rival's current preview. That buyer may guess why, but isn't told.
+- A confirmed exclusive can't be taken back. If two boutiques with exclusives on one style become
+  rivals later, both keep them, and neither has a preview.
 - A boutique that leaves a wave early waits for a later one. Its first look still counts.
 - A wave runs its full time, even if everyone has left it. After an outage, the next wave starts
   when the server is back, and also gets its full time.
