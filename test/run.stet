@@ -97,9 +97,23 @@ fn expect_conflict(sent: web.SendResult) {
   if sent.status() != some(409) { panic("a limit wasn't enforced") }
 }
 
+// With the boutiques in pairs, each one in a first wave looks for its rival among 500 who wait.
+fn deal_to_pairs(staff: web.Client) {
+  for number in 0..boutiques { put_boutique(staff, number, town: number / 2) }
+  for turn in 0..3 {
+    posted = post_style(staff)
+    if posted.holders != List.filled_by(boutiques / 2, town => code(town * 2 + turn % 2)) {
+      panic("rivals didn't take turns")
+    }
+
+    _ = staff.post("/showroom/styles/{posted.id}/withdraw", :json("\{}"))
+  }
+}
+
 fn main() {
   var server = start()
   staff = log_in("admin")
+  deal_to_pairs(staff)
   for number in 0..boutiques { put_boutique(staff, number, town: number) }
   for number in 0..10 { put_customers(staff, number) }
   (ann, bo) = (add_buyer(staff, 0), add_buyer(staff, 1))
