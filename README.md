@@ -113,7 +113,8 @@ The proofs trust the library's store and sign-in.
 - No route or background job leaves a boutique with fewer recent waits than it found, unless it gives
   that boutique the first look at a new style while a rival is left waiting for it.
 - Once a first wave is dealt, each boutique that's left waiting is ahead of every rival in that wave.
-  Those two standings stay in that order for 30 days, unless one of them records something more.
+- A standing that has just recorded a wait beats, for 30 days, one that has just recorded a first look
+  that a rival waited for.
 - Rivalry is mutual.
 - A saved conversation or message is only opened for staff, or for a buyer of the boutique that owns it.
 

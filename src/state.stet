@@ -65,10 +65,8 @@ pub State is saved_state.Stored {
     // No route or job can let a rival of a preview's holder have that preview, or an exclusive.
     if not tx.skips_proof {
       proved require if before.showroom.keeps_rivals_apart() { showroom.keeps_rivals_apart() }
-    }
 
-    // Nor can one take away a turn that a boutique has waited for.
-    if not tx.skips_proof {
+      // Nor can one take away a turn that a boutique has waited for.
       proved require showroom.keeps_turns(before.showroom, tx.now)
     }
   }
