@@ -1,37 +1,52 @@
 // These compare the showroom with a slow model, which is written from README.md's words and calls
 // none of the showroom's code. Its six shops stand on one street, in blocks 600 m apart.
 import time
-import ./boutique { Code }
+import ./boutique { Code, Price }
 import ./customers { CustomerKey }
 
 type Shop = Int where 0 <= it <= 5
 type Block = Int where 0 <= it <= 7
 type Person = Int where 0 <= it <= 11
 type Days = Int where 0 <= it <= 70
+type Reach = Int where 0 <= it <= 3
+type Line = coats | hats
+type Tier = Int where 0 <= it <= 2
+
+// A shop's profile. Its radius takes in `reach` blocks each way, and its prices go from `cheapest`
+// to `span` above that, or have no top.
+data Listing {
+  block: Block,
+  reach: Reach = 1,
+  lines: List<Line> = [:coats],
+  cheapest: Tier = 0,
+  span: Tier? = none,
+}
 
 type Step =
   | move(Shop, Block, carries_hats: Bool)
+  | relist(Shop, Listing)
   | upload(Shop, List<Person>)
   | agree(Shop, Shop, Bool)
-  | post(is_hat: Bool)
+  | post(Line, price: Tier)
   | end_wave(style: u8)
+  | withdraw(style: u8)
   | confirm(style: u8, Shop)
   | pass(Days)
 
 data ModelShop {
-  block: Int,
-  carries_hats: Bool = false,
+  listing: Listing,
   customers: Set<Int> = Set(),
   waits: List<Moment> = [],  // since the last first look that one of its rivals waited for
   first_looks: List<Moment> = [],
 }
 
 data ModelStyle {
-  is_hat: Bool,
+  line: Line,
+  price: Int,
   holders: List<Int> = [],
   served: List<Int> = [],
   exclusives: List<Int> = [],
-  is_over: Bool = false,
+  ends: Moment? = none,  // none once it's over
 }
 
 data Model {
@@ -44,8 +59,10 @@ data Model {
 fn Model.compete(self, a: Int, b: Int) -> Bool {
   (first, second) = (@shops[a], @shops[b])
   common = first.customers.intersection(second.customers).size
+  blocks_apart = (first.listing.block - second.listing.block).abs()
   a != b
-    and ((first.block - second.block).abs() <= 1
+    and (blocks_apart <= first.listing.reach
+      or blocks_apart <= second.listing.reach
       or (common > 0
         and (common * 5 >= first.customers.size or common * 5 >= second.customers.size))
       or @agreements.has((a, b))
@@ -68,8 +85,13 @@ fn Model.rank(self, shop: Int) -> (Int, Int) {
   (-recent, @shops[shop].first_looks.count(look => season_of(look) == season_of(@now)))
 }
 
+fn Listing.carries(self, line: Line, price: Int) -> Bool {
+  is_too_dear = @span is some(span) and price > @cheapest + span
+  @lines.has(line) and price >= @cheapest and not is_too_dear
+}
+
 fn Model.is_offered(self, style: Int, shop: Int) -> Bool {
-  (@shops[shop].carries_hats or not @styles[style].is_hat)
+  @shops[shop].listing.carries(@styles[style].line, @styles[style].price)
     and not @styles[style].exclusives.any(other => @compete(shop, other))
 }
 
@@ -99,7 +121,13 @@ fn Model.deal(edit self, style: Int, is_first: Bool) {
     }
   }
 
-  @styles[style] = ModelStyle { ..@styles[style], served, is_over: wave.is_empty(), holders: wave }
+  ends = if wave.is_empty() { none } else { some(@now + 48h) }
+  @styles[style] = ModelStyle { ..@styles[style], served, ends, holders: wave }
+}
+
+fn Model.withdraw(edit self, style: Int) {
+  served = @styles[style].served + @styles[style].holders
+  @styles[style] = ModelStyle { ..@styles[style], served, ends: none, holders: [] }
 }
 
 // Exclusives push their rivals out of every wave, and then the edited shop gives way.
@@ -112,16 +140,31 @@ fn Model.settle(edit self, edited: Int) {
   }
 }
 
-fn profile_of(block: Block, carries_hats: Bool) -> Profile {
-  categories: List<Code> = if carries_hats { ["coats", "hats"] } else { ["coats"] }
-  Profile { name: "Shop", latitude: F64(block) * 0.0054, longitude: 0.0, categories }
+fn Listing.profile(self) -> Profile {
+  Profile {
+    name: "Shop",
+    latitude: F64(@block) * 0.0054,
+    longitude: 0.0,
+    radius_m: @reach * 600 + 400,
+    categories: Line.all.filter(line => @lines.has(line)).map(line => Code(line.name)),
+    min_price: @cheapest,
+    max_price: @span.map(span => Price(@cheapest + span)),
+  }
+}
+
+fn Model.pick_style(self, pick: u8) -> Int? {
+  if @styles.is_empty() { none } else { Int(pick) % @styles.size }
 }
 
 fn take_step(edit showroom: Showroom, edit model: Model, step: Step) {
   match step {
     :move(shop, block, carries_hats) => {
-      showroom.set_profile("{shop}", profile_of(block, carries_hats))
-      model.shops[shop] = ModelShop { ..model.shops[shop], block, carries_hats }
+      lines: List<Line> = if carries_hats { [:coats, :hats] } else { [:coats] }
+      take_step(edit showroom, edit model, :relist(shop, Listing { block, lines }))
+    }
+    :relist(shop, listing) => {
+      showroom.set_profile("{shop}", listing.profile())
+      model.shops[shop].listing = listing
       model.settle(shop)
     }
     :upload(shop, people) => {
@@ -148,21 +191,32 @@ fn take_step(edit showroom: Showroom, edit model: Model, step: Step) {
 
       model.settle(rival)
     }
-    :post(is_hat) => {
-      if is_hat and not model.shops.any(shop => shop.carries_hats) { return }
-      style = Style { name: "Style", category: if is_hat { "hats" } else { "coats" }, price: 1 }
-      showroom.post_style("{model.styles.size}", style, model.now)
-      model.styles.push(ModelStyle { is_hat })
+    :post(line, price) => {
+      (id, style) =
+        ("{model.styles.size}", Style { name: "Style", category: Code(line.name), price })
+      if not model.shops.any(shop => shop.listing.carries(line, price)) {
+        var draft = copy showroom  // The store discards a change that fails.
+        expect draft.post_style(id, style, model.now) fails error.Error { status: 409, .. }
+        return
+      }
+
+      showroom.post_style(id, style, model.now)
+      model.styles.push(ModelStyle { line, price })
       model.deal(model.styles.size - 1, is_first: true)
     }
     :end_wave(pick) => {
-      style = Int(pick) % model.styles.size
-      if model.styles[style].is_over { return }
+      style = model.pick_style(pick) else return
+      if model.styles[style].ends is none { return }
       showroom.deal_next_wave("{style}", model.now)
       model.deal(style, is_first: false)
     }
+    :withdraw(pick) => {
+      style = model.pick_style(pick) else return
+      showroom.withdraw_style("{style}")
+      model.withdraw(style)
+    }
     :confirm(pick, shop) => {
-      style = Int(pick) % model.styles.size
+      style = model.pick_style(pick) else return
       exclusives = copy model.styles[style].exclusives
       if not exclusives.has(shop) and exclusives.any(other => model.compete(shop, other)) {
         expect showroom.confirm_exclusive("{style}", "{shop}") fails error.Error { status: 409, .. }
@@ -181,33 +235,44 @@ fn expect_same(showroom: Showroom, model: Model) {
   for shop in 0..6 {
     priority = showroom.standing("{shop}").priority(model.now)
     expect (-priority.recent_waits, Int(priority.first_looks)) == model.rank(shop)
-    for style, expected in model.styles {
-      expect showroom.rotation("{style}").holders.has("{shop}") == expected.holders.has(shop)
+    expect showroom.rivals_of("{shop}")
+      == Set.of([0, 1, 2, 3, 4, 5].filter(other => model.compete(shop, other)).map(id => "{id}"))
+  }
+
+  for style, expected in model.styles {
+    rotation = showroom.rotation("{style}")
+    expect rotation.ends == expected.ends
+    is_running = expected.ends is some(ends) and model.now < ends
+    for shop in 0..6 {
+      holds = expected.holders.has(shop)
+      expect rotation.holders.has("{shop}") == holds
+      expect showroom.is_previewing("{shop}", "{style}", model.now) == (holds and is_running)
+      expect rotation.served.has("{shop}") == expected.served.has(shop)
       expect showroom.has_exclusive("{shop}", "{style}") == expected.exclusives.has(shop)
     }
   }
 }
 
-fn open_street(blocks: [Block; 6]) -> (Showroom, Model) {
+fn open_street(listings: [Listing]) -> (Showroom, Model) {
   var showroom = Showroom.new(), model = Model { now: Moment.from_seconds(1_800_000_000) }
-  for shop, block in blocks {
-    showroom.set_profile("{shop}", profile_of(block, carries_hats: false))
-    model.shops.push(ModelShop { block })
+  for shop, listing in listings {
+    showroom.set_profile("{shop}", listing.profile())
+    model.shops.push(ModelShop { listing })
   }
 
   (showroom, model)
 }
 
-test "the showroom deals as the model does" (blocks: [Block; 6], steps: List<Step>) {
-  var (showroom, model) = open_street(blocks)
-  for step in [Step.post(is_hat: false)] + steps + [Step.post(is_hat: false)] {
+fn expect_same_history(listings: [Listing], steps: List<Step>) {
+  var (showroom, model) = open_street(listings)
+  for step in [Step.post(:coats, price: 1)] + steps + [Step.post(:coats, price: 1)] {
     take_step(edit showroom, edit model, step)
     expect_same(showroom, model)
   }
 
   // Whatever came before, seven more waves take a style to everyone who may have it.
   for style in 0..model.styles.size {
-    if model.styles[style].is_over { continue }
+    if model.styles[style].ends is none { continue }
     for _ in 0..7 { showroom.deal_next_wave("{style}", model.now) }
     rotation = showroom.rotation("{style}")
     expect rotation.ends is none
@@ -217,10 +282,22 @@ test "the showroom deals as the model does" (blocks: [Block; 6], steps: List<Ste
   }
 }
 
+// Shops that carry the same coats are the ones that most often have to wait for each other.
+test "the showroom deals as the model does" (blocks: [Block; 6], steps: List<Step>) {
+  expect_same_history(blocks.map(block => Listing { block }), steps)
+}
+
+test "the showroom deals as the model does to shops of any radius and range" (
+  listings: [Listing; 6],
+  steps: List<Step>,
+) {
+  expect_same_history(listings, steps)
+}
+
 test "however the shops stand, none has to wait for six styles in a row" (blocks: [Block; 6]) {
-  var (showroom, model) = open_street(blocks)
+  var (showroom, model) = open_street(blocks.map(block => Listing { block }))
   for round in 0..24 {
-    take_step(edit showroom, edit model, :post(is_hat: false))
+    take_step(edit showroom, edit model, :post(:coats, price: 1))
     for _ in 0..6 { take_step(edit showroom, edit model, :end_wave(u8(round))) }
     model.now += 24h
     if round < 5 { continue }
@@ -230,8 +307,6 @@ test "however the shops stand, none has to wait for six styles in a row" (blocks
   }
 }
 
-type Line = coats | hats
-type Tier = Int where 0 <= it <= 2
 data Range { lines: List<Line>, from: Tier, to: Tier }
 
 // This says what the rotation is for, and knows nothing of waits or how they're counted.
@@ -242,8 +317,7 @@ test "two rivals alternate on the styles that suit both, whatever else each carr
   var showroom = Showroom.new(), profiles = List<Profile>()
   for shop, range in ranges {
     profiles.push(Profile {
-      ..profile_of(0, carries_hats: false),
-      categories: Line.all.filter(line => range.lines.has(line)).map(line => Code(line.name)),
+      ..Listing { block: 0, lines: range.lines }.profile(),
       min_price: min(range.from, range.to),
       max_price: max(range.from, range.to),
     })
