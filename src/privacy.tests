@@ -3,7 +3,7 @@
 import json
 import server/access_test { Customer }
 import server/request_search
-import server/scenarios { anonymous, checkpoint, wait }
+import server/scenarios { Reply, TestClient, anonymous, checkpoint, wait }
 import server/two_worlds
 import ./main
 import ./scenes {
@@ -84,6 +84,130 @@ test "a buyer can't tell who their rival is" with scenarios {
     expect feed_of(zed).is_empty()
     wait(61m)
     expect say(zed, coat, "Six").status() == 201
+  })
+}
+
+fn answer(staff: TestClient, boutique: Str, style: Str, text: Str) -> Reply {
+  message = json.object().put("text", text).finish()
+  staff.post("/showroom/conversations/{boutique}/{style}/messages", message)
+}
+
+test "nobody else can tell that staff answered Ann" with scenarios {
+  set_time_limit(5m)
+  two_worlds.run(with_server, worlds => {
+    staff = log_in("admin")
+    (ann, bo) = (open_boutique(staff, "ann", 0), open_boutique(staff, "bo", 20))
+    cy = open_boutique(staff, "cy", 9000)
+    coat = post_coat(staff)
+    for buyer in [ann, cy] { expect say(buyer, coat, "In green?").status() == 201 }
+    _ = worlds.secretly(
+      owner: ann,
+      outsiders: [bo, cy, anonymous()],
+      () => answer(staff, "ann", coat, "For you, yes"),
+    )
+
+    expect answer(staff, "cy", coat, "Only in gray").status() == 201
+    wait(61m)
+    expect say(bo, coat, "Six").status() == 201
+  })
+}
+
+// Follows a list to its end, one item at a time, and returns how many pages it has.
+fn count_pages(buyer: TestClient, path: Str) -> Int {
+  var page = buyer.get("{path}?limit=1"), pages = 1
+  while page.json_at("next") != "null" {
+    page = buyer.get("{path}?limit=1&from={page.text_at("next")}")
+    pages += 1
+  }
+
+  pages
+}
+
+test "no page or cursor of Bo's tells of the conversations beside his" with scenarios {
+  set_time_limit(5m)
+  two_worlds.run(with_server, worlds => {
+    // Their rows sort just before and just after Bo's, and one id begins with his.
+    staff = log_in("admin")
+    (ann, bo) = (open_boutique(staff, "ann", 0), open_boutique(staff, "bo", 9000))
+    bo2 = open_boutique(staff, "bo2", 18_000)
+    coats = [post_coat(staff), post_coat(staff), post_coat(staff)]
+    for coat in coats[..2] {
+      for buyer in [ann, bo, ann, bo] { expect say(buyer, coat, "In green?").status() == 201 }
+    }
+
+    messages = "/conversations/{coats[0]}/messages"
+    anns_cursors = ["/conversations", messages].map(path => {
+      "{path}?limit=1&from={ann.get("{path}?limit=1").text_at("next")}"
+    })
+
+    _ = worlds.secretly(owner: ann, outsiders: [bo, anonymous()], () => {
+      for coat in coats { expect say(bo2, coat, "Nine").status() == 201 }
+      expect say(ann, coats[0], "Twelve").status() == 201
+      say(ann, coats[2], "Twelve")
+    })
+
+    expect say(bo, coats[2], "Six").status() == 201
+    expect count_pages(bo, "/conversations") == 3 and count_pages(bo, messages) == 2
+    for path in anns_cursors { _ = bo.get(path) }
+  })
+}
+
+test "a rival's exclusive looks just like a withdrawal" with scenarios {
+  set_time_limit(5m)
+  two_worlds.run(with_server, worlds => {
+    // Ann has had the coat, Bo has it now and has replied, and Cy is still waiting.
+    staff = log_in("admin")
+    (ann, bo) = (open_boutique(staff, "ann", 0), open_boutique(staff, "bo", 20))
+    cy = open_boutique(staff, "cy", 40)
+    coat = post_coat(staff)
+    expect say(ann, coat, "Ours, please").status() == 201
+    wait(61m)
+    expect say(bo, coat, "No, ours").status() == 201
+    _ = worlds.secretly_either(
+      owner: ann,
+      outsiders: [bo, cy, anonymous()],
+      () => confirm(staff, "ann", coat),
+      () => staff.post("/showroom/styles/{coat}/withdraw", ""),
+    )
+
+    expect feed_of(bo).is_empty()
+    wait(61m)
+    expect feed_of(cy).is_empty()
+  })
+}
+
+test "an exclusive doesn't show to a rival who has had the style, or to a shop far away"
+    with scenarios {
+  set_time_limit(5m)
+  two_worlds.run(with_server, worlds => {
+    staff = log_in("admin")
+    (ann, bo) = (open_boutique(staff, "ann", 0), open_boutique(staff, "bo", 20))
+    coat = post_coat(staff)
+    expect say(ann, coat, "Ours, please").status() == 201
+    cy = open_boutique(staff, "cy", 9000)
+    wait(61m)
+    for buyer in [bo, cy] { expect say(buyer, coat, "No, ours").status() == 201 }
+    _ = worlds.secretly(
+      owner: bo,
+      outsiders: [ann, cy, anonymous()],
+      () => confirm(staff, "bo", coat),
+    )
+
+    expect feed_of(cy) == [coat]
+  })
+}
+
+test "no account or style that's added later counts Ann's reply in its id" with scenarios {
+  set_time_limit(5m)
+  two_worlds.run(with_server, worlds => {
+    staff = log_in("admin")
+    (ann, bo) = (open_boutique(staff, "ann", 0), open_boutique(staff, "bo", 9000))
+    coat = post_coat(staff)
+    _ = worlds.secretly(owner: ann, outsiders: [bo, anonymous()], () => say(ann, coat, "Twelve"))
+
+    // Cy joins and logs in as `anonymous()`, so those replies are compared too.
+    _ = open_boutique(staff, "cy", 18_000)
+    expect say(bo, post_coat(staff), "Six").status() == 201
   })
 }
 
