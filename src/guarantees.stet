@@ -90,6 +90,31 @@ pub spec fn Showroom.keeps_turns(self, before: Showroom, now: Moment) -> Bool {
   }
 }
 
+pub spec fn Showroom.is_exclusive_to(self, boutique: Str, style: Str) -> Bool {
+  @rotations.row(style) is some(rotation) and rotation.exclusives.has(boutique)
+}
+
+// Every exclusive that had been confirmed in `before` still is.
+pub spec fn Showroom.keeps_exclusives(self, before: Showroom) -> Bool {
+  every style: Text {
+    every boutique: Text {
+      if before.is_exclusive_to(boutique, style) { @is_exclusive_to(boutique, style) }
+    }
+  }
+}
+
+// The rotation is as it `was`, except that some boutiques may have left its wave.
+spec fn has_only_shrunk(rotation: Rotation?, was: Rotation?) -> Bool {
+  match (rotation, was) {
+    (some(a), some(b)) => a.wave == b.wave
+      and a.ends == b.ends
+      and identical(a.served, b.served)
+      and identical(a.exclusives, b.exclusives)
+      and every boutique in a.holders { b.holders.has(boutique) }
+    else => rotation is none and was is none
+  }
+}
+
 // `State.rules` proves that every change keeps this true.
 pub spec fn Showroom.keeps_rivals_apart(self) -> Bool {
   every style: Text {

@@ -77,6 +77,9 @@ pub fn Showroom.set_agreement(edit self, holder: Str, rival: Str, is_agreed: Boo
 // Every edit to a boutique comes here, since any may give it a new rival in a wave that's running.
 fn Showroom.save_boutique(edit self, id: Str, take boutique: Boutique) {
   claim if succeeds and (old self).keeps_rivals_apart() { @keeps_rivals_apart() }
+  claim every style: Text {
+    has_only_shrunk(@rotations.row(style), (old @rotations).row(style))
+  }
 
   spec was_apart = @keeps_rivals_apart()
   @boutiques.put(id, boutique)
@@ -107,7 +110,7 @@ fn Showroom.save_boutique(edit self, id: Str, take boutique: Boutique) {
 fn Showroom.separate(edit self, style: Str, id: Str, rivals: Set<Text>) {
   proved require every other: Text { rivals.has(other) == compete(@boutiques, id, other) }
   claim identical(@boutiques, old @boutiques) and @rotations.differs_only_at(old @rotations, style)
-  claim (@rotations.row(style) is none) == ((old @rotations).row(style) is none)
+  claim has_only_shrunk(@rotations.row(style), (old @rotations).row(style))
   claim if (old @rotations).row(style) is some(was) and is_peaceful_without(@boutiques, was, id) {
     @rotations.row(style) is some(rotation) and is_peaceful(@boutiques, rotation)
   }

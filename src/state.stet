@@ -68,6 +68,9 @@ pub State is saved_state.Stored {
 
       // Nor can one take away a turn that a boutique has waited for.
       proved require showroom.keeps_turns(before.showroom, tx.now)
+
+      // A confirmed exclusive stays confirmed.
+      proved require showroom.keeps_exclusives(before.showroom)
     }
   }
 }

@@ -95,6 +95,15 @@ pub fn Showroom.withdraw_style(edit self, id: Str) {
 // Keeps the style from the boutique's rivals, starting now.
 pub fn Showroom.confirm_exclusive(edit self, style: Str, boutique: Str) {
   claim if succeeds and (old self).keeps_rivals_apart() { @keeps_rivals_apart() }
+  claim @keeps_exclusives(old self)
+  claim if succeeds { @is_exclusive_to(boutique, style) }
+
+  // It's only refused for a rival's exclusive.
+  claim if @rotations.row(style) is not none and @boutiques.row(boutique) is not none and fails {
+    any rival: Text {
+      @is_exclusive_to(rival, style) and compete(@boutiques, boutique, rival)
+    }
+  }
 
   var rotation = @rotation(style)
   if rotation.exclusives.has(boutique) { return }
