@@ -79,6 +79,23 @@ test "whatever fails as a wave ends, the next is dealt once" with scenarios {
   })
 }
 
+test "a style that's withdrawn just as its wave ends isn't dealt again" with scenarios {
+  with_server(() => {
+    staff = log_in("admin")
+    buyers = ["ann", "bo", "cy"].map(id => open_boutique(staff, id, 0))
+    coat = post_coat(staff)
+    (_, withdrawal) = simulate(only: [], () => {
+      tasks.all(() => move_clock(1h), () => staff.post("/showroom/styles/{coat}/withdraw", ""))
+    })
+
+    expect withdrawal.status() == 204
+    for _ in 0..3 {
+      expect buyers.all(buyer => feed_of(buyer).is_empty())
+      wait(40m)
+    }
+  })
+}
+
 test "a long outage skips nobody's wave, and loses no reply" with scenarios {
   with_server(() => {
     staff = log_in("admin")

@@ -103,6 +103,22 @@ pub spec fn Showroom.keeps_exclusives(self, before: Showroom) -> Bool {
   }
 }
 
+// The style has been withdrawn, or its last wave has ended.
+pub spec fn Showroom.is_over(self, style: Str) -> Bool {
+  @rotations.row(style) is some(rotation) and rotation.ends is none
+}
+
+// No style that was over in `before` is running again, or has a new holder.
+pub spec fn Showroom.revives_no_style(self, before: Showroom) -> Bool {
+  every style: Text {
+    if before.is_over(style) {
+      @is_over(style) and every boutique: Text {
+        if @holds(boutique, style) { before.holds(boutique, style) }
+      }
+    }
+  }
+}
+
 // The rotation is as it `was`, except that some boutiques may have left its wave.
 spec fn has_only_shrunk(rotation: Rotation?, was: Rotation?) -> Bool {
   match (rotation, was) {

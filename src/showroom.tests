@@ -206,9 +206,8 @@ fn take_step(edit showroom: Showroom, edit model: Model, step: Step) {
     }
     :end_wave(pick) => {
       style = model.pick_style(pick) else return
-      if model.styles[style].ends is none { return }
-      showroom.deal_next_wave("{style}", model.now)
-      model.deal(style, is_first: false)
+      showroom.advance("{style}", model.now)
+      if model.styles[style].ends is not none { model.deal(style, is_first: false) }
     }
     :withdraw(pick) => {
       style = model.pick_style(pick) else return
@@ -273,7 +272,7 @@ fn expect_same_history(listings: [Listing], steps: List<Step>) {
   // Whatever came before, seven more waves take a style to everyone who may have it.
   for style in 0..model.styles.size {
     if model.styles[style].ends is none { continue }
-    for _ in 0..7 { showroom.deal_next_wave("{style}", model.now) }
+    for _ in 0..7 { showroom.advance("{style}", model.now) }
     rotation = showroom.rotation("{style}")
     expect rotation.ends is none
     for shop in 0..6 {

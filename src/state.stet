@@ -30,7 +30,7 @@ pub fn keep_dealing() {
   jobs.when_due(
     database,
     state => state.showroom.rotations.times(it => it.ends),
-    (state, tx, style) => state.showroom.deal_next_wave(style, tx.now),
+    (state, tx, style) => state.showroom.advance(style, tx.now),
   )
 }
 
@@ -69,8 +69,9 @@ pub State is saved_state.Stored {
       // Nor can one take away a turn that a boutique has waited for.
       proved require showroom.keeps_turns(before.showroom, tx.now)
 
-      // A confirmed exclusive stays confirmed.
+      // A confirmed exclusive stays confirmed, and a withdrawn style stays withdrawn.
       proved require showroom.keeps_exclusives(before.showroom)
+      proved require showroom.revives_no_style(before.showroom)
     }
   }
 }

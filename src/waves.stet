@@ -31,9 +31,14 @@ pub fn Showroom.post_style(edit self, id: Str, style: Style, now: Moment) {
   }
 }
 
+// Moves a style on to its next wave, unless it's over.
+pub fn Showroom.advance(edit self, id: Str, now: Moment) {
+  if @rotation(id).ends is not none { @deal_next_wave(id, now) }
+}
+
 // Ends the style's wave, and starts another if anyone is still waiting. A wave that starts late,
 // as after an outage, still gets its full time.
-pub fn Showroom.deal_next_wave(edit self, id: Str, now: Moment) {
+fn Showroom.deal_next_wave(edit self, id: Str, now: Moment) {
   claim if succeeds and (old self).keeps_rivals_apart() { @keeps_rivals_apart() }
 
   // The style goes only to those who were waiting for it, and to none ahead of their turn.
@@ -87,6 +92,11 @@ pub fn Showroom.deal_next_wave(edit self, id: Str, now: Moment) {
 
 // Ends the style's wave, and deals no more.
 pub fn Showroom.withdraw_style(edit self, id: Str) {
+  claim succeeds == ((old @rotations).row(id) is not none)
+  claim if succeeds {
+    @is_over(id) and every boutique: Text { not @holds(boutique, id) }
+  }
+
   var rotation = @rotation(id)
   rotation.end_wave()
   @rotations.put(id, rotation)
