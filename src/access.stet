@@ -47,6 +47,11 @@ pub fn State.check_invitation(self, tx: Tx, account: Str) {
 pub check Buyer { boutique: Text }
 
 pub fn State.buyer(self, caller: SignedIn<Text>) -> Buyer {
+  claim succeeds == (@buyers.row(caller.id) is not none)
+  claim if succeeds {
+    @buyers.row(caller.id) is some(account) and result.boutique == account.boutique
+  }
+
   account = @buyers.get(caller.id) else fail error.forbidden("only a buyer can do that")
   Buyer { boutique: account.boutique }
 }
@@ -57,19 +62,38 @@ pub Preview is Json
 
 // The styles that the buyer may see now, from the one that ends last.
 pub fn State.feed(self, buyer: Buyer, now: Moment) -> List<Preview> {
+  claim if @showroom.has_every_style() { succeeds }
+
+  // It has only the previews that the boutique holds and that haven't ended, as they were posted.
   claim if succeeds {
-    every preview in result { @showroom.holds(buyer.boutique, preview.id) }
+    every preview in result { @is_preview_of(buyer.boutique, preview, now) }
   }
 
-  var feed = List<Preview>()
-  for row in @showroom.rotations.all_by(it => it.ends.index).reversed() {
-    id = row.key()
-    if row.value().preview_end(buyer.boutique, now) is some(until) {
-      feed.push(Preview { id, style: @showroom.style(id), until })
+  // It has all of them, once each.
+  claim if succeeds {
+    every id: Text {
+      if @showroom.preview_until(buyer.boutique, id, now) is not none {
+        any preview in result { preview.id == id }
+      }
     }
   }
 
+  claim if succeeds { result.strictly_sorted((a, b) => is_listed_before(a, b)) }
+
+  var feed = @showroom.previews(buyer.boutique, now)
+    .map((id, until) => { Preview { id, style: @showroom.style(id), until } })
+
+  feed.sort_with((a, b) => is_listed_before(a, b))
   feed
+}
+
+spec fn State.is_preview_of(self, boutique: Str, preview: Preview, now: Moment) -> Bool {
+  @showroom.preview_until(boutique, preview.id, now) == some(preview.until)
+    and identical(@showroom.styles.row(preview.id), some(preview.style))
+}
+
+fn is_listed_before(a: Preview, b: Preview) -> Bool {
+  a.until > b.until or (a.until == b.until and a.id > b.id)
 }
 
 // ## Conversations

@@ -52,6 +52,17 @@ pub spec fn Showroom.holds(self, boutique: Str, style: Str) -> Bool {
   @rotations.row(style) is some(rotation) and rotation.holders.has(boutique)
 }
 
+// When the boutique's preview of the style ends, or none if it has none now. It's written apart
+// from `Rotation.preview_end`, so that a slip there can't hide.
+pub spec fn Showroom.preview_until(self, boutique: Str, style: Str, now: Moment) -> Moment? {
+  rotation = try @rotations.row(style)
+  if rotation.holders.has(boutique) and rotation.ends is some(ends) and ends > now {
+    ends
+  } else {
+    none
+  }
+}
+
 // The candidate is a true copy of what's stored.
 spec fn Showroom.describes(self, candidate: Candidate, now: Moment) -> Bool {
   @boutiques.row(candidate.id) is some(boutique)
@@ -131,6 +142,13 @@ spec fn has_only_shrunk(rotation: Rotation?, was: Rotation?) -> Bool {
   }
 }
 
+// Every style that's been dealt can be shown. `State.rules` keeps this true.
+pub spec fn Showroom.has_every_style(self) -> Bool {
+  every style: Text {
+    if @rotations.row(style) is not none { @styles.row(style) is not none }
+  }
+}
+
 // `State.rules` proves that every change keeps this true.
 pub spec fn Showroom.keeps_rivals_apart(self) -> Bool {
   every style: Text {
@@ -138,4 +156,6 @@ pub spec fn Showroom.keeps_rivals_apart(self) -> Bool {
   }
 }
 
-pub proof fn new_showroom_keeps_rivals_apart() { claim Showroom.new().keeps_rivals_apart() }
+pub proof fn new_showroom_is_valid() {
+  claim Showroom.new().has_every_style() and Showroom.new().keeps_rivals_apart()
+}

@@ -1,4 +1,5 @@
 // These tests run the real server on a simulated network, disk and clock.
+import json
 import server/scenarios {
   TestClient, anonymous, becomes_true, count_writes_containing, set_disk_fault, stored_rows, wait,
 }
@@ -210,6 +211,19 @@ test "a buyer's feed has a style during their wave only" with scenarios {
 
     wait(61m)
     expect feed_of(ann).is_empty() and feed_of(bo) == [coat]
+  })
+}
+
+test "a feed begins with the preview that ends last" with scenarios {
+  with_server(() => {
+    staff = log_in("admin")
+    ann = open_boutique(staff, "ann", 0)
+    coats = [2, 3, 1].map(hours => {
+      coat = json.object().put("name", "Coat").put("category", "coats").put("price", 1)
+      staff.post("/showroom/styles", coat.put("preview_hours", hours).finish()).text_at("id")
+    })
+
+    expect feed_of(ann) == [coats[1], coats[0], coats[2]]
   })
 }
 

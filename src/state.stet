@@ -72,6 +72,9 @@ pub State is saved_state.Stored {
       // A confirmed exclusive stays confirmed, and a withdrawn style stays withdrawn.
       proved require showroom.keeps_exclusives(before.showroom)
       proved require showroom.revives_no_style(before.showroom)
+
+      // A feed never fails for want of a style.
+      proved require if before.showroom.has_every_style() { showroom.has_every_style() }
     }
   }
 }

@@ -11,7 +11,27 @@ pub fn Showroom.rotation(self, id: Str) -> Rotation { error.found(@rotations.get
 pub fn Showroom.standing(self, id: Str) -> Standing { @standings.get(id) else Standing {} }
 
 pub fn Showroom.is_previewing(self, boutique: Str, style: Str, now: Moment) -> Bool {
+  claim result == (@preview_until(boutique, style, now) is not none)
+
   @rotations.get(style) is some(rotation) and rotation.preview_end(boutique, now) is not none
+}
+
+// The styles that the boutique is previewing, and when each preview ends.
+pub fn Showroom.previews(self, boutique: Str, now: Moment) -> Map<Text, Moment> {
+  claim every style: Text { result.get(style) == @preview_until(boutique, style, now) }
+
+  var previews = Map<Text, Moment>()
+  for row in @rotations.all_by(it => it.ends.index) {
+    invariant every style: Text {
+      if previews.has(style) or _rest.rows_left().get(style) is none {
+        previews.get(style) == @preview_until(boutique, style, now)
+      }
+    }
+
+    if row.value().preview_end(boutique, now) is some(until) { previews[row.key()] = until }
+  }
+
+  previews
 }
 
 pub fn Showroom.has_exclusive(self, boutique: Str, style: Str) -> Bool {
