@@ -70,6 +70,12 @@ spec fn Showroom.describes(self, candidate: Candidate, now: Moment) -> Bool {
     and candidate.priority == @standing(candidate.id).priority(now)
 }
 
+spec fn have_distinct_ids(candidates: [Candidate]) -> Bool {
+  every j in 0..candidates.size {
+    every i in 0..j { candidates[i].id != candidates[j].id }
+  }
+}
+
 spec fn Showroom.is_ahead(self, a: Str, b: Str, now: Moment) -> Bool {
   dealing.goes_before(@standing(a).priority(now), @standing(b).priority(now))
 }
@@ -99,6 +105,77 @@ pub spec fn Showroom.keeps_turns(self, before: Showroom, now: Moment) -> Bool {
       }
     }
   }
+}
+
+// The standing is the one that `was`, after a first wave at `now` that the boutique was in.
+spec fn adds_first_look(
+  standing: Standing,
+  was: Standing,
+  now: Moment,
+  rival_waited: Bool,
+) -> Bool {
+  standing.first_looks == was.priority(now).first_looks + 1
+    and standing.last_first_look == now
+    and standing.waits == (if rival_waited { 0 } else { was.waits })
+    and standing.last_wait == was.last_wait
+}
+
+// The same, for a first wave that it had to wait for.
+spec fn adds_wait(standing: Standing, was: Standing, now: Moment) -> Bool {
+  standing.waits == was.priority(now).recent_waits + 1
+    and standing.last_wait == now
+    and standing.first_looks == was.first_looks
+    and standing.last_first_look == was.last_first_look
+}
+
+// The candidate's standing has the first wave in which `holders` were chosen from `waiting`.
+spec fn is_counted(
+  own: Candidate,
+  standing: Standing,
+  was: Standing,
+  waiting: [Candidate],
+  holders: Set<Text>,
+  now: Moment,
+) -> Bool {
+  if not holders.has(own.id) { return adds_wait(standing, was, now) }
+  rival_waited = any other in waiting { not holders.has(other.id) and own.competes_with(other) }
+  adds_first_look(standing, was, now, rival_waited)
+}
+
+// The standings are those of `before`, with just the style's first wave added.
+spec fn Showroom.counts_first_wave(self, before: Showroom, style: Str, now: Moment) -> Bool {
+  every boutique: Text {
+    (standing, was) = (@standing(boutique), before.standing(boutique))
+    if @holds(boutique, style) {
+      adds_first_look(standing, was, now, @keeps_rival_waiting(boutique, style))
+    } else if @awaits(boutique, style) {
+      adds_wait(standing, was, now)
+    } else {
+      standing == was
+    }
+  }
+}
+
+spec fn Showroom.is_newly_dealt(self, before: Showroom, style: Str) -> Bool {
+  @has_been_dealt(style) and not before.has_been_dealt(style)
+}
+
+// A style has only one first wave, which is counted once, and nothing else alters a standing.
+// `State.rules` proves this of every change. One that posted two styles would need a wider rule.
+pub spec fn Showroom.counts_truly(self, before: Showroom, now: Moment) -> Bool {
+  (every style: Text {
+    if before.has_been_dealt(style) { @has_been_dealt(style) }
+  })
+    and (every style: Text {
+      if @is_newly_dealt(before, style) { @counts_first_wave(before, style, now) }
+    })
+    and (every a: Text {
+      every b: Text {
+        if @is_newly_dealt(before, a) and @is_newly_dealt(before, b) { a == b }
+      }
+    })
+    and (identical(@standings, before.standings)
+      or any style: Text { @is_newly_dealt(before, style) })
 }
 
 pub spec fn Showroom.is_exclusive_to(self, boutique: Str, style: Str) -> Bool {

@@ -18,6 +18,8 @@ pub data Priority { recent_waits: Size, first_looks: Size }
 
 pub fn Standing.priority(self, now: Moment) -> Priority {
   claim result.recent_waits == if now - @last_wait < 720h { @waits } else { 0 }
+  claim result.first_looks
+    == if season_of(@last_first_look) == season_of(now) { @first_looks } else { 0 }
 
   Priority {
     recent_waits: if now - @last_wait < memory { @waits } else { 0 },
@@ -32,7 +34,7 @@ pub fn Priority.beats(self, other: Priority) -> Bool {
 
 pub fn Standing.after_wait(self, now: Moment) -> Standing {
   claim result.waits == @priority(now).recent_waits + 1 and result.last_wait == now
-  claim result.priority(now).first_looks == @priority(now).first_looks
+  claim result.first_looks == @first_looks and result.last_first_look == @last_first_look
 
   Standing { ..self, waits: @priority(now).recent_waits + 1, last_wait: now }
 }
@@ -59,6 +61,11 @@ pub proof fn waiting_pays(waited: Standing, looked: Standing, now: Moment, later
       and looked.after_first_look(now, rival_waited: true) returns b {
     a.priority(later).beats(b.priority(later))
   }
+}
+
+// Numbers the half-years. It's written apart from `are_same_season`, so that a slip can't hide.
+spec fn season_of(moment: Moment) -> Int {
+  time.date(moment).year * 2 + if time.date(moment).month >= 7 { 1 } else { 0 }
 }
 
 fn are_same_season(a: Moment, b: Moment) -> Bool {

@@ -69,6 +69,9 @@ pub State is saved_state.Stored {
       // Nor can one take away a turn that a boutique has waited for.
       proved require showroom.keeps_turns(before.showroom, tx.now)
 
+      // Each first look and each wait is counted once, and nothing else alters a standing.
+      proved require showroom.counts_truly(before.showroom, tx.now)
+
       // A confirmed exclusive stays confirmed, and a withdrawn style stays withdrawn.
       proved require showroom.keeps_exclusives(before.showroom)
       proved require showroom.revives_no_style(before.showroom)

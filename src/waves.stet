@@ -88,6 +88,15 @@ fn Showroom.deal_next_wave(edit self, id: Str, now: Moment) {
     }
   }
 
+  // A first wave is counted once, and a later one isn't.
+  claim if succeeds {
+    if @is_newly_dealt(old self, id) {
+      @counts_first_wave(old self, id, now)
+    } else {
+      identical(@standings, old @standings)
+    }
+  }
+
   // Whoever has to wait for a first look is then ahead of each rival who got it.
   claim if succeeds and not (old self).has_been_dealt(id) {
     every a: Text {
@@ -150,6 +159,7 @@ pub fn Showroom.confirm_exclusive(edit self, style: Str, boutique: Str) {
 
 fn Showroom.waiting_for(self, style: Style, rotation: Rotation, now: Moment) -> List<Candidate> {
   proved require rotation.holders.is_empty()
+  claim have_distinct_ids(result)
   claim every candidate in result {
     @describes(candidate, now) and is_waiting(@boutiques, style, rotation, candidate.id)
   }
@@ -170,6 +180,7 @@ fn Showroom.waiting_for(self, style: Style, rotation: Rotation, now: Moment) -> 
 }
 
 fn Showroom.candidates(self, now: Moment) -> List<Candidate> {
+  claim have_distinct_ids(result)
   claim every candidate in result { @describes(candidate, now) }
   claim every id: Text {
     if @boutiques.row(id) is not none {
@@ -232,34 +243,24 @@ fn Showroom.choose(self, waiting: [Candidate], now: Moment) -> Set<Text> {
 // A first look is a place in a style's first wave. Only that wave changes standings: if each later
 // one counted as another wait, whoever came last could get two first looks to a rival's none.
 fn Showroom.record_first_wave(edit self, waiting: [Candidate], holders: Set<Text>, now: Moment) {
+  proved require have_distinct_ids(waiting)
   claim identical(self, Showroom { ..old self, standings: @standings })
-  claim every id: Text {
-    if @recent_waits(id, now) < (old self).recent_waits(id, now) {
-      holders.has(id) and any own in waiting {
-        own.id == id
-          and any other in waiting { not holders.has(other.id) and own.competes_with(other) }
-      }
-    }
+  claim every own in waiting {
+    is_counted(own, @standing(own.id), (old self).standing(own.id), waiting, holders, now)
   }
 
-  claim every own in waiting {
-    every other in waiting {
-      if holders.has(own.id) and not holders.has(other.id) and own.competes_with(other) {
-        @recent_waits(own.id, now) == 0 and @recent_waits(other.id, now) > 0
-      }
-    }
+  claim every id: Text {
+    @standing(id) == (old self).standing(id) or any own in waiting { own.id == id }
   }
 
   left_waiting = waiting.filter(candidate => not holders.has(candidate.id))
   for at, candidate in waiting {
-    invariant every done in waiting[..at] {
-      if not holders.has(done.id) { @recent_waits(done.id, now) > 0 }
+    invariant every own in waiting[..at] {
+      is_counted(own, @standing(own.id), (old self).standing(own.id), waiting, holders, now)
     }
 
-    invariant every done in waiting[..at] {
-      if holders.has(done.id) and left_waiting.any(other => done.competes_with(other)) {
-        @recent_waits(done.id, now) == 0
-      }
+    invariant every id: Text {
+      @standing(id) == (old self).standing(id) or any own in waiting[..at] { own.id == id }
     }
 
     standing = @standing(candidate.id)
