@@ -178,6 +178,62 @@ pub spec fn Showroom.counts_truly(self, before: Showroom, now: Moment) -> Bool {
       or any style: Text { @is_newly_dealt(before, style) })
 }
 
+spec fn Showroom.has_served(self, boutique: Str, style: Str) -> Bool {
+  @rotations.row(style) is some(rotation) and rotation.served.has(boutique)
+}
+
+// The boutique may start a preview of the style at `now`, and has been given just the style's
+// hours.
+spec fn Showroom.starts_fairly(
+  self,
+  before: Showroom,
+  boutique: Str,
+  id: Str,
+  now: Moment,
+) -> Bool {
+  @styles.row(id) is some(style)
+    and @boutiques.row(boutique) is some(own)
+    and style.suits(own.profile)
+    and not before.has_served(boutique, id)
+    and @rotations.row(id)?.ends == some(now + style.preview_hours * 1h)
+    and every rival: Text {
+      if @awaits(rival, id) and compete(@boutiques, rival, boutique) {
+        not before.is_ahead(rival, boutique, now)
+      }
+    }
+}
+
+// Each preview either began fairly since `before`, or still ends when it did then. `State.rules`
+// proves this of every change.
+pub spec fn Showroom.deals_in_turn(self, before: Showroom, now: Moment) -> Bool {
+  every style: Text {
+    every boutique: Text {
+      if @holds(boutique, style) {
+        if before.holds(boutique, style) {
+          @rotations.row(style)?.ends == before.rotations.row(style)?.ends
+        } else {
+          @starts_fairly(before, boutique, style, now)
+        }
+      }
+    }
+  }
+}
+
+// Nobody is marked as having had a style that they didn't hold, and no mark is lost.
+pub spec fn Showroom.skips_nobody(self, before: Showroom) -> Bool {
+  every style: Text {
+    every boutique: Text {
+      if before.has_served(boutique, style) {
+        @has_served(boutique, style)
+      } else if @has_served(boutique, style) {
+        before.holds(boutique, style)
+      } else {
+        true
+      }
+    }
+  }
+}
+
 pub spec fn Showroom.is_exclusive_to(self, boutique: Str, style: Str) -> Bool {
   @rotations.row(style) is some(rotation) and rotation.exclusives.has(boutique)
 }

@@ -69,6 +69,10 @@ pub State is saved_state.Stored {
       // Nor can one take away a turn that a boutique has waited for.
       proved require showroom.keeps_turns(before.showroom, tx.now)
 
+      // Nor start a preview out of turn, stretch one, or tick off a boutique that hasn't had one.
+      proved require showroom.deals_in_turn(before.showroom, tx.now)
+      proved require showroom.skips_nobody(before.showroom)
+
       // Each first look and each wait is counted once, and nothing else alters a standing.
       proved require showroom.counts_truly(before.showroom, tx.now)
 

@@ -53,6 +53,18 @@ pub fn Showroom.post_style(edit self, id: Str, style: Style, now: Moment) {
 
 // Moves a style on to its next wave, unless it's over.
 pub fn Showroom.advance(edit self, id: Str, now: Moment) {
+  claim if (old self).has_every_style() and (old @rotations).row(id) is not none { succeeds }
+
+  // The wave's boutiques have had their turn, and the style only stops when nobody is waiting.
+  claim if succeeds and not (old self).is_over(id) {
+    every boutique: Text {
+      (if (old self).holds(boutique, id) { @has_served(boutique, id) })
+        and (if @awaits(boutique, id) {
+          not @is_over(id) and any a: Text { @holds(a, id) }
+        })
+    }
+  }
+
   if @rotation(id).ends is not none { @deal_next_wave(id, now) }
 }
 
