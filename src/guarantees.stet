@@ -9,6 +9,8 @@ spec fn compete(boutiques: Boutiques, a: Str, b: Str) -> Bool {
     and rivalry.are_rivals(a, first, b, second)
 }
 
+pub spec fn Showroom.are_rivals(self, a: Str, b: Str) -> Bool { compete(@boutiques, a, b) }
+
 // Nobody in the wave has a rival who is in it too, or who has the style exclusively.
 spec fn is_peaceful(boutiques: Boutiques, rotation: Rotation) -> Bool {
   every a: Text {

@@ -47,6 +47,10 @@ pub fn State.conversations_in(
   cursor: Str,
   limit: Int,
 ) -> store.Page<ConversationView> {
+  claim if succeeds {
+    every item in result.items { item == @conversation_view(mailbox, item.style) }
+  }
+
   rows = @conversations.all_by(it => it.own_latest).under(mailbox.reader.owner).reversed()
   rows.page(cursor, limit, ((_, style), _) => @conversation_view(mailbox, style))
 }
@@ -72,6 +76,16 @@ pub fn State.messages_in(
   cursor: Str,
   limit: Int,
 ) -> store.Page<MessageView> {
+  // Each item is one of the mailbox's own messages in that conversation, as it was saved.
+  claim if succeeds {
+    every item in result.items {
+      @messages.row((mailbox.reader.owner, style, item.number)) is some(stored)
+        and stored.read(mailbox.reader) is some(message)
+        and (item.sender, item.text, item.sent_at)
+          == (message.sender, message.text, message.sent_at)
+    }
+  }
+
   _ = error.found(@conversation(mailbox, style))
   rows = @messages.all().under((mailbox.reader.owner, style))
   rows.page(cursor, limit, ((_, _, number), stored) => {
@@ -89,6 +103,28 @@ pub fn State.send(
   text: MessageText,
   now: Moment,
 ) -> MessageView {
+  // A buyer's reply is accepted in their preview, and after it if they've replied before.
+  claim if old @conversation(mailbox, style) is some(open) {
+    succeeds == (mailbox.side is :showroom or open.size < 1000)
+  } else {
+    succeeds
+      == (mailbox.side is :buyer
+        and @showroom.preview_until(mailbox.reader.owner, style, now) is not none)
+  }
+
+  // It saves the message in this conversation, and changes nothing else.
+  claim identical(self, State { ..old self, conversations: @conversations, messages: @messages })
+  claim if fails { identical(self, old self) }
+  claim if succeeds {
+    (owner, side, number) = (mailbox.reader.owner, mailbox.side, result.number)
+    @conversations.differs_only_at(old @conversations, (owner, style))
+      and @messages.differs_only_at(old @messages, (owner, style, number))
+      and identical(
+        @messages.row((owner, style, number)),
+        some(Private(owner, Message { sender: side, text, sent_at: now })),
+      )
+  }
+
   (boutique, sender) = (mailbox.reader.owner, mailbox.side)
   earlier = @conversation(mailbox, style)?.size else {
     if sender is :showroom or not @showroom.is_previewing(boutique, style, now) {

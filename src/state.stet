@@ -1,6 +1,6 @@
 // The stored data, and the rules that every change follows. Each change is on disk before its
 // response is sent.
-part access, messaging
+part access, messaging, privacy
 
 import server/jobs
 import server/private_rows { Private }
