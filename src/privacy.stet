@@ -135,10 +135,6 @@ pub fn replying_tells_nothing(
     identical(a.conversations.row((boutique, style)), b.conversations.row((boutique, style)))
   }
 
-  prove if were_alike { same_previews(a.showroom, b.showroom, boutique, now) }
-  prove if were_alike { same_conversations(a, b, boutique) }
-  prove if were_alike { same_messages(a, b, boutique) }
-  prove if were_alike { look_alike_to(a, b, caller, now) }
   proof_only(not were_alike or (identical(in_a, in_b) and look_alike_to(a, b, caller, now)))
 }
 
