@@ -197,6 +197,7 @@ spec fn Showroom.starts_fairly(
     and @boutiques.row(boutique) is some(own)
     and style.suits(own.profile)
     and not before.has_served(boutique, id)
+    and @has_been_dealt(id)  // or a first look could go uncounted
     and @rotations.row(id)?.ends == some(now + style.preview_hours * 1h)
     and every rival: Text {
       if @awaits(rival, id) and compete(@boutiques, rival, boutique) {
