@@ -8,11 +8,13 @@ None.
 2. Other buyers never see my replies, or learn who I am.
 3. If my rival and I have waited alike, and I've had fewer first looks this season, I go first.
 4. If I've just had to wait, I go ahead of the rival who had the first look.
-5. Once my exclusive is confirmed, no rival of mine is offered the style.
+5. Once my exclusive is confirmed, it stays so, and no rival of mine is offered the style.
 6. A style in preview that suits my shop reaches me in the end, unless it's withdrawn or a rival has
    it exclusively.
 7. A first look at a style that none of my rivals could have had never costs me the turn that I've
    waited for.
+8. My feed has a style for just as long as my preview lasts, and never once it's withdrawn.
+9. Each first look and each wait of mine is counted once.
 
 ## Other rules
 - A season is a calendar half-year in UTC, from January or from July.
@@ -28,8 +30,8 @@ None.
 - When an edit makes rivals of two boutiques in a wave, the edited one leaves it at once. For an
   agreement, that's the named rival. If just one has the exclusive, the other leaves.
 - A confirmed exclusive also ends a rival's current preview. That buyer may guess why, but isn't told.
-- A confirmed exclusive can't be taken back. If two boutiques with exclusives on one style become
-  rivals later, both keep them, and neither has a preview.
+- If two boutiques with exclusives on one style become rivals later, both keep them, and neither has
+  a preview.
 - A boutique that leaves a wave early waits for a later one. Its first look still counts.
 - A wave runs its full time, even if everyone has left it. After an outage, the next wave starts
   when the server is back, and also gets its full time.

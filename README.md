@@ -73,7 +73,7 @@ retry a write safely, send it with an `Idempotency-Key` header.
 
 | A buyer | |
 |-|-|
-| `GET /feed` | The styles that their boutique is previewing, each with its `until` |
+| `GET /feed` | The styles that their boutique is previewing, each with its `until`, latest first |
 | `GET /conversations` | Their boutique's conversations, with `is_exclusive`. Paged |
 | `GET`, `POST /conversations/:style/messages` | Reads one (paged), or adds a `text` |
 
@@ -90,7 +90,7 @@ retry a write safely, send it with an `Idempotency-Key` header.
 | `GET /people`, `DELETE /people/:id` | Lists accounts (paged), or removes one of a lower role |
 | `POST /styles` | `name`, `category`, `price`, and optionally `description`, `image_url`, `preview_hours` (48) |
 | `GET /styles`, `GET /styles/:style` | Lists them (paged), or shows who holds one and who has had it |
-| `POST /styles/:style/withdraw` | Ends its previews |
+| `POST /styles/:style/withdraw` | Ends its previews for good |
 | `GET /conversations` | All of them, latest first. Paged |
 | `GET`, `POST /conversations/:boutique/:style/messages` | Reads one (paged), or adds a `text` |
 | `PUT /conversations/:boutique/:style/exclusive` | Confirms an exclusive |
@@ -102,32 +102,60 @@ for a wave, and 2,000 characters for a message or a description.
 
 ## What's proved, and what's tested
 
-The proofs trust the library's store and sign-in.
+The proofs trust the library's store and sign-in. They take as given who is a rival, which styles suit
+a boutique, and the time that they're told, so those are only tested.
 
-**Proved**
-- No route or background job can leave two rivals holding the same style's preview, or leave a
-  boutique holding one while its rival has the exclusive. A feed has only styles that its boutique holds.
-- A wave has only boutiques that were waiting for the style. None of them goes before a waiting rival
-  with more recent waits, or with as many and fewer first looks this season. If anyone is waiting,
-  the wave isn't empty.
-- No route or background job leaves a boutique with fewer recent waits than it found, unless it gives
-  that boutique the first look at a new style while a rival is left waiting for it.
+**Proved of every route and background job,** including any that's added later (`State.rules`)
+- Two rivals never hold the same style's preview, and no boutique holds one while its rival has the
+  exclusive.
+- A preview only starts for a boutique that the style suits, and that isn't marked as having had it.
+  It never starts ahead of a waiting rival with more recent waits, or with as many and fewer first
+  looks this season.
+- A preview is set to end after the style's hours, and that time can't be moved while it's held.
+- Only a boutique that held a style is marked as having had it, and the mark stays.
+- A style has one first wave. It adds one first look for each boutique in it, and one wait for each
+  that's left waiting. It clears the waits of just those who kept a rival waiting. Nothing else alters
+  a standing.
+- A confirmed exclusive stays confirmed.
+- A style that's withdrawn, or whose waves have ended, is never dealt again and is in no feed.
+
+**Proved of the functions that the routes and the job call.** That each calls the right one, with the
+real caller and time, and sends what it returns, is only tested.
+- A feed has exactly the previews that its boutique holds and that haven't ended, once each, with the
+  stored style and the right `until`.
+- A wave has only boutiques that were waiting for the style. When it ends, those in it are marked as
+  having had the style, and if anyone is still waiting, the next wave isn't empty.
+- First looks count for their calendar half-year, and waits for 30 days after the last.
 - Once a first wave is dealt, each boutique that's left waiting is ahead of every rival in that wave.
 - A standing that has just recorded a wait beats, for 30 days, one that has just recorded a first look
   that a rival waited for.
+- Withdrawing a posted style always ends its previews. Confirming records the exclusive, and once
+  there's a conversation, only a rival's exclusive stands in the way.
+- A buyer's message is saved if their conversation has room, or if they have none yet and are
+  previewing the style. Any other is refused.
 - Rivalry is mutual.
+
+**Proved about privacy** (src/privacy.stet), with the same limit
 - A saved conversation or message is only opened for staff, or for a buyer of the boutique that owns it.
+- A buyer's feed, each conversation and message that they're shown, the answer to a message that they
+  send, and a refusal to show a conversation's messages depend only on their own boutique's previews,
+  conversations and exclusives. They're the same whoever else there is, and whatever others have said.
+- Another boutique's reply, or staff's answer to it, changes none of those. Nor does confirming another
+  boutique's exclusive, except that it ends a rival's preview.
+- Which previews a boutique gets, and when, does depend on its rivals, so a buyer may guess that
+  someone went first or has an exclusive. Nothing checks how long a reply takes.
 
 **Checked on every change:** only staff edit a boutique or say who buys for it, only a conversation's
 two sides add to it, and no message is edited or removed.
 
 **Only tested**
-- What those proofs take as given: who is a rival, which styles suit a boutique, when a season turns,
-  and that each wait, first look and exclusive is recorded just once, with the right time. Besides
-  examples, a slow model runs generated histories, and checks that a style reaches everyone who may
-  have it.
+- Who is a rival, which styles suit a boutique, how a tie is broken, and who leaves a wave after an
+  edit. Besides examples, a slow model runs generated histories, with different radii and price
+  ranges, exclusives and withdrawals, and checks that a style reaches everyone who may have it.
 - That two rivals alternate on the styles that suit both, whatever else each carries.
-- That waves end on time, and that nothing is lost or dealt twice in a race, a crash or an outage.
-- That a buyer can't learn who the others are, or that they replied. Buyers' routes have no way to
-  the showroom's records but src/access.stet and src/messaging.stet, and tests compare what each
-  buyer is sent with and without the secret.
+- That the next wave is dealt on time, and that nothing is lost or dealt twice in a race, a crash or
+  an outage.
+- That nothing leaks through which items are on a page, a cursor, the headers, joining or logging in.
+  Tests compare all that buyers are sent with and without a secret: a reply, staff's answer, the
+  conversations beside their own, who their rival is, and an exclusive. To a rival, an exclusive looks
+  just like a withdrawal.
