@@ -108,6 +108,22 @@ test "boutiques are rivals while they share customers, whichever list changed la
   })
 }
 
+test "a shared customer is found, whatever case or accents each list is typed with" with scenarios {
+  (anns, bos) = each(
+    ("νικος.παπας@example.gr", "ΝΙΚΟΣ.ΠΑΠΑΣ@EXAMPLE.GR"),
+    ("Jo Strauß", "JO STRAUSS"),
+    ("zo\u{e9}@example.com", "zoe\u{301}@example.com"),
+  )
+
+  with_server(() => {
+    staff = log_in("admin")
+    for (id, meters) in [("ann", 0), ("bo", 50_000)] { put_boutique(staff, id, meters) }
+    put_customers(staff, "ann", [anns])
+    put_customers(staff, "bo", [bos])
+    expect holders(staff, post_coat(staff)) == ["ann"]
+  })
+}
+
 test "a buyer joins once by invitation, and is shut out when removed" with scenarios {
   with_server(() => {
     staff = log_in("admin")
