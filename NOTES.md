@@ -44,6 +44,7 @@ None.
   shows the style's name but not its details. All of a boutique's buyers share its conversations.
 - A buyer can't add to a conversation that has 1,000 messages, but staff can.
 - An exclusive needs a conversation, and is refused with 409 if a rival already has one on the style.
-- Customers' keys are compared without regard to case or surrounding spaces. Only hashes are kept.
+- Customers' keys are compared without regard to case, surrounding spaces, or whether an accented
+  letter was typed as one character or two. Only hashes are kept.
 - An invitation works once, for seven days, and a buyer's ends if whoever sent it is removed. For a
   forgotten password, remove the account and invite them again. The conversations stay.

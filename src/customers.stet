@@ -11,16 +11,20 @@ pub type CustomerKeys = List<CustomerKey> where it.size <= 5000
 // Only a hash of each key is kept, since the service never has to say who a customer is.
 pub data Customers { fingerprints: Set<u64> }
 
-pub fn Customers.of(keys: [CustomerKey]) -> Customers {
-  Customers { fingerprints: Set.of(keys.map(key => fingerprint(key))) }
+// A list as it's uploaded. Some saved lists have a hash of each key in plain lower case, which for
+// "Strauß" isn't that of its `name_key`. They can't be converted, so `spellings` has both hashes.
+pub data Upload { customers: Customers, spellings: Set<u64> }
+
+pub fn Upload.of(keys: [CustomerKey]) -> Upload {
+  fingerprints = Set.of(keys.map(key => fingerprint(unicode.name_key(key))))
+  lower_case = Set.of(keys.map(key => fingerprint(unicode.lower(unicode.trim(key)))))
+  Upload { customers: Customers { fingerprints }, spellings: fingerprints.union(lower_case) }
 }
 
-fn fingerprint(key: Str) -> u64 {
-  sha256.sha256(unicode.lower(unicode.trim(key))).be64(0) else panic("a hash has 32 bytes")
-}
+fn fingerprint(key: Str) -> u64 { sha256.sha256(key).be64(0) else panic("a hash has 32 bytes") }
 
 // Whether at least a fifth of the shorter list is on the other one too.
-pub fn Customers.overlap(self, other: Customers) -> Bool {
-  in_common = other.fingerprints.count(customer => @fingerprints.has(customer))
-  in_common > 0 and in_common * 5 >= min(@fingerprints.size, other.fingerprints.size)
+pub fn Upload.overlaps(self, saved: Customers) -> Bool {
+  in_common = saved.fingerprints.count(customer => @spellings.has(customer))
+  in_common > 0 and in_common * 5 >= min(@customers.fingerprints.size, saved.fingerprints.size)
 }

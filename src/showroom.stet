@@ -4,7 +4,7 @@ part guarantees, waves
 import error
 import server/store
 import ./boutique { Boutique, Overlaps, Profile }
-import ./customers { Customers }
+import ./customers { Customers, Upload }
 import ./place { Place }
 import ./rivalry
 import ./rotation { Rotation, RotationIndexes }
@@ -46,15 +46,15 @@ pub fn Showroom.set_profile(edit self, id: Str, profile: Profile) {
 }
 
 // Replaces a boutique's list of customers.
-pub fn Showroom.set_customers(edit self, id: Str, take own: Customers) {
+pub fn Showroom.set_customers(edit self, id: Str, own: Upload) {
   known = @boutique(id)
   @customer_uploads += 1
   var overlaps = Overlaps { upload: @customer_uploads }
   for row in @customers.all() {
-    if row.key() != id and own.overlap(row.value()) { overlaps.boutiques.add(row.key()) }
+    if row.key() != id and own.overlaps(row.value()) { overlaps.boutiques.add(row.key()) }
   }
 
-  @customers.put(id, own)
+  @customers.put(id, own.customers)
   @save_boutique(id, Boutique { ..known, overlaps })
 }
 

@@ -168,7 +168,7 @@ fn take_step(edit showroom: Showroom, edit model: Model, step: Step) {
       model.settle(shop)
     }
     :upload(shop, people) => {
-      showroom.set_customers("{shop}", Customers.of(people.map(person => CustomerKey("{person}"))))
+      showroom.set_customers("{shop}", Upload.of(people.map(person => CustomerKey("{person}"))))
       model.shops[shop].customers = Set.of(people.map(person => Int(person)))
       model.settle(shop)
     }

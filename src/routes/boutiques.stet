@@ -4,7 +4,7 @@ import json { Json }
 import server/http { Request, Response, Staff }
 import server/verbs { Verbs }
 import ../boutique { Boutique, Code, Profile }
-import ../customers { CustomerKeys, Customers }
+import ../customers { CustomerKeys, Upload }
 import ../rivalry
 import ../state { database }
 import ./paging { Page, Paging }
@@ -59,9 +59,9 @@ fn save_customers(
   boutique: Code,
   sent: CustomerList,
 ) -> Response {
-  customers = Customers.of(sent.customers)
+  upload = Upload.of(sent.customers)
   database.write(request, staff, (state, _) => {
-    state.showroom_for(staff).set_customers(boutique, customers)
+    state.showroom_for(staff).set_customers(boutique, upload)
     http.empty(204)
   })
 }
