@@ -5,7 +5,8 @@ import server/scenarios {
 }
 import ./main
 import ./scenes {
-  confirm, feed_of, holders, log_in, open_boutique, post_coat, profile_at, put_boutique, say,
+  add_person, confirm, feed_of, holders, log_in, open_boutique, post_coat, profile_at, put_boutique,
+  say,
 }
 
 fn with_server(scene: fn()) { scenarios.run(main.main, settings: scenes.settings, scene) }
@@ -34,6 +35,36 @@ test "a boutique that moves in while a style is posted never shares it with its 
       () => tasks.all(() => post_coat(staff), () => put_boutique(staff, "bo", 20)),
     )
     expect feed_of(ann) == [coat] and feed_of(bo).is_empty()
+  })
+}
+
+test "a boutique's buyers can't flood the store, by racing or by a restart" with scenarios {
+  set_time_limit(5m)
+  with_server(() => {
+    staff = log_in("admin")
+    (ann, bo) = (open_boutique(staff, "ann", 0), open_boutique(staff, "bo", 50_000))
+    al = add_person(staff, "/showroom/boutiques/ann/buyers", "al")
+    coats = List.filled_by(4, _ => post_coat(staff))
+    with_ann = "/showroom/conversations/ann/{coats[0]}/messages"
+    for sent in 0..1999 { expect say(ann, coats[sent % 3], "More").status() == 201 }
+    expect staff.post(with_ann, `{"text":"Yes?"}`).status() == 201
+
+    // One message is left for today, and the boutique's two buyers both want it.
+    replies = tasks.map([ann, al], buyer => say(buyer, coats[0], "Last"))
+    expect replies.map(reply => reply.status()).sorted() == [201, 429]
+
+    kill()
+    start([])
+    expect say(al, coats[3], "Twelve").text_at("error") == "too_many_today"
+    expect say(bo, coats[0], "Six").status() == 201
+    expect staff.post(with_ann, `{"text":"Tomorrow"}`).status() == 201
+
+    wait(14h)  // It's now just after 23:00.
+    refusal = say(ann, coats[0], "Now?")
+    expect refusal.status() == 429
+      and 3000 < (refusal.header("retry-after").to_int() else 0) <= 3600
+    wait(1h)
+    expect say(ann, coats[0], "Good morning").status() == 201
   })
 }
 
