@@ -94,6 +94,11 @@ pub fn State.messages_in(
   })
 }
 
+// How many messages the boutique's buyers have sent on the day that `now` falls on.
+fn State.sent_on_day(self, boutique: Str, now: Moment) -> Int {
+  @messages.count_by(it => it.from_buyers, (boutique, time.date(now)))
+}
+
 // A conversation is opened by a buyer during their preview, and goes on after it. Any other style
 // gets the same 404, whether or not it exists.
 pub fn State.send(

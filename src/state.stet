@@ -2,11 +2,12 @@
 // response is sent.
 part access, messaging, privacy
 
+import time
 import server/jobs
 import server/private_rows { Private }
 import server/saved_state { Tx }
 import server/store
-import ./conversation { ConversationIndexes, ConversationKey }
+import ./conversation { ConversationIndexes, ConversationKey, MessageIndexes, MessageKey }
 import ./showroom { Showroom }
 
 data BuyerAccount { boutique: Text, invited_by: Text }
@@ -17,8 +18,8 @@ pub type State {
   buyers: store.Table<Text, BuyerAccount> = store.Table(),  // by account id
   conversations: store.Table<ConversationKey, Private<Conversation>, store.InMemory, ConversationIndexes> =
     store.Table(),
-  // by conversation and number
-  messages: store.Table<(Text, Text, Int), Private<Message>> = store.Table(),
+  messages: store.Table<MessageKey, Private<Message>, store.InMemory, MessageIndexes> =
+    store.Table(),
 }
 
 pub State is store.Tables
@@ -61,6 +62,16 @@ pub State is saved_state.Stored {
     })
 
     tx.guard_rule("only its two sides add to a conversation, and nobody edits it", only_added)
+
+    // Messages are never removed, so without this one buyer could use up everyone's memory.
+    within_allowance = is_staff
+      or messages.all_changes(before.messages, ((boutique, _, _), _, _) => {
+        before.sent_on_day(boutique, tx.now) < after.sent_on_day(boutique, tx.now) <= 2000
+      })
+
+    kept_allowance =
+      tx.keeps_rule("a boutique's buyers send at most 2,000 messages a day", within_allowance)
+    proved require kept_allowance
 
     // No route or job can let a rival of a preview's holder have that preview, or an exclusive.
     if not tx.skips_proof {

@@ -50,3 +50,21 @@ test "only its two sides add to a conversation, and nobody edits it" {
   expect not is_allowed("ann", 0, state => add_message(edit state, "ann", 2, owner: "bo"))
   expect not is_allowed("sam", staff_role, state => state.messages.remove(("ann", "coat", 1)))
 }
+
+fn add_messages(edit state: State, count: Int) {
+  for number in 2..2 + count { add_message(edit state, "ann", number, owner: "ann") }
+}
+
+test "a boutique's buyers send at most 2,000 messages a day" {
+  expect is_allowed("ann", 0, state => add_messages(edit state, 1999))
+  expect not is_allowed("ann", 0, state => add_messages(edit state, 2000))
+
+  // Nor can a route save a buyer's message so that it isn't counted.
+  uncounted = each(
+    Message { sender: :showroom, text: "Hello", sent_at: Moment.epoch() },
+    Message { sender: :buyer, text: "Hello", sent_at: Moment.epoch() + 24h },
+  )
+
+  row = Private("ann", uncounted)
+  expect not is_allowed("ann", 0, state => state.messages.put(("ann", "coat", 2), row))
+}
