@@ -15,6 +15,7 @@ None.
    waited for.
 8. My feed has a style for just as long as my preview lasts, and never once it's withdrawn.
 9. Each first look and each wait of mine is counted once.
+10. A flood of one boutique's messages is stopped at 2,000 a day, and doesn't use up anyone else's.
 
 ## Other rules
 - A season is a calendar half-year in UTC, from January or from July.

@@ -98,7 +98,8 @@ retry a write safely, send it with an `Idempotency-Key` header.
 Ids of boutiques and categories are up to 40 lower-case letters, digits or hyphens. Prices are whole
 numbers, in the smallest unit of the house's currency. The limits are 1,000 boutiques, 5,000
 customers and 50 categories for each, a radius of 200 km, 1,000 styles in preview at once, 720 hours
-for a wave, and 2,000 characters for a message or a description.
+for a wave, and 2,000 characters for a message or a description. A boutique's buyers can send 2,000
+messages a day between them, and then get 429 `too_many_today` until midnight in UTC.
 
 ## What's proved, and what's tested
 
@@ -118,6 +119,7 @@ a boutique, and the time that they're told, so those are only tested.
   a standing.
 - A confirmed exclusive stays confirmed.
 - A style that's withdrawn, or whose waves have ended, is never dealt again and is in no feed.
+- A boutique's buyers save at most 2,000 messages a day.
 
 **Proved of the functions that the routes and the job call.** That each calls the right one, with the
 real caller and time, and sends what it returns, is only tested.
@@ -132,7 +134,7 @@ real caller and time, and sends what it returns, is only tested.
 - Withdrawing a posted style always ends its previews. Confirming records the exclusive, and once
   there's a conversation, only a rival's exclusive stands in the way.
 - A buyer's message is saved if their conversation has room, or if they have none yet and are
-  previewing the style. Any other is refused.
+  previewing the style, until their boutique has sent 2,000 that day. Any other is refused.
 - Rivalry is mutual.
 
 **Proved about privacy** (src/privacy.stet), with the same limit

@@ -107,6 +107,8 @@ pub fn State.own_mailbox(self, caller: SignedIn<Text>) -> Mailbox {
     @buyers.row(caller.id) is some(account) and result.reader.owner == account.boutique
   }
 
+  claim if succeeds { result.side is :buyer }
+
   Mailbox { reader: private_rows.read_as(@buyer(caller).boutique), side: :buyer }
 }
 

@@ -6,6 +6,10 @@ import ./conversation { Conversation, Message, MessageText, Side }
 // Staff can still answer in a conversation that's this long.
 const max_messages = 1000
 
+// For all of a boutique's buyers. It's enough to reply to every style that can be in preview, and
+// to fill a conversation too.
+const max_daily_messages = 2000
+
 // A message's number counts only its own conversation, so it says nothing about the others.
 pub data MessageView { number: Int, sender: Side, text: Text, sent_at: Moment }
 pub MessageView is Json
@@ -108,8 +112,11 @@ pub fn State.send(
   text: MessageText,
   now: Moment,
 ) -> MessageView {
-  // A buyer's reply is accepted in their preview, and after it if they've replied before.
-  claim if old @conversation(mailbox, style) is some(open) {
+  // A buyer's reply is accepted in their preview, and after it if they've replied before, until
+  // their boutique has sent all that it may that day.
+  claim if mailbox.side is :buyer and old @sent_on_day(mailbox.reader.owner, now) >= 2000 {
+    fails
+  } else if old @conversation(mailbox, style) is some(open) {
     succeeds == (mailbox.side is :showroom or open.size < 1000)
   } else {
     succeeds
@@ -130,6 +137,17 @@ pub fn State.send(
       )
   }
 
+  // A buyer's message counts toward their own boutique's day, and nobody else's.
+  claim if succeeds {
+    every id: Text {
+      every day: Moment {
+        is_counted =
+          mailbox.side is :buyer and id == mailbox.reader.owner and time.date(day) == time.date(now)
+        @sent_on_day(id, day) == (old self).sent_on_day(id, day) + if is_counted { 1 } else { 0 }
+      }
+    }
+  }
+
   (boutique, sender) = (mailbox.reader.owner, mailbox.side)
   earlier = @conversation(mailbox, style)?.size else {
     if sender is :showroom or not @showroom.is_previewing(boutique, style, now) {
@@ -141,6 +159,12 @@ pub fn State.send(
 
   if sender is :buyer and earlier >= max_messages {
     fail error.conflict("the conversation is full", code: "too_many_messages")
+  }
+
+  if sender is :buyer and @sent_on_day(boutique, now) >= max_daily_messages {
+    refusal =
+      error.new(429, "your boutique has sent too many messages today", code: "too_many_today")
+    fail error.with_retry_after(refusal, now.round_down(24h) + 24h - now)
   }
 
   number = earlier + 1

@@ -9,6 +9,7 @@ spec fn look_alike(a: State, b: State, boutique: Str, now: Moment) -> Bool {
   same_previews(a.showroom, b.showroom, boutique, now)
     and same_conversations(a, b, boutique)
     and same_messages(a, b, boutique)
+    and same_count_today(a, b, boutique, now)
 }
 
 spec fn same_previews(a: Showroom, b: Showroom, boutique: Str, now: Moment) -> Bool {
@@ -36,6 +37,12 @@ spec fn same_messages(a: State, b: State, boutique: Str) -> Bool {
       identical(a.messages.row(key), b.messages.row(key))
     }
   }
+}
+
+spec fn same_count_today(a: State, b: State, boutique: Str, now: Moment) -> Bool {
+  day: (Text, time.Date) = (boutique, time.date(now))
+  a.messages.rows_with(it => it.from_buyers, day).size()
+    == b.messages.rows_with(it => it.from_buyers, day).size()
 }
 
 // The caller buys for the same boutique in both states, which look alike to it.

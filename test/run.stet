@@ -146,6 +146,13 @@ fn main() {
 
   _ = ann.get("/conversations/{last.id}/messages?limit=200")
 
+  // The busiest buyer also replies to every other style on the same day.
+  for preview in ann.get_json<Feed>("/feed").previews {
+    if preview.id != last.id {
+      _ = ann.post("/conversations/{preview.id}/messages", :json(message))
+    }
+  }
+
   // This one change rewrites every wave, and is really on the disk.
   put_boutique(staff, 1, town: 0)
   _ = exec.stop(server, :kill, 0s)
