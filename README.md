@@ -119,6 +119,9 @@ a boutique, and the time that they're told, so those are only tested.
   a standing.
 - A confirmed exclusive stays confirmed.
 - A style that's withdrawn, or whose waves have ended, is never dealt again and is in no feed.
+- Only staff edit a boutique's profile or agreements, or say who buys for it.
+- Only a conversation's two sides add to it, and no message is edited or removed. That a buyer's
+  message is saved for the account that sent it is checked on every call.
 - A boutique's buyers save at most 2,000 messages a day.
 
 **Proved of the functions that the routes and the job call.** That each calls the right one, with the
@@ -146,9 +149,6 @@ real caller and time, and sends what it returns, is only tested.
   boutique's exclusive, except that it ends a rival's preview.
 - Which previews a boutique gets, and when, does depend on its rivals, so a buyer may guess that
   someone went first or has an exclusive. Nothing checks how long a reply takes.
-
-**Checked on every change:** only staff edit a boutique or say who buys for it, only a conversation's
-two sides add to it, and no message is edited or removed.
 
 **Only tested**
 - Who is a rival, which styles suit a boutique, how a tie is broken, and who leaves a wave after an

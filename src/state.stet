@@ -45,23 +45,29 @@ pub State is saved_state.Stored {
 
     only_staff =
       is_staff or showroom.boutiques.all_changes(before.showroom.boutiques, (_, _, _) => false)
-    tx.guard_rule("only staff can change a boutique", only_staff)
+    kept_only_staff = tx.keeps_rule("only staff can change a boutique", only_staff)
+    proved require kept_only_staff
 
     only_invited = is_staff or buyers.all_changes(before.buyers, (_, _, _) => false)
-    tx.guard_rule("only staff can say who buys for a boutique", only_invited)
+    kept_only_invited = tx.keeps_rule("only staff can say who buys for a boutique", only_invited)
+    proved require kept_only_invited
 
     own_boutique = before.buyers.get(tx.user_id)?.boutique
     only_own = conversations.all_changes(before.conversations, ((boutique, _), _, row) => {
       row?.owner == some(boutique) and (is_staff or own_boutique == some(boutique))
     })
 
-    tx.guard_rule("a conversation is between one boutique and the showroom", only_own)
+    kept_only_own =
+      tx.keeps_rule("a conversation is between one boutique and the showroom", only_own)
+    proved require kept_only_own
 
     only_added = messages.all_changes(before.messages, ((boutique, _, _), was, row) => {
       was is none and row?.owner == some(boutique) and (is_staff or own_boutique == some(boutique))
     })
 
-    tx.guard_rule("only its two sides add to a conversation, and nobody edits it", only_added)
+    kept_only_added =
+      tx.keeps_rule("only its two sides add to a conversation, and nobody edits it", only_added)
+    proved require kept_only_added
 
     // Messages are never removed, so without this one buyer could use up everyone's memory.
     within_allowance = is_staff
