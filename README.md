@@ -126,6 +126,7 @@ a boutique, and the time that they're told, so those are only tested.
 
 **Proved of the functions that the routes and the job call.** That each calls the right one, with the
 real caller and time, and sends what it returns, is only tested.
+- A style is stored as it was posted.
 - A feed has exactly the previews that its boutique holds and that haven't ended, once each, with the
   stored style and the right `until`.
 - A wave has only boutiques that were waiting for the style. When it ends, those in it are marked as

@@ -230,6 +230,23 @@ test "a buyer's feed has a style during their wave only" with scenarios {
   })
 }
 
+test "a buyer is shown all of a style, as it was posted" with scenarios {
+  with_server(() => {
+    staff = log_in("admin")
+    ann = open_boutique(staff, "ann", 0)
+    coat = json.object()
+      .put("name", "Loden")
+      .put("description", "Boiled wool")
+      .put("image_url", "https://example.com/loden.jpg")
+      .put("category", "coats")
+      .put("price", 42_000)
+      .put("preview_hours", 3)
+      .finish()
+    expect staff.post("/showroom/styles", coat).json_at("style") == coat
+    expect ann.get("/feed").json_at("previews.0.style") == coat
+  })
+}
+
 test "a feed begins with the preview that ends last" with scenarios {
   with_server(() => {
     staff = log_in("admin")

@@ -39,6 +39,8 @@ pub fn Showroom.has_exclusive(self, boutique: Str, style: Str) -> Bool {
 }
 
 pub fn Showroom.post_style(edit self, id: Str, style: Style, now: Moment) {
+  claim if succeeds { identical(@styles.row(id), some(style)) }
+
   if @rotations.all_by(it => it.ends.index).count() >= max_running {
     fail error.conflict("too many styles are in preview", code: "too_many_styles")
   }
