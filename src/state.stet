@@ -26,6 +26,8 @@ pub State is store.Tables
 
 pub const database = saved_state.Database<State>.new()
 
+pub const store_options = saved_state.Options {}
+
 // Deals each style's next wave when its current one ends, for as long as the server runs.
 pub fn keep_dealing() {
   jobs.when_due(

@@ -1,0 +1,43 @@
+// The largest changes that the limits allow. test/run.stet can't make those that need hours to
+// pass.
+import server/saved_state
+import server/scenarios { Reply, TestClient, wait }
+import ./main
+import ./scenes { add_person, confirm, holders, log_in, post_coat, profile_at, say }
+import ./state { store_options }
+
+fn id_of(number: Int) -> Text { number.zero_pad(40) }
+
+fn put_shop(staff: TestClient, number: Int, meters: Int, radius: Int = 0) -> Reply {
+  profile = profile_at("shop", meters).replace(`"name"`, "\"radius_m\":{radius},\"name\"")
+  staff.put("/showroom/boutiques/{id_of(number)}", profile)
+}
+
+// It has room for a hundredth of the largest change, so that ten styles stand for 1,000.
+fn small_server() -> u8 {
+  max_change_bytes = store_options.max_change_bytes / 100
+  main.serve(saved_state.Options { ..store_options, max_change_bytes }) catch _ { return 1 }
+  0
+}
+
+test "new rivals are parted in every wave, after 999 boutiques have been cut short" with scenarios {
+  set_time_limit(5m)
+  scenarios.run(small_server, settings: scenes.settings, () => {
+    staff = log_in("admin")
+    for number in 0..1000 { expect put_shop(staff, number, number * 100).status() == 200 }
+    ann = add_person(staff, "/showroom/boutiques/{id_of(0)}/buyers", "ann")
+    coats = List.filled_by(10, _ => post_coat(staff))
+    for coat in coats {
+      expect say(ann, coat, "Ours").status() == 201
+      expect confirm(staff, id_of(0), coat).status() == 200
+    }
+
+    // Ann's radius takes in everyone for a moment, so they all have to wait for the second wave.
+    for radius in [200_000, 0] { expect put_shop(staff, 0, 0, radius).status() == 200 }
+    wait(61m)
+    expect coats.all(coat => holders(staff, coat).size == 999)
+
+    expect put_shop(staff, 2, meters: 100).status() == 200
+    expect coats.all(coat => not holders(staff, coat).has(id_of(2)))
+  })
+}
