@@ -1,8 +1,10 @@
 // These compare the showroom with a slow model, which is written from README.md's words and calls
 // none of the showroom's code. Its six shops stand on one street, in blocks 600 m apart.
+import bytes { Bytes }
 import time
 import ./boutique { Code, Price }
 import ./customers { CustomerKey }
+import ./state
 
 type Shop = Int where 0 <= it <= 5
 type Block = Int where 0 <= it <= 7
@@ -335,4 +337,26 @@ test "two rivals alternate on the styles that suit both, whatever else each carr
     expect wave.size == 1 and wave != last_wave
     last_wave = wave
   }
+}
+
+data SavedRow is Bytes { style: Text, rotation: Rotation }
+
+test "every running wave fits in one change, however full its lists are" {
+  ids = List.filled_by(max_boutiques, number => number.zero_pad(40))
+  (everyone, now) = (Set.of(ids), Moment.from_seconds(1_800_000_000))
+
+  // A boutique is never both a holder and served, and it takes more room as served.
+  fullest = Rotation {
+    posted_at: now,
+    wave: 1000,
+    ends: now,
+    holders: Set(),
+    served: Map.of(ids, id => (id, Size(1000))),
+    cut_short: everyone,
+    exclusives: everyone,
+  }
+
+  // The edited boutique and its customers take well under a megabyte more.
+  size = bytes.encode(SavedRow { style: "0".repeat(32), rotation: fullest }).size
+  expect size * max_running + 1_000_000 <= state.store_options.max_change_bytes
 }
