@@ -26,7 +26,8 @@ pub State is store.Tables
 
 pub const database = saved_state.Database<State>.new()
 
-pub const store_options = saved_state.Options {}
+// An edit that makes a new rivalry may rewrite every running wave, and has to do it in one change.
+pub const store_options = saved_state.Options { max_change_bytes: 128 << 20 }
 
 // Deals each style's next wave when its current one ends, for as long as the server runs.
 pub fn keep_dealing() {
