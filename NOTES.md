@@ -1,7 +1,18 @@
 # Notes
 
 ## Open questions about the spec
-None.
+- **Is 2,000 messages a day right for a boutique, and may old ones be deleted?** Nothing is deleted, and
+  it's all kept in memory. A hostile buyer can add 16 MB a day until staff remove them, and a style
+  that 1,000 boutiques have had takes about 90 KB for good. The alternative is to keep a season or two.
+- **Should a style that's posted by mistake count as a first look?** It does, so if staff withdraw it
+  and post it again, the rival goes first. The alternative is to let staff correct a style.
+- **Can an exclusive be confirmed on a withdrawn style?** It can, as on one whose waves have ended.
+  The alternative is a 409.
+- **Should removing a member of staff also remove the buyers whom they invited?** Those who have
+  joined stay. So someone who used a code themselves keeps that buyer's account, and can read its
+  boutique's conversations. The alternative is to show the admin who invited each buyer.
+- **How is an admin replaced?** Starting with a new `ADMIN_NAME` adds one, but nobody can remove the old
+  one or change their password. The alternative is for a new admin to outrank the earlier ones.
 
 ## Rules that must always hold
 1. The shop across the street never has a preview of a style while I have it.
@@ -49,3 +60,4 @@ None.
   letter was typed as one character or two. Only hashes are kept.
 - An invitation works once, for seven days, and a buyer's ends if whoever sent it is removed. For a
   forgotten password, remove the account and invite them again. The conversations stay.
+- Inviting a name that hasn't joined yet replaces its invitation, even one for another boutique.

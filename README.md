@@ -135,8 +135,8 @@ real caller and time, and sends what it returns, is only tested.
 - Once a first wave is dealt, each boutique that's left waiting is ahead of every rival in that wave.
 - A standing that has just recorded a wait beats, for 30 days, one that has just recorded a first look
   that a rival waited for.
-- Withdrawing a posted style always ends its previews. Confirming records the exclusive, and once
-  there's a conversation, only a rival's exclusive stands in the way.
+- Withdrawing a posted style always ends its previews. Confirming records the exclusive, and for a
+  stored style and boutique, it's refused for nothing but a rival's exclusive.
 - A buyer's message is saved if their conversation has room, or if they have none yet and are
   previewing the style, until their boutique has sent 2,000 that day. Any other is refused.
 - Rivalry is mutual.
@@ -145,7 +145,8 @@ real caller and time, and sends what it returns, is only tested.
 - A saved conversation or message is only opened for staff, or for a buyer of the boutique that owns it.
 - A buyer's feed, each conversation and message that they're shown, the answer to a message that they
   send, and a refusal to show a conversation's messages depend only on their own boutique's previews,
-  conversations and exclusives. They're the same whoever else there is, and whatever others have said.
+  conversations, exclusives and count of the day's messages. They're the same whoever else there is,
+  and whatever others have said.
 - Another boutique's reply, or staff's answer to it, changes none of those. Nor does confirming another
   boutique's exclusive, except that it ends a rival's preview.
 - Which previews a boutique gets, and when, does depend on its rivals, so a buyer may guess that
@@ -155,6 +156,11 @@ real caller and time, and sends what it returns, is only tested.
 - Who is a rival, which styles suit a boutique, how a tie is broken, and who leaves a wave after an
   edit. Besides examples, a slow model runs generated histories, with different radii and price
   ranges, exclusives and withdrawals, and checks that a style reaches everyone who may have it.
+- That a preview or a style ends early only for the reasons in NOTES.md. The proofs would let a route
+  end a wave before its time, or drop a boutique from it.
+- That a style which suits someone is accepted, and that an exclusive is refused if there's no
+  conversation or a rival has one.
+- That the largest edit to a boutique fits in one change to the store.
 - That two rivals alternate on the styles that suit both, whatever else each carries.
 - That the next wave is dealt on time, and that nothing is lost or dealt twice in a race, a crash or
   an outage.

@@ -2,9 +2,10 @@
 // code. Each proof makes the calls that its route does, so give a new buyer's route one here.
 part of state
 
-// The two states agree on all that the boutique may know at `now`: its previews, its conversations
-// and its exclusives. They may differ in anything else, such as which other boutiques there are,
-// who else holds a style or has it exclusively, and what others have said or been told.
+// The two states agree on all that the boutique may know at `now`: its previews, conversations
+// and exclusives, and how many messages it has sent that day. They may differ in anything else,
+// such as which other boutiques there are, who else holds a style or has it exclusively, and what
+// others have said or been told.
 spec fn look_alike(a: State, b: State, boutique: Str, now: Moment) -> Bool {
   same_previews(a.showroom, b.showroom, boutique, now)
     and same_conversations(a, b, boutique)
