@@ -2,7 +2,7 @@
 import json
 import server/scenarios { Reply, TestClient, anonymous, start }
 import ./main
-import ./scenes { log_in }
+import ./scenes { invite, join, log_in, put_boutique }
 
 fn with_server(scene: fn()) { scenarios.run(main.main, settings: scenes.settings, scene) }
 
@@ -52,5 +52,121 @@ test "admins rank by when they were first added" with scenarios {
 
     expect remove(second, id_of("first")).status() == 204
     expect remove(third, id_of("second")).status() == 204
+  })
+}
+
+// ## A slow model
+// It's written from README.md's words, and knows nothing of roles' numbers.
+
+type AdminName = first | second | third
+type InviteeName = sam | tim | uma
+type Job = buyer | staff | admin
+
+// A `Pick` chooses among the accounts so far, including those that have been removed.
+type Pick = Int where 0 <= it <= 5
+
+type Step =
+  | restart(AdminName)
+  | invite(by: Pick, InviteeName, as_staff: Bool)
+  | remove(by: Pick, Pick)
+
+type Steps = List<Step> where it.size <= 16
+
+data Account { id: Text, name: Text, job: Job, client: TestClient, is_removed: Bool = false }
+
+// The accounts are in the order that they were added.
+data Model { accounts: List<Account> = [] }
+
+fn Model.add(edit self, name: Str, job: Job) {
+  @accounts.push(Account { id: id_of(name), name, job, client: log_in(name) })
+}
+
+fn Model.outranks(self, a: Int, b: Int) -> Bool {
+  match (@accounts[a].job, @accounts[b].job) {
+    (:admin, :admin) => a > b
+    (:admin, _) | (:staff, :buyer) => true
+    else => false
+  }
+}
+
+fn Model.restart(edit self, name: Str) {
+  restart_with_admin(name)
+  if not @accounts.any(account => account.name == name) { @add(name, :admin) }
+}
+
+fn Model.invite(edit self, by: Int, name: Str, job: Job) {
+  sender = copy @accounts[by]
+  path = if job is :staff { "/showroom/staff" } else { "/showroom/boutiques/alba/buyers" }
+  reply = invite(sender.client, path, name)
+  expected = if sender.is_removed {
+    401
+  } else if sender.job is :buyer or sender.job == job {
+    403
+  } else if @accounts.any(account => account.name == name and not account.is_removed) {
+    409
+  } else {
+    201
+  }
+
+  expect reply.status() == expected
+  if expected != 201 { return }
+  expect join(name, reply).status() == 204
+  @add(name, job)
+}
+
+fn Model.remove(edit self, by: Int, leaver: Int) {
+  expected = if @accounts[by].is_removed {
+    401
+  } else if @accounts[by].job is :buyer {
+    403
+  } else if @accounts[leaver].is_removed {
+    404
+  } else if @outranks(by, leaver) {
+    204
+  } else {
+    403
+  }
+
+  expect remove(@accounts[by].client, @accounts[leaver].id).status() == expected
+  if expected != 204 { return }
+  @accounts[leaver].is_removed = true
+  expect try_login(@accounts[leaver].name).status() == 401
+}
+
+fn Model.take_step(edit self, step: Step) {
+  count = @accounts.size
+  match step {
+    :restart(name) => @restart(name.name)
+    :invite(by, name, as_staff) =>
+      @invite(by % count, name.name, if as_staff { :staff } else { :buyer })
+    :remove(by, leaver) => @remove(by % count, leaver % count)
+  }
+}
+
+fn Model.expect_same(self) {
+  for account in @accounts {
+    path = if account.job is :buyer { "/conversations" } else { "/showroom/conversations" }
+    expect account.client.get(path).status() == if account.is_removed { 401 } else { 200 }
+  }
+}
+
+test "whatever came before, the latest admin can shut out everyone else" (steps: Steps)
+    with scenarios {
+  set_time_limit(5m)
+  with_server(() => {
+    var model = Model {}
+    model.add("admin", :admin)
+    put_boutique(model.accounts[0].client, "alba", 0)
+    for step in steps {
+      model.take_step(step)
+      model.expect_same()
+    }
+
+    model.restart("boss")
+    boss = model.accounts.size - 1
+    for leaver in 0..=boss {
+      model.remove(boss, leaver)
+      model.expect_same()
+    }
   })
 }
