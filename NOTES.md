@@ -11,8 +11,6 @@
 - **Should removing a member of staff also remove the buyers whom they invited?** Those who have
   joined stay. So someone who used a code themselves keeps that buyer's account, and can read its
   boutique's conversations. The alternative is to show the admin who invited each buyer.
-- **How is an admin replaced?** Starting with a new `ADMIN_NAME` adds one, but nobody can remove the old
-  one or change their password. The alternative is for a new admin to outrank the earlier ones.
 
 ## Rules that must always hold
 1. The shop across the street never has a preview of a style while I have it.
@@ -27,6 +25,8 @@
 8. My feed has a style for just as long as my preview lasts, and never once it's withdrawn.
 9. Each first look and each wait of mine is counted once.
 10. A flood of one boutique's messages is stopped at 2,000 a day, and doesn't use up anyone else's.
+11. A newly added admin can remove anyone else, and a removed person's tokens and password stop
+    working at once.
 
 ## Other rules
 - A season is a calendar half-year in UTC, from January or from July.
@@ -58,6 +58,8 @@
 - An exclusive needs a conversation, and is refused with 409 if a rival already has one on the style.
 - Customers' keys are compared without regard to case, surrounding spaces, or whether an accented
   letter was typed as one character or two. Only hashes are kept.
+- Nobody may remove themselves, an equal or a later admin. Admins in data from before they had ranks
+  are equal to each other, and below any who's added since. A login's `role` is higher for a later admin.
 - An invitation works once, for seven days, and a buyer's ends if whoever sent it is removed. For a
   forgotten password, remove the account and invite them again. The conversations stay.
 - Inviting a name that hasn't joined yet replaces its invitation, even one for another boutique.

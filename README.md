@@ -35,6 +35,16 @@ api $ann POST /conversations/$coat/messages '{"text": "Twelve, if it is ours alo
 api $staff PUT /showroom/conversations/alba/$coat/exclusive
 ```
 
+### Replacing an admin
+
+An admin outranks staff, buyers and every admin who was added before them. To replace one who has
+left, or whose password is lost:
+
+1. Restart the server with an `ADMIN_NAME` that has never been an admin's and that no account has, and
+   a new `ADMIN_PASSWORD`. Any other name adds nobody, and changes no rank or password.
+2. Log in as the new admin, find the old one in `GET /showroom/people`, and send
+   `DELETE /showroom/people/:id`. Their tokens and password stop working at once.
+
 ## How a style is dealt
 
 A style **suits** a boutique that carries its category at its price. Two boutiques are **rivals** if:
@@ -86,8 +96,8 @@ retry a write safely, send it with an `Idempotency-Key` header.
 | `GET /boutiques/:boutique/rivals` | Its rivals, and the reasons |
 | `GET /boutiques/:boutique/standing` | Its recent waits, and its first looks this season |
 | `POST /boutiques/:boutique/buyers` | Invites a buyer by `name`, and returns a `code` to hand over |
-| `POST /staff` | The same for staff. Only the admin may |
-| `GET /people`, `DELETE /people/:id` | Lists accounts (paged), or removes one of a lower role |
+| `POST /staff` | The same for staff. Only an admin may |
+| `GET /people`, `DELETE /people/:id` | Lists accounts (paged), or removes one that the caller outranks. Any other gets 403 `outranked` |
 | `POST /styles` | `name`, `category`, `price`, and optionally `description`, `image_url`, `preview_hours` (48) |
 | `GET /styles`, `GET /styles/:style` | Lists them (paged), or shows who holds one and who has had it |
 | `POST /styles/:style/withdraw` | Ends its previews for good |

@@ -10,8 +10,18 @@ import ./style { Style }
 
 pub const staff_role = 1
 
-// The account that's made from the server's settings, which can also add and remove staff.
-pub const admin_role = 2
+// An admin is made from the server's settings, and can also add and remove staff. This is the first
+// one's role, and each later one has a higher role.
+const admin_role = 2
+
+// A member can only remove those of a lower role. So the latest admin is never removed, and no role
+// is given twice.
+pub fn next_admin_role(everyone: [members.Member]) -> Int {
+  claim result >= admin_role and every member in everyone { member.role < result }
+
+  highest = everyone.map(member => member.role).max() else 0
+  max(highest + 1, admin_role)
+}
 
 // The only way for a route to reach the showroom's records, so a buyer's route can't show them.
 pub fn State.showroom_for(self, _: Staff<Text>) -> edit Showroom { @showroom }

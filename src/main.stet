@@ -15,7 +15,7 @@ import ./routes/boutiques
 import ./routes/conversations
 import ./routes/feed
 import ./routes/styles
-import ./state { admin_role, database, staff_role }
+import ./state { database, staff_role }
 
 // A saved conversation is only read for its boutique's own buyers, or for staff.
 claim never uses private_rows.read_as except [state.State.own_mailbox, state.mailbox_for_staff]
@@ -49,6 +49,7 @@ pub fn serve(store_options: saved_state.Options) {
   // Check the settings first, since opening the data may upgrade it, and that can't be undone.
   http_config.validate(host)
   with saved_state.Store = database.open(store_options) {
+    admin_role = state.next_admin_role(database.members().list().items)
     members.add_admin_from_env("ADMIN_NAME", "ADMIN_PASSWORD", database, admin_role)
     cores.each(config.core_count(port), _ => {
       http.serve(

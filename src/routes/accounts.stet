@@ -92,7 +92,7 @@ fn list(staff: Staff<Text>, paging: Paging) -> Page<Person> {
   Page { items: people, next: page.next }
 }
 
-// Staff can remove a buyer, and the admin can remove staff too.
+// Staff can remove a buyer, and an admin can also remove staff and earlier admins.
 fn remove(staff: Staff<Text>, request: Request, id: Str) -> Response {
   database.write(request, staff, (state, tx) => {
     members.remove_account(edit tx, id, members.as_staff(staff), database)
