@@ -1,8 +1,8 @@
 // These run the real server, where people are invited, join and are removed.
 import json
-import server/scenarios { Reply, TestClient, anonymous, start }
+import server/scenarios { Reply, TestClient, anonymous, move_clock, start, write_file }
 import ./main
-import ./scenes { invite, join, log_in, put_boutique }
+import ./scenes { invite, join, join_by_code, log_in, put_boutique }
 
 fn with_server(scene: fn()) { scenarios.run(main.main, settings: scenes.settings, scene) }
 
@@ -25,9 +25,14 @@ fn is_outranked(reply: Reply) -> Bool {
   reply.status() == 403 and reply.text_at("error") == "outranked"
 }
 
+fn is_bad_code(reply: Reply) -> Bool {
+  reply.status() == 403 and reply.text_at("error") == "bad_code"
+}
+
 test "a new admin removes the old one, who stays out" with scenarios {
   with_server(() => {
     (admin, admin_id) = (log_in("admin"), id_of("admin"))
+    for_sam = invite(admin, "/showroom/staff", "sam")
     restart_with_admin("boss")
     (boss, boss_id) = (log_in("boss"), id_of("boss"))
     expect is_outranked(remove(admin, boss_id)) and is_outranked(remove(boss, boss_id))
@@ -35,6 +40,7 @@ test "a new admin removes the old one, who stays out" with scenarios {
     expect remove(boss, admin_id).status() == 204
     expect admin.get("/showroom/conversations").status() == 401
     expect try_login("admin").status() == 401
+    expect is_bad_code(join("sam", for_sam))
 
     for name in ["admin", "ADMIN"] {
       restart_with_admin(name)
@@ -52,6 +58,62 @@ test "admins rank by when they were first added" with scenarios {
 
     expect remove(second, id_of("first")).status() == 204
     expect remove(third, id_of("second")).status() == 204
+  })
+}
+
+// ## Older data
+// The server wrote these files in a scene, before admins had ranks. Its admins were "admin" and
+// then "second". Admin invited sam and tim as staff. Sam joined, invited anna and bea for Alba, and
+// posted a coat. Anna joined, and tim and bea still have their codes.
+const older_files = embed "../test/before_ranks/"
+const tims_code = "6b4fa85e7d020f0671de886170acc7f7"
+const beas_code = "0386cd92df82a246813d24acf7a982ce"
+
+fn with_older_data(scene: fn()) {
+  scenarios.run(main.main, autostart: false, () => {
+    for (name, contents) in older_files { write_file("data/{name}", contents) }
+    move_clock(1h)
+    restart_with_admin("admin")
+    scene()
+  })
+}
+
+test "admins in older data are equal, and below a new one" with scenarios {
+  with_older_data(() => {
+    (admin, second) = (log_in("admin"), log_in("second"))
+    expect is_outranked(remove(admin, id_of("second")))
+    expect is_outranked(remove(second, id_of("admin")))
+
+    restart_with_admin("boss")
+    expect is_outranked(remove(second, id_of("boss")))
+    for name in ["admin", "second"] { expect remove(log_in("boss"), id_of(name)).status() == 204 }
+  })
+}
+
+test "older invitations work while whoever may have sent them stays" with scenarios {
+  with_older_data(() => {
+    for name in ["deputy", "boss"] { restart_with_admin(name) }
+    for name in ["deputy", "anna"] { expect remove(log_in("boss"), id_of(name)).status() == 204 }
+    expect join_by_code("tim", tims_code).status() == 204
+    expect join_by_code("bea", beas_code).status() == 204
+  })
+}
+
+test "an older invitation to staff ends with the admin who sent it" with scenarios {
+  with_older_data(() => {
+    sam = log_in("sam")
+    restart_with_admin("boss")
+    boss = log_in("boss")
+    for_uma = invite(log_in("second"), "/showroom/staff", "uma")
+    expect remove(boss, id_of("admin")).status() == 204
+    start([])
+    expect is_bad_code(join_by_code("tim", tims_code))
+
+    // Nobody else is put out, and Tim can be invited again.
+    expect sam.get("/showroom/conversations").status() == 200
+    expect join_by_code("bea", beas_code).status() == 204
+    expect join("uma", for_uma).status() == 204
+    expect join("tim", invite(boss, "/showroom/staff", "tim")).status() == 204
   })
 }
 

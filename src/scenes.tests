@@ -13,8 +13,10 @@ pub fn invite(staff: TestClient, path: Str, name: Str) -> Reply {
   staff.post(path, json.object().put("name", name).finish())
 }
 
-pub fn join(name: Str, invitation: Reply) -> Reply {
-  form = json.object().put("code", invitation.text_at("code")).put("password", "{name} password")
+pub fn join(name: Str, invitation: Reply) -> Reply { join_by_code(name, invitation.text_at("code")) }
+
+pub fn join_by_code(name: Str, code: Str) -> Reply {
+  form = json.object().put("code", code).put("password", "{name} password")
   anonymous().post("/join", form.finish())
 }
 
