@@ -129,18 +129,33 @@ type Pick = Int where 0 <= it <= 5
 
 type Step =
   | restart(AdminName)
-  | invite(by: Pick, InviteeName, as_staff: Bool)
+  | invite(by: Pick, InviteeName, as_staff: Bool, joins_at_once: Bool)
+  | join(Pick)
   | remove(by: Pick, Pick)
 
 type Steps = List<Step> where it.size <= 16
 
-data Account { id: Text, name: Text, job: Job, client: TestClient, is_removed: Bool = false }
+data Account {
+  id: Text,
+  name: Text,
+  job: Job,
+  client: TestClient,
+  sender: Int? = none,  // of their latest invitation
+  code: Text? = none,   // until they've joined
+  is_removed: Bool = false,
+}
+
+fn Account.is_in(self) -> Bool { @code is none and not @is_removed }
 
 // The accounts are in the order that they were added.
 data Model { accounts: List<Account> = [] }
 
-fn Model.add(edit self, name: Str, job: Job) {
-  @accounts.push(Account { id: id_of(name), name, job, client: log_in(name) })
+fn Model.add_admin(edit self, name: Str) {
+  @accounts.push(Account { id: id_of(name), name, job: :admin, client: log_in(name) })
+}
+
+fn Model.has_lost_sender(self, account: Account) -> Bool {
+  account.sender is some(sender) and @accounts[sender].is_removed
 }
 
 fn Model.outranks(self, a: Int, b: Int) -> Bool {
@@ -153,31 +168,48 @@ fn Model.outranks(self, a: Int, b: Int) -> Bool {
 
 fn Model.restart(edit self, name: Str) {
   restart_with_admin(name)
-  if not @accounts.any(account => account.name == name) { @add(name, :admin) }
+  if not @accounts.any(account => account.name == name) { @add_admin(name) }
 }
 
-fn Model.invite(edit self, by: Int, name: Str, job: Job) {
+fn Model.invite(edit self, by: Int, name: Str, job: Job, joins_at_once: Bool) {
   sender = copy @accounts[by]
-  path = if job is :staff { "/showroom/staff" } else { "/showroom/boutiques/alba/buyers" }
-  reply = invite(sender.client, path, name)
-  expected = if sender.is_removed {
+  known = @accounts.find_where(account => account.name == name and not account.is_removed)
+  expected = if not sender.is_in() {
     401
   } else if sender.job is :buyer or sender.job == job {
     403
-  } else if @accounts.any(account => account.name == name and not account.is_removed) {
+  } else if known is some(at) and @accounts[at].is_in() {
     409
+  } else if known is some(at) and not @outranks(by, at) {
+    403
   } else {
     201
   }
 
+  path = if job is :staff { "/showroom/staff" } else { "/showroom/boutiques/alba/buyers" }
+  reply = invite(sender.client, path, name)
   expect reply.status() == expected
   if expected != 201 { return }
-  expect join(name, reply).status() == 204
-  @add(name, job)
+
+  (id, code) = (reply.text_at("id"), reply.text_at("code"))
+  invited = Account { id, name, job, client: anonymous(), sender: by, code }
+  if known is some(at) { @accounts[at] = invited } else { @accounts.push(invited) }
+  if joins_at_once { @join(known else @accounts.size - 1) }
+}
+
+fn Model.join(edit self, at: Int) {
+  account = copy @accounts[at]
+  reply = join_by_code(account.name, account.code else return)
+  if account.is_removed or @has_lost_sender(account) {
+    expect is_bad_code(reply)
+  } else {
+    expect reply.status() == 204
+    @accounts[at] = Account { ..account, code: none, client: log_in(account.name) }
+  }
 }
 
 fn Model.remove(edit self, by: Int, leaver: Int) {
-  expected = if @accounts[by].is_removed {
+  expected = if not @accounts[by].is_in() {
     401
   } else if @accounts[by].job is :buyer {
     403
@@ -193,14 +225,18 @@ fn Model.remove(edit self, by: Int, leaver: Int) {
   if expected != 204 { return }
   @accounts[leaver].is_removed = true
   expect try_login(@accounts[leaver].name).status() == 401
+  for at in 0..@accounts.size {
+    if at == leaver or @accounts[at].sender == some(leaver) { @join(at) }
+  }
 }
 
 fn Model.take_step(edit self, step: Step) {
   count = @accounts.size
   match step {
     :restart(name) => @restart(name.name)
-    :invite(by, name, as_staff) =>
-      @invite(by % count, name.name, if as_staff { :staff } else { :buyer })
+    :invite(by, name, as_staff, joins_at_once) =>
+      @invite(by % count, name.name, if as_staff { :staff } else { :buyer }, joins_at_once)
+    :join(at) => @join(at % count)
     :remove(by, leaver) => @remove(by % count, leaver % count)
   }
 }
@@ -208,7 +244,7 @@ fn Model.take_step(edit self, step: Step) {
 fn Model.expect_same(self) {
   for account in @accounts {
     path = if account.job is :buyer { "/conversations" } else { "/showroom/conversations" }
-    expect account.client.get(path).status() == if account.is_removed { 401 } else { 200 }
+    expect account.client.get(path).status() == if account.is_in() { 200 } else { 401 }
   }
 }
 
@@ -217,7 +253,7 @@ test "whatever came before, the latest admin can shut out everyone else" (steps:
   set_time_limit(5m)
   with_server(() => {
     var model = Model {}
-    model.add("admin", :admin)
+    model.add_admin("admin")
     put_boutique(model.accounts[0].client, "alba", 0)
     for step in steps {
       model.take_step(step)
