@@ -1,6 +1,9 @@
 # Notes
 
 ## Open questions about the spec
+- **May an unused invitation to staff in older data end although its sender stays?** Its sender wasn't
+  recorded, so it ends as soon as any admin from that data is removed, and the person has to be invited
+  again. Otherwise an admin who has left could use it for up to seven days, which rule 11 forbids.
 - **Is 2,000 messages a day right for a boutique, and may old ones be deleted?** Nothing is deleted, and
   it's all kept in memory. A hostile buyer can add 16 MB a day until staff remove them, and a style
   that 1,000 boutiques have had takes about 90 KB for good. The alternative is to keep a season or two.
@@ -25,8 +28,8 @@
 8. My feed has a style for just as long as my preview lasts, and never once it's withdrawn.
 9. Each first look and each wait of mine is counted once.
 10. A flood of one boutique's messages is stopped at 2,000 a day, and doesn't use up anyone else's.
-11. A newly added admin can remove anyone else, and a removed person's tokens and password stop
-    working at once.
+11. A newly added admin can remove anyone else, and a removed person's tokens, password and unused
+    invitations stop working at once.
 
 ## Other rules
 - A season is a calendar half-year in UTC, from January or from July.
@@ -60,6 +63,6 @@
   letter was typed as one character or two. Only hashes are kept.
 - Nobody may remove themselves, an equal or a later admin. Admins in data from before they had ranks
   are equal to each other, and below any who's added since. A login's `role` is higher for a later admin.
-- An invitation works once, for seven days, and a buyer's ends if whoever sent it is removed. For a
+- An invitation works once, for seven days, and ends if whoever sent it is removed. For a
   forgotten password, remove the account and invite them again. The conversations stay.
 - Inviting a name that hasn't joined yet replaces its invitation, even one for another boutique.

@@ -43,7 +43,7 @@ left, or whose password is lost:
 1. Restart the server with an `ADMIN_NAME` that has never been an admin's and that no account has, and
    a new `ADMIN_PASSWORD`. Any other name adds nobody, and changes no rank or password.
 2. Log in as the new admin, find the old one in `GET /showroom/people`, and send
-   `DELETE /showroom/people/:id`. Their tokens and password stop working at once.
+   `DELETE /showroom/people/:id`. Their tokens, password and unused invitations stop working at once.
 
 ## How a style is dealt
 

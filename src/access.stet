@@ -31,22 +31,50 @@ pub fn admin_permission(staff: Staff<Text>) -> members.Permission {
   members.as_staff(staff)
 }
 
-// ## Buyers' accounts
+// ## Accounts
+
+// The account that sent their latest invitation. It's none for an admin, and for staff in older
+// data.
+fn State.inviter(self, account: Str) -> Text? {
+  @buyers.get(account)?.invited_by else @staff.get(account)?.invited_by
+}
 
 pub fn State.add_buyer(edit self, staff: Staff<Text>, account: Str, boutique: Str) {
+  claim if succeeds { @inviter(account) == some(staff.id) }
+
   if not @showroom.boutiques.has(boutique) { fail error.not_found() }
+  @staff.remove(account)
   @buyers.put(account, BuyerAccount { boutique, invited_by: staff.id })
 }
 
-pub fn State.remove_buyer(edit self, _: Staff<Text>, account: Str) { @buyers.remove(account) }
+pub fn State.add_staff(edit self, admin: Staff<Text>, account: Str) {
+  claim @inviter(account) == some(admin.id)
+
+  @buyers.remove(account)
+  @staff.put(account, StaffAccount { invited_by: admin.id })
+}
+
+pub fn State.remove_person(edit self, _: Staff<Text>, leaver: members.Member) {
+  @buyers.remove(leaver.id)
+  @staff.remove(leaver.id)
+  if leaver.role == admin_role { @has_lost_lowest_admin = true }
+}
 
 pub fn State.boutique_of(self, _: Staff<Text>, account: Str) -> Text? {
   @buyers.get(account)?.boutique
 }
 
-// Staff see the codes that they hand out, so those stop working when they're removed.
+// Staff see the codes that they hand out, so those stop working when they're removed. A code whose
+// sender wasn't recorded stops when anyone who could have sent it is.
 pub fn State.check_invitation(self, tx: Tx, account: Str) {
-  if @buyers.get(account) is some(buyer) and tx.members.get(buyer.invited_by) is none {
+  claim if succeeds and @inviter(account) is some(sender) { tx.members.get(sender) is not none }
+
+  is_withdrawn = match @inviter(account) {
+    some(sender) => tx.members.get(sender) is none
+    none => @has_lost_lowest_admin
+  }
+
+  if is_withdrawn {
     fail error.forbidden("the invitation has been withdrawn", code: "bad_code")
   }
 }

@@ -13,7 +13,9 @@ pub fn invite(staff: TestClient, path: Str, name: Str) -> Reply {
   staff.post(path, json.object().put("name", name).finish())
 }
 
-pub fn join(name: Str, invitation: Reply) -> Reply { join_by_code(name, invitation.text_at("code")) }
+pub fn join(name: Str, invitation: Reply) -> Reply {
+  join_by_code(name, invitation.text_at("code"))
+}
 
 pub fn join_by_code(name: Str, code: Str) -> Reply {
   form = json.object().put("code", code).put("password", "{name} password")

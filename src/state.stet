@@ -11,11 +11,15 @@ import ./conversation { ConversationIndexes, ConversationKey, MessageIndexes, Me
 import ./showroom { Showroom }
 
 data BuyerAccount { boutique: Text, invited_by: Text }
+data StaffAccount { invited_by: Text }
 
 // The fields are private, so routes reach them only through access.stet and messaging.stet.
 pub type State {
   showroom: Showroom = Showroom.new(),
   buyers: store.Table<Text, BuyerAccount> = store.Table(),  // by account id
+  // Older data has no rows here. Its staff were all invited by an admin of the lowest rank.
+  staff: store.Table<Text, StaffAccount> = store.Table(),   // by account id
+  has_lost_lowest_admin: Bool = false,
   conversations: store.Table<ConversationKey, Private<Conversation>, store.InMemory, ConversationIndexes> =
     store.Table(),
   messages: store.Table<MessageKey, Private<Message>, store.InMemory, MessageIndexes> =
@@ -43,7 +47,7 @@ pub State is saved_state.Stored {
 
   fn rules(before: State, after: State, edit tx: Tx) {
     // A new table won't compile until it's listed here.
-    State { showroom, buyers, conversations, messages } = after
+    State { showroom, buyers, staff, has_lost_lowest_admin, conversations, messages } = after
     is_staff = tx.role >= staff_role
 
     only_staff =
@@ -54,6 +58,15 @@ pub State is saved_state.Stored {
     only_invited = is_staff or buyers.all_changes(before.buyers, (_, _, _) => false)
     kept_only_invited = tx.keeps_rule("only staff can say who buys for a boutique", only_invited)
     proved require kept_only_invited
+
+    only_staff_invite = is_staff or staff.all_changes(before.staff, (_, _, _) => false)
+    kept_only_staff_invite =
+      tx.keeps_rule("only staff can say who invited staff", only_staff_invite)
+    proved require kept_only_staff_invite
+
+    stays_lost = has_lost_lowest_admin or not before.has_lost_lowest_admin
+    kept_stays_lost = tx.keeps_rule("older invitations to staff stay ended", stays_lost)
+    proved require kept_stays_lost
 
     own_boutique = before.buyers.get(tx.user_id)?.boutique
     only_own = conversations.all_changes(before.conversations, ((boutique, _), _, row) => {

@@ -34,6 +34,18 @@ test "only staff can say who buys for a boutique" {
   expect not is_allowed("ann", 0, state => state.buyers.put("ann", account))
 }
 
+test "only staff can say who invited staff" {
+  account = StaffAccount { invited_by: "boss" }
+  expect is_allowed("boss", admin_role, state => state.staff.put("sam", account))
+  expect not is_allowed("ann", 0, state => state.staff.put("sam", account))
+}
+
+test "older invitations to staff stay ended" {
+  var tx = saved_state.fake_tx("boss", Moment.epoch(), admin_role)
+  saved_state.run_rules(State { has_lost_lowest_admin: true }, State {}, edit tx)
+  expect tx.broken_rule is not none
+}
+
 test "a conversation is between one boutique and the showroom" {
   opened = Conversation { size: 1, last_sender: :buyer, last_sent_at: Moment.epoch() }
   key: ConversationKey = ("ann", "coat")

@@ -1,5 +1,6 @@
 // Inviting people, logging in and removing them. Nobody signs up alone or picks their own name,
 // since being told that a name is taken would show a buyer who else is here.
+import error
 import json { Json }
 import server/account
 import server/auth
@@ -53,7 +54,7 @@ fn invite_staff(staff: Staff<Text>, request: Request, invitee: Invitee) -> Respo
     permission = admin_permission(staff)
     member = password_reset.invite_by_hand(edit tx, invitee.name, code, permission, database)
     members.set_role(edit tx, member.id, staff_role, permission, database)
-    state.remove_buyer(staff, member.id)
+    state.add_staff(staff, member.id)
     http.json_of(201, Invited { id: member.id }).with_token("code", code)
   })
 }
@@ -95,8 +96,9 @@ fn list(staff: Staff<Text>, paging: Paging) -> Page<Person> {
 // Staff can remove a buyer, and an admin can also remove staff and earlier admins.
 fn remove(staff: Staff<Text>, request: Request, id: Str) -> Response {
   database.write(request, staff, (state, tx) => {
+    leaver = error.found(tx.members.get(id))
     members.remove_account(edit tx, id, members.as_staff(staff), database)
-    state.remove_buyer(staff, id)
+    state.remove_person(staff, leaver)
     http.empty(204)
   })
 }
