@@ -2,7 +2,7 @@
 import json
 import server/scenarios { Reply, TestClient, anonymous, move_clock, start, write_file }
 import ./main
-import ./scenes { invite, join, join_by_code, log_in, put_boutique }
+import ./scenes { add_person, invite, join, join_by_code, log_in, put_boutique }
 
 fn with_server(scene: fn()) { scenarios.run(main.main, settings: scenes.settings, scene) }
 
@@ -61,6 +61,49 @@ test "admins rank by when they were first added" with scenarios {
   })
 }
 
+// Each name in the list of people, with its `invited_by` and `inviter_removed`.
+fn inviters(staff: TestClient) -> Map<Text, (Text?, Bool)> {
+  page = staff.get("/showroom/people")
+  Map.of_pairs(List.filled_by(page.int_at("items.size"), i => {
+    invited_by = json.decode<Text?>(page.json_at("items.{i}.invited_by"))
+    inviter_removed = json.decode<Bool>(page.json_at("items.{i}.inviter_removed"))
+    (page.text_at("items.{i}.name"), (invited_by, inviter_removed))
+  }))
+}
+
+test "the list of people shows whom a leaver invited, and they stay until removed" with scenarios {
+  with_server(() => {
+    admin = log_in("admin")
+    for (id, meters) in [("alba", 0), ("brera", 20)] { put_boutique(admin, id, meters) }
+    sam = add_person(admin, "/showroom/staff", "sam")
+    anna = add_person(sam, "/showroom/boutiques/alba/buyers", "anna")
+    _ = invite(admin, "/showroom/boutiques/brera/buyers", "bea")
+    (admin_id, sam_id) = (id_of("admin"), id_of("sam"))
+    var expected = Map<Text, (Text?, Bool)>()
+    expected["admin"] = (none, false)
+    expected["sam"] = (admin_id, false)
+    expected["anna"] = (sam_id, false)
+    expected["bea"] = (admin_id, false)
+    expect inviters(admin) == expected
+
+    expect remove(admin, sam_id).status() == 204
+    _ = expected.swap_remove("sam")
+    expected["anna"] = (sam_id, true)
+    expect inviters(admin) == expected
+    start([])
+    expect inviters(admin) == expected
+
+    // A buyer isn't told who invited them.
+    expect anna.get("/showroom/people").status() == 403
+    for reply in [try_login("anna"), anna.get("/feed")] {
+      expect reply.status() == 200 and not reply.contains(sam_id) and not reply.contains("inviter")
+    }
+
+    expect remove(admin, id_of("anna")).status() == 204
+    expect anna.get("/feed").status() == 401
+  })
+}
+
 // ## Older data
 // The server wrote these files in a scene, before admins had ranks. Its admins were "admin" and
 // then "second". Admin invited sam and tim as staff. Sam joined, invited anna and bea for Alba, and
@@ -114,6 +157,19 @@ test "an older invitation to staff ends with the admin who sent it" with scenari
     expect join_by_code("bea", beas_code).status() == 204
     expect join("uma", for_uma).status() == 204
     expect join("tim", invite(boss, "/showroom/staff", "tim")).status() == 204
+  })
+}
+
+test "older data shows who invited its buyers, but not its staff" with scenarios {
+  with_older_data(() => {
+    restart_with_admin("boss")
+    (boss, sam_id) = (log_in("boss"), id_of("sam"))
+    expect remove(boss, id_of("admin")).status() == 204
+    for name in ["second", "sam", "tim"] { expect inviters(boss)[name] == (none, false) }
+    for name in ["anna", "bea"] { expect inviters(boss)[name] == (some(sam_id), false) }
+
+    expect remove(boss, sam_id).status() == 204
+    for name in ["anna", "bea"] { expect inviters(boss)[name] == (some(sam_id), true) }
   })
 }
 
