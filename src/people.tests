@@ -298,6 +298,12 @@ fn Model.take_step(edit self, step: Step) {
 }
 
 fn Model.expect_same(self) {
+  latest_admin = @accounts.last_where(account => account.job is :admin) else panic("none was added")
+  remaining = @accounts.filter(account => not account.is_removed)
+  expect inviters(latest_admin.client) == Map.of(remaining, account => {
+    (account.name, (account.sender.map(at => @accounts[at].id), @has_lost_sender(account)))
+  })
+
   for account in @accounts {
     path = if account.job is :buyer { "/conversations" } else { "/showroom/conversations" }
     expect account.client.get(path).status() == if account.is_in() { 200 } else { 401 }
