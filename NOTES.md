@@ -11,9 +11,6 @@
   and post it again, the rival goes first. The alternative is to let staff correct a style.
 - **Can an exclusive be confirmed on a withdrawn style?** It can, as on one whose waves have ended.
   The alternative is a 409.
-- **Should removing a member of staff also remove the buyers whom they invited?** Those who have
-  joined stay. So someone who used a code themselves keeps that buyer's account, and can read its
-  boutique's conversations. The alternative is to show the admin who invited each buyer.
 
 ## Rules that must always hold
 1. The shop across the street never has a preview of a style while I have it.

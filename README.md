@@ -44,6 +44,12 @@ left, or whose password is lost:
    a new `ADMIN_PASSWORD`. Any other name adds nobody, and changes no rank or password.
 2. Log in as the new admin, find the old one in `GET /showroom/people`, and send
    `DELETE /showroom/people/:id`. Their tokens, password and unused invitations stop working at once.
+3. Look in that list for accounts with `inviter_removed`, as after removing any of the staff. People
+   who have joined stay, but whoever invited them could have used the code themselves. Remove any that
+   you can't vouch for, and then look again for those whom *they* invited.
+
+`invited_by` is null for an admin, and for staff who were invited before it was recorded, so check
+those staff by hand.
 
 ## How a style is dealt
 
@@ -97,7 +103,8 @@ retry a write safely, send it with an `Idempotency-Key` header.
 | `GET /boutiques/:boutique/standing` | Its recent waits, and its first looks this season |
 | `POST /boutiques/:boutique/buyers` | Invites a buyer by `name`, and returns a `code` to hand over |
 | `POST /staff` | The same for staff. Only an admin may |
-| `GET /people`, `DELETE /people/:id` | Lists accounts (paged), or removes one that the caller outranks. Any other gets 403 `outranked` |
+| `GET /people` | Lists accounts, each with `invited_by`, the id of whoever sent its latest invitation, and `inviter_removed`. Paged |
+| `DELETE /people/:id` | Removes an account that the caller outranks. Any other gets 403 `outranked` |
 | `POST /styles` | `name`, `category`, `price`, and optionally `description`, `image_url`, `preview_hours` (48) |
 | `GET /styles`, `GET /styles/:style` | Lists them (paged), or shows who holds one and who has had it |
 | `POST /styles/:style/withdraw` | Ends its previews for good |

@@ -64,6 +64,8 @@ pub fn State.boutique_of(self, _: Staff<Text>, account: Str) -> Text? {
   @buyers.get(account)?.boutique
 }
 
+pub fn State.inviter_of(self, _: Staff<Text>, account: Str) -> Text? { @inviter(account) }
+
 // Staff see the codes that they hand out, so those stop working when they're removed. A code whose
 // sender wasn't recorded stops when anyone who could have sent it is.
 pub fn State.check_invitation(self, tx: Tx, account: Str) {

@@ -77,17 +77,30 @@ fn log_out(caller: SignedIn<Text>, request: Request) -> Response {
 }
 
 // Staff have no boutique.
-data Person { id: Text, name: Text, boutique: Text?, has_joined: Bool }
+data Person {
+  id: Text,
+  name: Text,
+  boutique: Text?,
+  has_joined: Bool,
+  invited_by: Text?,
+  inviter_removed: Bool,
+}
+
 Person is Json { writes_null = true }
 
 fn list(staff: Staff<Text>, paging: Paging) -> Page<Person> {
-  page = database.members().list(paging.from, paging.limit)
-  saved = database.state()
-  people = page.items.map(member => Person {
-    id: member.id,
-    name: member.name,
-    boutique: saved.boutique_of(staff, member.id),
-    has_joined: not member.invited,
+  (everyone, saved) = (database.members(), database.state())
+  page = everyone.list(paging.from, paging.limit)
+  people = page.items.map(member => {
+    invited_by = saved.inviter_of(staff, member.id)
+    Person {
+      id: member.id,
+      name: member.name,
+      boutique: saved.boutique_of(staff, member.id),
+      has_joined: not member.invited,
+      invited_by,
+      inviter_removed: invited_by is some(sender) and everyone.get(sender) is none,
+    }
   })
 
   Page { items: people, next: page.next }
