@@ -4,13 +4,6 @@
 - **May an unused invitation to staff in older data end although its sender stays?** Its sender wasn't
   recorded, so it ends as soon as any admin from that data is removed, and the person has to be invited
   again. Otherwise an admin who has left could use it for up to seven days, which rule 11 forbids.
-- **Is 2,000 messages a day right for a boutique, and may old ones be deleted?** Nothing is deleted, and
-  it's all kept in memory. A hostile buyer can add 16 MB a day until staff remove them, and a style
-  that 1,000 boutiques have had takes about 90 KB for good. The alternative is to keep a season or two.
-- **Should a style that's posted by mistake count as a first look?** It does, so if staff withdraw it
-  and post it again, the rival goes first. The alternative is to let staff correct a style.
-- **Can an exclusive be confirmed on a withdrawn style?** It can, as on one whose waves have ended.
-  The alternative is a 409.
 
 ## Rules that must always hold
 1. The shop across the street never has a preview of a style while I have it.
@@ -27,6 +20,8 @@
 10. A flood of one boutique's messages is stopped at 2,000 a day, and doesn't use up anyone else's.
 11. A newly added admin can remove anyone else, and a removed person's tokens, password and unused
     invitations stop working at once.
+12. Correcting a style changes nobody's standing, running preview, exclusive or messages, and only
+    staff can do it.
 
 ## Other rules
 - A season is a calendar half-year in UTC, from January or from July.
@@ -50,12 +45,19 @@
 - Each wave is dealt from the boutiques as they are then, so a newcomer joins a style's later waves.
   A style whose waves have ended isn't dealt again.
 - A boutique keeps a preview that stops suiting it. To retire a boutique, empty its categories.
-- A style that suits no boutique is refused with 409, and a posted style can't be edited.
+- A new style that suits no boutique is refused with 409, but a correction is accepted.
+- Staff may correct a style's name, price, description and picture, even once it's withdrawn or its
+  waves have ended. Feeds and conversations show that at once, and buyers aren't told.
+- After a correction, the running wave keeps its holders and its end, and later waves go by the new
+  price. First looks and waits stay as they were counted when the style was posted.
+- A first look at a style that's later withdrawn still counts.
 - A buyer isn't told which wave they're in, or when the style was posted.
 - Only a buyer opens a conversation, and only during their preview. It stays open afterward, and then
   shows the style's name but not its details. All of a boutique's buyers share its conversations.
 - A buyer can't add to a conversation that has 1,000 messages, but staff can.
 - An exclusive needs a conversation, and is refused with 409 if a rival already has one on the style.
+  It may be confirmed on a withdrawn style.
+- No style, conversation or message is ever deleted.
 - Customers' keys are compared without regard to case, surrounding spaces, or whether an accented
   letter was typed as one character or two. Only hashes are kept.
 - Nobody may remove themselves, an equal or a later admin. Admins in data from before they had ranks
