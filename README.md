@@ -107,6 +107,7 @@ retry a write safely, send it with an `Idempotency-Key` header.
 | `DELETE /people/:id` | Removes an account that the caller outranks. Any other gets 403 `outranked` |
 | `POST /styles` | `name`, `category`, `price`, and optionally `description`, `image_url`, `preview_hours` (48) |
 | `GET /styles`, `GET /styles/:style` | Lists them (paged), or shows who holds one and who has had it |
+| `PUT /styles/:style` | Corrects one, by replacing its `name`, `price`, `description` and `image_url`. The last two are cleared if they're left out. Unlike posting it again, this costs nobody a turn |
 | `POST /styles/:style/withdraw` | Ends its previews for good |
 | `GET /conversations` | All of them, latest first. Paged |
 | `GET`, `POST /conversations/:boutique/:style/messages` | Reads one (paged), or adds a `text` |

@@ -104,7 +104,7 @@ pub Preview is Json
 pub fn State.feed(self, buyer: Buyer, now: Moment) -> List<Preview> {
   claim if @showroom.has_every_style() { succeeds }
 
-  // It has only the previews that the boutique holds and that haven't ended, as they were posted.
+  // It has only the previews that the boutique holds and that haven't ended, as they're stored.
   claim if succeeds {
     every preview in result { @is_preview_of(buyer.boutique, preview, now) }
   }

@@ -57,6 +57,12 @@ pub fn holders(staff: TestClient, style: Str) -> List<Text> {
   json.decode<List<Text>>(staff.get("/showroom/styles/{style}").json_at("holders"))
 }
 
+// A boutique's recent waits, and its first looks this season.
+pub fn standing_of(staff: TestClient, id: Str) -> (Int, Int) {
+  standing = staff.get("/showroom/boutiques/{id}/standing")
+  (standing.int_at("recent_waits"), standing.int_at("first_looks_this_season"))
+}
+
 // Adds a boutique and a buyer of the same name, and returns the buyer.
 pub fn open_boutique(staff: TestClient, id: Str, meters: Int) -> TestClient {
   put_boutique(staff, id, meters)
@@ -67,6 +73,10 @@ pub fn open_boutique(staff: TestClient, id: Str, meters: Int) -> TestClient {
 pub fn feed_of(buyer: TestClient) -> List<Text> {
   feed = buyer.get("/feed")
   List.filled_by(feed.int_at("previews.size"), i => feed.text_at("previews.{i}.id"))
+}
+
+pub fn correct(caller: TestClient, style: Str, body: Str) -> Reply {
+  caller.put("/showroom/styles/{style}", body)
 }
 
 // Sends a buyer's message.

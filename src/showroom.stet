@@ -9,7 +9,7 @@ import ./place { Place }
 import ./rivalry
 import ./rotation { Rotation, RotationIndexes }
 import ./standing { Standing }
-import ./style { Style }
+import ./style { Correction, Style }
 
 // A wave is dealt in one change, which may compare every pair of boutiques.
 const max_boutiques = 1000

@@ -1,4 +1,4 @@
-// A style as staff post it, and which boutiques it suits.
+// A style as staff post and correct it, and which boutiques it suits.
 import json { Json }
 import ./boutique { Code, Name, Price, Profile }
 
@@ -21,6 +21,16 @@ pub data Style {
 }
 
 pub Style is Json { writes_null = true }
+
+// What staff may change once a style is posted. It replaces all four.
+pub data Correction {
+  name: Name,
+  description: Description = "",
+  image_url: ImageUrl? = none,
+  price: Price,
+}
+
+pub Correction is Json
 
 pub fn Style.suits(self, profile: Profile) -> Bool {
   profile.categories.has(@category)

@@ -2,7 +2,7 @@
 import json
 import server/scenarios { TestClient, wait }
 import ./main
-import ./scenes { holders, log_in, profile_at }
+import ./scenes { holders, log_in, profile_at, standing_of }
 
 fn with_server(scene: fn()) { scenarios.run(main.main, settings: scenes.settings, scene) }
 
@@ -28,12 +28,6 @@ fn post(staff: TestClient, category: Str, price: Int = 42_000) -> Text {
 
 fn post_each(staff: TestClient, categories: [Str]) -> List<Text> {
   categories.map(category => post(staff, category))
-}
-
-// A boutique's recent waits, and its first looks this season.
-fn standing_of(staff: TestClient, id: Str) -> (Int, Int) {
-  standing = staff.get("/showroom/boutiques/{id}/standing")
-  (standing.int_at("recent_waits"), standing.int_at("first_looks_this_season"))
 }
 
 test "a boutique keeps its turn through a first look that no rival waited for" with scenarios {

@@ -53,6 +53,12 @@ pub fn Showroom.post_style(edit self, id: Str, style: Style, now: Moment) {
   }
 }
 
+// The running wave stays as it is, and later ones are dealt by the new price.
+pub fn Showroom.correct_style(edit self, id: Str, correction: Correction) {
+  Correction { name, description, image_url, price } = correction
+  @styles.put(id, Style { ..@style(id), name, description, image_url, price })
+}
+
 // Moves a style on to its next wave, unless it's over.
 pub fn Showroom.advance(edit self, id: Str, now: Moment) {
   claim if (old self).has_every_style() and (old @rotations).row(id) is not none { succeeds }

@@ -1,11 +1,11 @@
-// The routes by which staff post styles and follow them.
+// The routes by which staff post styles, correct them and follow them.
 import codec
 import json { Json }
 import server/http { Request, Response, Staff }
 import server/verbs { Verbs }
 import ../showroom { Showroom }
 import ../state { database }
-import ../style { Style }
+import ../style { Correction, Style }
 import ./paging { Page, Paging }
 
 pub fn add_routes(edit router: http.Router<Text>) {
@@ -13,6 +13,7 @@ pub fn add_routes(edit router: http.Router<Text>) {
   router.write("POST /showroom/styles", post)
   router.read("GET /showroom/styles", list)
   router.read("GET /showroom/styles/:style", show)
+  router.write("PUT /showroom/styles/:style", correct)
   router.write("POST /showroom/styles/:style/withdraw", withdraw)
 }
 
@@ -76,6 +77,13 @@ fn list(staff: Staff<Text>, request: Request, paging: Paging) -> Page<StyleSumma
 
 fn show(staff: Staff<Text>, request: Request, style: Str) -> StyleView {
   database.read(request, state => view(state.showroom_for(staff), style))
+}
+
+fn correct(staff: Staff<Text>, request: Request, style: Str, correction: Correction) -> Response {
+  database.write(request, staff, (state, _) => {
+    state.showroom_for(staff).correct_style(style, correction)
+    http.json_of(200, view(state.showroom_for(staff), style))
+  })
 }
 
 fn withdraw(staff: Staff<Text>, request: Request, style: Str) -> Response {
