@@ -5,8 +5,8 @@ import server/scenarios {
 }
 import ./main
 import ./scenes {
-  add_person, confirm, feed_of, holders, log_in, open_boutique, post_coat, profile_at, put_boutique,
-  say,
+  add_person, confirm, correct, feed_of, holders, log_in, open_boutique, post_coat, profile_at,
+  put_boutique, say,
 }
 
 fn with_server(scene: fn()) { scenarios.run(main.main, settings: scenes.settings, scene) }
@@ -124,6 +124,26 @@ test "a style that's withdrawn just as its wave ends isn't dealt again" with sce
       expect buyers.all(buyer => feed_of(buyer).is_empty())
       wait(40m)
     }
+  })
+}
+
+test "a style that's corrected just as its wave ends is dealt once, by one price or the other"
+    with scenarios {
+  with_server(() => {
+    staff = log_in("admin")
+    for id in ["ann", "bo"] { put_boutique(staff, id, 0) }
+    cheap = profile_at("cy", 9000).replace(`"name"`, `"max_price":5000,"name"`)
+    expect staff.put("/showroom/boutiques/cy", cheap).status() == 200
+    coat = post_coat(staff)
+    (_, reply) = simulate(only: [], () => {
+      tasks.all(() => move_clock(1h), () => correct(staff, coat, `{"name":"Coat","price":4200}`))
+    })
+
+    // The reply shows which of the two came first.
+    expected: List<Text> = if reply.int_at("wave") == 1 { ["bo", "cy"] } else { ["bo"] }
+    expect becomes_true(2m, () => holders(staff, coat) == expected)
+    shown = staff.get("/showroom/styles/{coat}")
+    expect shown.int_at("wave") == 2 and shown.int_at("style.price") == 4200
   })
 }
 

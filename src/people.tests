@@ -1,5 +1,6 @@
 // These run the real server, where people are invited, join and are removed.
 import json
+import tasks
 import server/scenarios { Reply, TestClient, anonymous, move_clock, start, write_file }
 import ./main
 import ./scenes { add_person, invite, join, join_by_code, log_in, put_boutique }
@@ -104,6 +105,33 @@ test "the list of people shows whom a leaver invited, and they stay until remove
   })
 }
 
+test "an admin who invites and joins while being removed keeps no hidden way in" with scenarios {
+  with_server(() => {
+    (admin, admin_id) = (log_in("admin"), id_of("admin"))
+    for_sam = invite(admin, "/showroom/staff", "sam")
+    restart_with_admin("boss")
+    boss = log_in("boss")
+    (removal, (for_tim, joining)) = simulate(
+      only: [],
+      () => tasks.all(
+        () => remove(boss, admin_id),
+        () => tasks.all(() => invite(admin, "/showroom/staff", "tim"), () => join("sam", for_sam)),
+      ),
+    )
+
+    expect removal.status() == 204
+    if for_tim.status() == 201 {
+      expect is_bad_code(join("tim", for_tim))
+    } else {
+      expect for_tim.status() == 401 and not inviters(boss).has("tim")
+    }
+
+    expect joining.status() == 204 or is_bad_code(joining)
+    expect try_login("sam").status() == if joining.status() == 204 { 200 } else { 401 }
+    expect inviters(boss)["sam"] == (some(admin_id), true)
+  })
+}
+
 // ## Older data
 // The server wrote these files in a scene, before admins had ranks. Its admins were "admin" and
 // then "second". Admin invited sam and tim as staff. Sam joined, invited anna and bea for Alba, and
@@ -170,6 +198,14 @@ test "older data shows who invited its buyers, but not its staff" with scenarios
 
     expect remove(boss, sam_id).status() == 204
     for name in ["anna", "bea"] { expect inviters(boss)[name] == (some(sam_id), true) }
+  })
+}
+
+test "a style in older data can be corrected" with scenarios {
+  with_older_data(() => {
+    sam = log_in("sam")
+    coat = sam.get("/showroom/styles").text_at("items.0.id")
+    expect scenes.correct(sam, coat, `{"name":"Loden","price":1}`).text_at("style.name") == "Loden"
   })
 }
 

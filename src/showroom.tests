@@ -30,6 +30,7 @@ type Step =
   | upload(Shop, List<Person>)
   | agree(Shop, Shop, Bool)
   | post(Line, price: Tier)
+  | correct(style: u8, price: Tier)
   | end_wave(style: u8)
   | withdraw(style: u8)
   | confirm(style: u8, Shop)
@@ -205,6 +206,11 @@ fn take_step(edit showroom: Showroom, edit model: Model, step: Step) {
       showroom.post_style(id, style, model.now)
       model.styles.push(ModelStyle { line, price })
       model.deal(model.styles.size - 1, is_first: true)
+    }
+    :correct(pick, price) => {
+      style = model.pick_style(pick) else return
+      showroom.correct_style("{style}", Correction { name: "Corrected", price })
+      model.styles[style].price = price
     }
     :end_wave(pick) => {
       style = model.pick_style(pick) else return

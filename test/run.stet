@@ -81,6 +81,16 @@ fn post_style(staff: web.Client) -> Posted {
   staff.post_json<Posted>("/showroom/styles", longest_style())
 }
 
+fn correct_style(staff: web.Client, id: Str) {
+  correction = json.object()
+    .put("name", "🧥".repeat(120))
+    .put("description", "🧥".repeat(2000))
+    .put("image_url", "https://".pad_end(2000, 'x'))
+    .put("price", Int.max_value())
+    .finish()
+  _ = staff.request("/showroom/styles/{id}", web.Request { method: "PUT", body: :json(correction) })
+}
+
 fn add_buyer(staff: web.Client, number: Int) -> web.Client {
   name = json.object().put("name", "buyer{number}").finish()
   invitation = staff.post_json<Invitation>("/showroom/boutiques/{code(number)}/buyers", name)
@@ -121,6 +131,7 @@ fn main() {
   var last = post_style(staff)
   for _ in 1..styles { last = post_style(staff) }
   if last.holders.size != boutiques { panic("a boutique with no rival had to wait") }
+  correct_style(staff, last.id)
   expect_feed(bo, styles)
 
   extra = `{"name":"a","latitude":0,"longitude":0,"categories":[]}`
