@@ -137,14 +137,19 @@ a boutique, and the time that they're told, so those are only tested.
   a standing.
 - A confirmed exclusive stays confirmed.
 - A style that's withdrawn, or whose waves have ended, is never dealt again and is in no feed.
-- Only staff edit a boutique's profile or agreements, or say who buys for it.
+- A change that alters a posted style keeps its category and hours, and changes no standing, wave,
+  exclusive, conversation or message.
+- Only staff post or correct a style, edit a boutique's profile or agreements, or say who buys for it.
 - Only a conversation's two sides add to it, and no message is edited or removed. That a buyer's
   message is saved for the account that sent it is checked on every call.
 - A boutique's buyers save at most 2,000 messages a day.
 
 **Proved of the functions that the routes and the job call.** That each calls the right one, with the
 real caller and time, and sends what it returns, is only tested.
-- A style is stored as it was posted.
+- A style is stored as it was posted. A correction stores its four fields in that style alone, and is
+  only refused if there's no such style.
+- A new admin's role is above that of every account in the list that it's worked out from.
+- An invitation is recorded with its sender, and isn't accepted once that account is gone.
 - A feed has exactly the previews that its boutique holds and that haven't ended, once each, with the
   stored style and the right `until`.
 - A wave has only boutiques that were waiting for the style. When it ends, those in it are marked as
@@ -173,7 +178,12 @@ real caller and time, and sends what it returns, is only tested.
 **Only tested**
 - Who is a rival, which styles suit a boutique, how a tie is broken, and who leaves a wave after an
   edit. Besides examples, a slow model runs generated histories, with different radii and price
-  ranges, exclusives and withdrawals, and checks that a style reaches everyone who may have it.
+  ranges, corrections, exclusives and withdrawals, and checks that a style reaches everyone who may
+  have it.
+- Who may remove whom, that a removed person's tokens, password and codes stop working, and what the
+  list of people says of each inviter. Another model runs generated restarts, invitations and removals.
+- That older data opens, that its admins are equal, and that its invitations to staff end when one of
+  those admins is removed.
 - That a preview or a style ends early only for the reasons in NOTES.md. The proofs would let a route
   end a wave before its time, or drop a boutique from it.
 - That a style which suits someone is accepted, and that an exclusive is refused if there's no

@@ -266,6 +266,21 @@ pub spec fn Showroom.revives_no_style(self, before: Showroom) -> Bool {
   }
 }
 
+// A style that was posted before `before` no longer reads as it did then.
+pub spec fn Showroom.has_corrected(self, before: Showroom) -> Bool {
+  any id: Text {
+    before.styles.row(id) is not none and not identical(@styles.row(id), before.styles.row(id))
+  }
+}
+
+// The showroom is as it was `before`, apart from its styles, which keep their categories and hours.
+pub spec fn Showroom.is_only_corrected(self, before: Showroom) -> Bool {
+  identical(self, Showroom { ..before, styles: @styles }) and every id: Text {
+    (style, was) = (@styles.row(id), before.styles.row(id))
+    style?.category == was?.category and style?.preview_hours == was?.preview_hours
+  }
+}
+
 // The rotation is as it `was`, except that some boutiques may have left its wave.
 spec fn has_only_shrunk(rotation: Rotation?, was: Rotation?) -> Bool {
   match (rotation, was) {

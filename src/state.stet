@@ -55,6 +55,11 @@ pub State is saved_state.Stored {
     kept_only_staff = tx.keeps_rule("only staff can change a boutique", only_staff)
     proved require kept_only_staff
 
+    styles_by_staff =
+      is_staff or showroom.styles.all_changes(before.showroom.styles, (_, _, _) => false)
+    kept_styles_by_staff = tx.keeps_rule("only staff can post or correct a style", styles_by_staff)
+    proved require kept_styles_by_staff
+
     only_invited = is_staff or buyers.all_changes(before.buyers, (_, _, _) => false)
     kept_only_invited = tx.keeps_rule("only staff can say who buys for a boutique", only_invited)
     proved require kept_only_invited
@@ -112,6 +117,12 @@ pub State is saved_state.Stored {
       // A confirmed exclusive stays confirmed, and a withdrawn style stays withdrawn.
       proved require showroom.keeps_exclusives(before.showroom)
       proved require showroom.revives_no_style(before.showroom)
+
+      // A correction changes no standing, preview, exclusive or message.
+      proved require if showroom.has_corrected(before.showroom) {
+        showroom.is_only_corrected(before.showroom)
+          and identical(after, State { ..before, showroom })
+      }
 
       // A feed never fails for want of a style.
       proved require if before.showroom.has_every_style() { showroom.has_every_style() }

@@ -1,6 +1,7 @@
 // These tests break each rule in `State.rules` on purpose. The routes never do, so nothing else
 // would notice if a rule were weakened.
 import ./boutique { Profile }
+import ./style { Correction }
 
 const shop = Profile { name: "Shop", latitude: 45.0, longitude: 9.0, categories: ["coats"] }
 
@@ -26,6 +27,25 @@ fn is_allowed(user_id: Str, role: Int, make_edit: fn(edit State)) -> Bool {
 test "only staff can change a boutique" {
   expect is_allowed("sam", staff_role, state => state.showroom.set_profile("ann", shop))
   expect not is_allowed("ann", 0, state => state.showroom.set_profile("ann", shop))
+}
+
+test "only staff can post or correct a style" {
+  var before = State {}
+  before.showroom.set_profile("ann", shop)
+  coat = Style { name: "Lodne", category: "coats", price: 1 }
+  before.showroom.post_style("coat", coat, Moment.epoch())
+
+  var after = copy before
+  if each(true, false) {
+    after.showroom.post_style("another", coat, Moment.epoch())
+  } else {
+    after.showroom.correct_style("coat", Correction { name: "Loden", price: 1 })
+  }
+
+  role = each(0, staff_role)
+  var tx = saved_state.fake_tx("someone", Moment.epoch(), role)
+  saved_state.run_rules(before, after, edit tx)
+  expect (tx.broken_rule is none) == (role == staff_role)
 }
 
 test "only staff can say who buys for a boutique" {

@@ -55,6 +55,14 @@ pub fn Showroom.post_style(edit self, id: Str, style: Style, now: Moment) {
 
 // The running wave stays as it is, and later ones are dealt by the new price.
 pub fn Showroom.correct_style(edit self, id: Str, correction: Correction) {
+  claim succeeds == ((old @styles).row(id) is not none)
+  claim @styles.differs_only_at(old @styles, id)
+  claim if succeeds {
+    @styles.row(id) is some(style)
+      and (style.name, style.description, style.image_url, style.price)
+        == (correction.name, correction.description, correction.image_url, correction.price)
+  }
+
   Correction { name, description, image_url, price } = correction
   @styles.put(id, Style { ..@style(id), name, description, image_url, price })
 }
