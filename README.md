@@ -40,8 +40,8 @@ api $staff PUT /showroom/conversations/alba/$coat/exclusive
 An admin outranks staff, buyers and every admin who was added before them. To replace one who has
 left, or whose password is lost:
 
-1. Restart the server with an `ADMIN_NAME` that has never been an admin's and that no account has, and
-   a new `ADMIN_PASSWORD`. Any other name adds nobody, and changes no rank or password.
+1. Restart the server with a new `ADMIN_NAME` and `ADMIN_PASSWORD`. A name that was set there before,
+   or that an account has, adds nobody and changes no rank or password.
 2. Log in as the new admin, find the old one in `GET /showroom/people`, and send
    `DELETE /showroom/people/:id`. Their tokens, password and unused invitations stop working at once.
 3. Look in that list for accounts with `inviter_removed`, as after removing any of the staff. People
@@ -49,7 +49,8 @@ left, or whose password is lost:
    you can't vouch for, and then look again for those whom *they* invited.
 
 `invited_by` is null for an admin, and for staff who were invited before it was recorded, so check
-those staff by hand.
+those staff by hand. An unused invitation from that time to staff ends when any admin from that time
+is removed.
 
 ## How a style is dealt
 
