@@ -150,7 +150,8 @@ real caller and time, and sends what it returns, is only tested.
 - A style is stored as it was posted. A correction stores its four fields in that style alone, and is
   only refused if there's no such style.
 - A new admin's role is above that of every account in the list that it's worked out from.
-- An invitation is recorded with its sender, and isn't accepted once that account is gone.
+- Inviting someone records the sender, and they can't join if their record names an account that's
+  gone. That the record is kept afterward is only tested.
 - A feed has exactly the previews that its boutique holds and that haven't ended, once each, with the
   stored style and the right `until`.
 - A wave has only boutiques that were waiting for the style. When it ends, those in it are marked as
