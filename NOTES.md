@@ -1,9 +1,11 @@
 # Notes
 
 ## Open questions about the spec
-- **May an unused invitation to staff in older data end although its sender stays?** Its sender wasn't
-  recorded, so it ends as soon as any admin from that data is removed, and the person has to be invited
-  again. Otherwise an admin who has left could use it for up to seven days, which rule 11 forbids.
+- **Does a run with no `units` at all lift the limit?** It gets 400, so that a slip in a client can't
+  oversell. Only an explicit null lifts it.
+- **Which comes first, an order's 400 or its 409?** A buyer's 400 does, and their total goes by the
+  price that they name. For staff, `order_changed` comes before the 400 for quantities that weren't
+  asked for, since they chose those from another revision. That 400 comes before the other 409s.
 
 ## Rules that must always hold
 1. The shop across the street never has a preview of a style while I have it.
@@ -22,6 +24,11 @@
     invitations stop working at once.
 12. Correcting a style changes nobody's standing, running preview, exclusive or messages, and only
     staff can do it.
+13. We never confirm more than the run, and an order's price and quantities never change while it's
+    confirmed.
+14. No order is confirmed while a rival has the exclusive, nor a new exclusive while a rival's order
+    is confirmed.
+15. A buyer is shown nothing of the run, or of another boutique's orders.
 
 ## Other rules
 - A season is a calendar half-year in UTC, from January or from July.
@@ -38,7 +45,7 @@
   agreement, that's the named rival. If just one has the exclusive, the other leaves.
 - A confirmed exclusive also ends a rival's current preview. That buyer may guess why, but isn't told.
 - If two boutiques with exclusives on one style become rivals later, both keep them, and neither has
-  a preview.
+  a preview or can have another order of it confirmed.
 - A boutique that leaves a wave early waits for a later one. Its first look still counts.
 - A wave runs its full time, even if everyone has left it. After an outage, the next wave starts
   when the server is back, and also gets its full time.
@@ -52,16 +59,25 @@
   price. First looks and waits stay as they were counted when the style was posted.
 - A first look at a style that's later withdrawn still counts.
 - A buyer isn't told which wave they're in, or when the style was posted.
-- Only a buyer opens a conversation, and only during their preview. It stays open afterward, and then
-  shows the style's name but not its details. All of a boutique's buyers share its conversations.
+- A buyer may open a conversation during their preview. Once the boutique has an order for the style,
+  in any status, either side may open it at any time. It stays open, and shows the style's name but
+  not its details. All of a boutique's buyers share its conversations and its orders.
 - A buyer can't add to a conversation that has 1,000 messages, but staff can.
-- An exclusive needs a conversation, and is refused with 409 if a rival already has one on the style.
-  It may be confirmed on a withdrawn style.
-- No style, conversation or message is ever deleted.
+- An exclusive needs a conversation, and is refused with 409 if a rival already has one on the style,
+  or else has a confirmed order for it. It may be confirmed on a withdrawn style, and so may an order.
+- A style's sizes are matched exactly, and can't be corrected.
+- An order keeps the style's details and price from its latest placing. Corrections, withdrawals,
+  exclusives and edits to boutiques change no order, so boutiques that become rivals keep what they have.
+- Orders and runs change no wave or standing. A sold-out style is still dealt, and still takes requests.
+- Only a placing gives an order a new revision, or moves it in a list. One that was cancelled or
+  declined may be placed again during the preview.
+- No style, order, conversation or message is ever deleted.
 - Customers' keys are compared without regard to case, surrounding spaces, or whether an accented
   letter was typed as one character or two. Only hashes are kept.
 - Nobody may remove themselves, an equal or a later admin. Admins in data from before they had ranks
   are equal to each other, and below any who's added since. A login's `role` is higher for a later admin.
 - An invitation works once, for seven days, and ends if whoever sent it is removed. For a
   forgotten password, remove the account and invite them again. The conversations stay.
+- An unused invitation to staff in older data, whose sender wasn't recorded, ends as soon as any admin
+  from that data is removed.
 - Inviting a name that hasn't joined yet replaces its invitation, even one for another boutique.
