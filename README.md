@@ -106,7 +106,7 @@ retry a write safely, send it with an `Idempotency-Key` header.
 | `POST /staff` | The same for staff. Only an admin may |
 | `GET /people` | Lists accounts, each with `invited_by`, the id of whoever sent its latest invitation, and `inviter_removed`. Paged |
 | `DELETE /people/:id` | Removes an account that the caller outranks. Any other gets 403 `outranked` |
-| `POST /styles` | `name`, `category`, `price`, and optionally `description`, `image_url`, `preview_hours` (48) |
+| `POST /styles` | `name`, `category`, `price`, and optionally `description`, `image_url`, `preview_hours` (48), `sizes` (`["one"]`) |
 | `GET /styles`, `GET /styles/:style` | Lists them (paged), or shows who holds one and who has had it |
 | `PUT /styles/:style` | Corrects one, by replacing its `name`, `price`, `description` and `image_url`. The last two are cleared if they're left out. Unlike posting it again, this costs nobody a turn |
 | `POST /styles/:style/withdraw` | Ends its previews for good |

@@ -20,6 +20,7 @@ fn post_slip(staff: TestClient) -> Text {
     .put("category", "coats")
     .put("price", 4200)
     .put("preview_hours", 1)
+    .put("sizes", ["38", "40"])
   staff.post("/showroom/styles", slip.finish()).text_at("id")
 }
 
@@ -46,7 +47,7 @@ test "a correction shows at once, and costs nobody a turn" with scenarios {
     wait(10m)
     reply = correct(staff, coat, loden)
     expect reply.status() == 200 and reply.body == staff.get("/showroom/styles/{coat}").body
-    style = `{"name":"Loden","description":"","image_url":null,"category":"coats","price":42000,"preview_hours":1}`
+    style = `{"name":"Loden","description":"","image_url":null,"category":"coats","price":42000,"preview_hours":1,"sizes":["38","40"]}`
     expect brera.get("/feed").json_at("previews")
       == "[\{\"id\":\"{coat}\",\"style\":{style},\"until\":\"{until}\"}]"
     expect brera.get("/conversations").text_at("items.0.style_name") == "Loden"
@@ -139,6 +140,7 @@ test "a correction that's refused changes nothing" with scenarios {
     for body in [
       `{"name":"Loden","price":42000,"category":"coats"}`,
       `{"name":"Loden","price":42000,"preview_hours":1}`,
+      `{"name":"Loden","price":42000,"sizes":["38","40"]}`,
       `{"name":"","price":42000}`,
       `{"name":"Loden","price":-1}`,
       `{"name":"Loden"}`,

@@ -241,9 +241,32 @@ test "a buyer is shown all of a style, as it was posted" with scenarios {
       .put("category", "coats")
       .put("price", 42_000)
       .put("preview_hours", 3)
+      .put("sizes", ["S", "s", " s", "🧥".repeat(20)])
       .finish()
     expect staff.post("/showroom/styles", coat).json_at("style") == coat
     expect ann.get("/feed").json_at("previews.0.style") == coat
+  })
+}
+
+test "a style has 1 to 30 different sizes, or else just one" with scenarios {
+  with_server(() => {
+    staff = log_in("admin")
+    put_boutique(staff, "ann", 0)
+    cases: List<(List<Text>, Int)> = [
+      (List.filled_by(30, i => "{i}"), 201),
+      (List.filled_by(31, i => "{i}"), 400),
+      ([], 400),
+      (["38", "38"], 400),
+      ([""], 400),
+      (["x".repeat(21)], 400),
+    ]
+
+    for (sizes, status) in cases {
+      coat = json.object().put("name", "Coat").put("category", "coats").put("price", 1)
+      expect staff.post("/showroom/styles", coat.put("sizes", sizes).finish()).status() == status
+    }
+
+    expect staff.get("/showroom/styles/{post_coat(staff)}").json_at("style.sizes") == `["one"]`
   })
 }
 

@@ -209,6 +209,12 @@ test "a style in older data can be corrected" with scenarios {
   })
 }
 
+test "a style in older data has one size" with scenarios {
+  with_older_data(() => {
+    expect log_in("anna").get("/feed").json_at("previews.0.style.sizes") == `["one"]`
+  })
+}
+
 // ## A slow model
 // It's written from README.md's words, and knows nothing of roles' numbers.
 

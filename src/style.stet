@@ -10,6 +10,12 @@ pub type ImageUrl = Text
 
 pub type PreviewHours = Int where 1 <= it <= 720
 
+pub type SizeLabel = Text where 1 <= it.char_count() <= 20, "must be 1 to 20 characters"
+
+pub type Sizes = List<SizeLabel>
+  where 1 <= it.size <= 30 and it.all(label => it.count(other => other == label) == 1),
+    "must be 1 to 30 different labels"
+
 // Each wave lasts `preview_hours`.
 pub data Style {
   name: Name,
@@ -18,6 +24,7 @@ pub data Style {
   category: Code,
   price: Price,
   preview_hours: PreviewHours = 48,
+  sizes: Sizes = ["one"],
 }
 
 pub Style is Json { writes_null = true }
