@@ -6,6 +6,7 @@ import json { Json }
 import server/http { SignedIn, Staff }
 import server/members
 import server/private_rows { Reader }
+import ./order { OrderView, Placing }
 import ./style { Style }
 
 pub const staff_role = 1
@@ -134,6 +135,32 @@ spec fn State.is_preview_of(self, boutique: Str, preview: Preview, now: Moment) 
 
 fn is_listed_before(a: Preview, b: Preview) -> Bool {
   a.until > b.until or (a.until == b.until and a.id > b.id)
+}
+
+// ## A buyer's orders
+
+pub fn State.own_order(self, buyer: Buyer, style: Str) -> OrderView {
+  @showroom.order(buyer.boutique, style).view()
+}
+
+pub fn State.own_orders(self, buyer: Buyer, cursor: Str, limit: Int) -> store.Page<OrderView> {
+  @showroom.orders_of(buyer.boutique, cursor, limit)
+}
+
+pub fn State.place_order(
+  edit self,
+  buyer: Buyer,
+  style: Str,
+  placing: Placing,
+  now: Moment,
+) -> OrderView {
+  @showroom.place_order(buyer.boutique, style, placing, now)
+  @own_order(buyer, style)
+}
+
+pub fn State.cancel_order(edit self, buyer: Buyer, style: Str) -> OrderView {
+  @showroom.cancel_order(buyer.boutique, style)
+  @own_order(buyer, style)
 }
 
 // ## Conversations

@@ -14,6 +14,7 @@ import ./routes/accounts
 import ./routes/boutiques
 import ./routes/conversations
 import ./routes/feed
+import ./routes/orders
 import ./routes/styles
 import ./state { database, staff_role }
 
@@ -26,6 +27,7 @@ fn add_routes(edit router: http.Router<Text>) {
   styles.add_routes(edit router)
   feed.add_routes(edit router)
   conversations.add_routes(edit router)
+  orders.add_routes(edit router)
   router.background(() => state.keep_dealing())
   router.health("/healthz", () => true)
 }

@@ -209,9 +209,13 @@ test "a style in older data can be corrected" with scenarios {
   })
 }
 
-test "a style in older data has one size" with scenarios {
+test "a style in older data has one size, and can be ordered" with scenarios {
   with_older_data(() => {
-    expect log_in("anna").get("/feed").json_at("previews.0.style.sizes") == `["one"]`
+    anna = log_in("anna")
+    feed = anna.get("/feed")
+    expect feed.json_at("previews.0.style.sizes") == `["one"]`
+    (coat, price) = (feed.text_at("previews.0.id"), feed.int_at("previews.0.style.price"))
+    expect scenes.place(anna, coat, `{"one":2}`, price).int_at("total") == 2 * price
   })
 }
 

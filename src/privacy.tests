@@ -7,14 +7,14 @@ import server/scenarios { Reply, TestClient, anonymous, checkpoint, wait }
 import server/two_worlds
 import ./main
 import ./scenes {
-  add_person, confirm, feed_of, invite, join, log_in, open_boutique, post_coat, put_boutique,
+  add_person, confirm, feed_of, invite, join, log_in, open_boutique, place, post_coat, put_boutique,
   put_customers, say,
 }
 
 fn with_server(scene: fn()) { scenarios.run(main.main, settings: scenes.settings, scene) }
 
-// A boutique that has a preview, a conversation and an exclusive. It carries a category of its
-// own, so that its style is in nobody else's feed.
+// A boutique that has a preview, a conversation, an exclusive and an order. It carries a category
+// of its own, so that its style is in nobody else's feed.
 fn set_up_customer(name: Str) -> Customer {
   staff = log_in("admin")
   profile = scenes.profile_at(name, 0).replace("coats", name)
@@ -26,11 +26,12 @@ fn set_up_customer(name: Str) -> Customer {
   expect staff.put(agreement, "").status() == 204 and staff.delete(agreement).status() == 204
 
   style = json.object().put("name", "Coat for {name}").put("category", name).put("price", 100)
-  coat = staff.post("/showroom/styles", style.finish()).text_at("id")
+  coat = staff.post("/showroom/styles", style.put("sizes", ["38", "40"]).finish()).text_at("id")
   expect say(buyer, coat, "{name} would like twelve").status() == 201
   expect staff.post("/showroom/conversations/{name}/{coat}/messages", `{"text":"Yes"}`).status()
     == 201
   expect confirm(staff, name, coat).status() == 200
+  expect place(buyer, coat, `{"38":2,"40":1}`, price: 100).status() == 200
 
   invitation = invite(staff, "/showroom/boutiques/{name}/buyers", "{name}2")
   expect join("{name}2", invitation).status() == 204

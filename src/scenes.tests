@@ -87,3 +87,10 @@ pub fn say(buyer: TestClient, style: Str, text: Str) -> Reply {
 pub fn confirm(staff: TestClient, boutique: Str, style: Str) -> Reply {
   staff.put("/showroom/conversations/{boutique}/{style}/exclusive", "")
 }
+
+// Places a buyer's order, by default at the price that `post_coat` gives.
+pub fn place(buyer: TestClient, style: Str, quantities: Str, price: Int = 42_000) -> Reply {
+  buyer.put("/orders/{style}", "\{\"price\":{price},\"quantities\":{quantities}}")
+}
+
+pub fn cancel(buyer: TestClient, style: Str) -> Reply { buyer.post("/orders/{style}/cancel", "") }

@@ -1,10 +1,12 @@
-// The showroom's own records, which no buyer may see. Only this module can edit them.
-part guarantees, waves
+// The showroom's own records, which buyers see only through access.stet. Only this module can edit
+// them.
+part guarantees, ordering, waves
 
 import error
 import server/store
 import ./boutique { Boutique, Overlaps, Profile }
 import ./customers { Customers, Upload }
+import ./order { Order, OrderIndexes, OrderKey }
 import ./place { Place }
 import ./rivalry
 import ./rotation { Rotation, RotationIndexes }
@@ -23,6 +25,7 @@ pub type Showroom {
   // by style
   pub readonly rotations: store.Table<Text, Rotation, store.InMemory, RotationIndexes> =
     store.Table(),
+  pub readonly orders: store.Table<OrderKey, Order, store.InMemory, OrderIndexes> = store.Table(),
 }
 
 pub Showroom is store.Tables

@@ -1,0 +1,55 @@
+// Taking boutiques' orders.
+part of showroom
+
+import ./order { OrderView, Placing, wrong_status }
+
+pub fn Showroom.order(self, boutique: Str, style: Str) -> Order {
+  error.found(@orders.get((boutique, style)))
+}
+
+// The latest placing comes first.
+pub fn Showroom.orders_of(self, boutique: Str, cursor: Str, limit: Int) -> store.Page<OrderView> {
+  rows = @orders.all_by(it => it.own_latest).under(boutique).reversed()
+  rows.page(cursor, limit, (_, order) => order.view())
+}
+
+// Places an order or replaces it. Any style that the boutique isn't previewing gets the same 404,
+// whether or not it exists.
+pub fn Showroom.place_order(edit self, boutique: Str, style: Str, placing: Placing, now: Moment) {
+  if not @is_previewing(boutique, style, now) { fail error.not_found() }
+  details = @style(style)
+  placing.check_against(details)
+
+  earlier = @orders.get((boutique, style))
+  if earlier?.status == some(:confirmed) { fail wrong_status() }
+  if placing.price != details.price {
+    fail error.conflict("the style's price has changed", code: "price_changed")
+  }
+
+  (number, own_number) = @next_numbers(boutique)
+  @orders.put((boutique, style), Order {
+    boutique,
+    style,
+    details,
+    placed_at: now,
+    revision: (earlier?.revision else 0) + 1,
+    status: :requested,
+    quantities: placing.quantities,
+    confirmed_quantities: none,
+    number,
+    own_number,
+  })
+}
+
+// The numbers of the boutique's next placing, among everyone's and among its own.
+fn Showroom.next_numbers(self, boutique: Str) -> (Size, Size) {
+  latest = @orders.all_by(it => it.latest).reversed().limit(1).values()
+  own_latest = @orders.all_by(it => it.own_latest).under(boutique).reversed().limit(1).values()
+  ((latest.first()?.number else 0) + 1, (own_latest.first()?.own_number else 0) + 1)
+}
+
+pub fn Showroom.cancel_order(edit self, boutique: Str, style: Str) {
+  var order = @order(boutique, style)
+  order.cancel()
+  @orders.put((boutique, style), order)
+}

@@ -1,0 +1,165 @@
+// These run the real server, where buyers place orders and staff decide on them.
+import json
+import server/scenarios { Reply, TestClient, move_clock, wait }
+import ./main
+import ./scenes { add_person, cancel, correct, log_in, open_boutique, place, post_coat }
+
+// Alba and Brera are rivals, and Como is nobody's. Alba and Como have Loden for its first hour, and
+// Brera for the next.
+data Street {
+  staff: TestClient,
+  alba: TestClient,
+  brera: TestClient,
+  como: TestClient,
+  loden: Text,
+}
+
+fn with_loden(scene: fn(Street)) {
+  scenarios.run(main.main, settings: scenes.settings, () => {
+    staff = log_in("admin")
+    (alba, brera) = (open_boutique(staff, "alba", 0), open_boutique(staff, "brera", 20))
+    como = open_boutique(staff, "como", 50_000)
+    style =
+      `{"name":"Loden","category":"coats","price":42000,"preview_hours":1,"sizes":["38","40","42"]}`
+    loden = staff.post("/showroom/styles", style).text_at("id")
+    scene(Street { staff, alba, brera, como, loden })
+  })
+}
+
+// An order's status, revision and total.
+fn summary(reply: Reply) -> (Text, Int, Int) {
+  expect reply.status() == 200
+  (reply.text_at("status"), reply.int_at("revision"), reply.int_at("total"))
+}
+
+fn is_conflict(reply: Reply, code: Str) -> Bool {
+  reply.status() == 409 and reply.text_at("error") == code
+}
+
+// One field of each order in a list, which is read a page at a time.
+fn listed(caller: TestClient, path: Str, field: Str, filter: Str = "") -> List<Text> {
+  var found = List<Text>(), from = ""
+  loop {
+    page = caller.get("{path}?limit=2&from={from}&{filter}")
+    for i in 0..page.int_at("items.size") { found.push(page.text_at("items.{i}.{field}")) }
+    if page.json_at("next") == "null" { return found }
+    from = page.text_at("next")
+  }
+}
+
+// ## Buyers
+
+test "a boutique's buyers share one order, which shows the style as their feed did" with scenarios {
+  with_loden(street => {
+    Street { staff, alba, como, loden, .. } = street
+    al = add_person(staff, "/showroom/boutiques/alba/buyers", "al")
+    expect summary(place(alba, loden, `{"38":4,"40":6}`)) == ("requested", 1, 420_000)
+    wait(10m)
+    placed = place(al, loden, `{"42":2}`)
+    expect placed.is_time_near("placed_at", 0s)
+    expect placed.body
+      == json.object()
+        .put("boutique", "alba")
+        .put("style", loden)
+        .put("details", json.decode<json.RawJson>(alba.get("/feed").json_at("previews.0.style")))
+        .put("placed_at", placed.text_at("placed_at"))
+        .put("revision", 2)
+        .put("status", "requested")
+        .put("quantities", json.decode<json.RawJson>(`{"42":2}`))
+        .put("confirmed_quantities", json.decode<json.RawJson>("null"))
+        .put("total", 84_000)
+        .finish()
+
+    expect alba.get("/orders/{loden}").body == placed.body
+    expect alba.get("/orders").json_at("items") == "[{placed.body}]"
+    expect como.get("/orders/{loden}").status() == 404 and cancel(como, loden).status() == 404
+    expect staff.get("/orders").status() == 403 and place(staff, loden, `{"38":1}`).status() == 403
+  })
+}
+
+test "without a preview, any order gets an unknown style's 404" with scenarios {
+  with_loden(street => {
+    Street { brera, loden, .. } = street
+    unknown = place(brera, "unknown", `{"38":1}`)
+    expect unknown.status() == 404
+    for size in ["38", "44", "", "x".repeat(21)] {
+      for price in [42_000, 1, Int.max_value()] {
+        refusal = place(brera, loden, json.object().put(size, 2).finish(), price)
+        expect refusal.status() == 404 and refusal.body == unknown.body
+      }
+    }
+  })
+}
+
+test "an order needs 1 to 10,000 units of each of some of the style's sizes" with scenarios {
+  with_loden(street => {
+    Street { alba, loden, .. } = street
+    for quantities in [
+      `{}`,
+      `{"44":1}`,
+      `{"38":0}`,
+      `{"38":10001}`,
+      `{"38":1,"44":1}`,
+      `{"38 ":1}`,
+      `{"38":-1}`,
+      `{"38":1.5}`,
+      `{"38":1,"38":2}`,
+      "null",
+    ] {
+      expect place(alba, loden, quantities).status() == 400
+    }
+
+    expect alba.put("/orders/{loden}", `{"quantities":{"38":1}}`).status() == 400
+    expect alba.get("/orders/{loden}").status() == 404
+    expect place(alba, loden, `{"38":10000,"40":1}`).int_at("total") == 10_001 * 42_000
+  })
+}
+
+test "an order's total may be anything up to 1,000,000,000,000" with scenarios {
+  with_loden(street => {
+    Street { staff, alba, loden, .. } = street
+    for (price, units, status) in [
+      (0, 10_000, 200),
+      (100_000_000, 10_000, 200),
+      (1_000_000_000_001, 1, 400),
+      (500_000_000_001, 2, 400),
+      (Int.max_value(), 10_000, 400),
+    ] {
+      _ = correct(staff, loden, json.object().put("name", "Loden").put("price", price).finish())
+      expect place(alba, loden, json.object().put("38", units).finish(), price).status() == status
+    }
+
+    expect summary(alba.get("/orders/{loden}")) == ("requested", 2, 1_000_000_000_000)
+  })
+}
+
+test "an order can be placed again during the preview, and cancelled after it" with scenarios {
+  with_loden(street => {
+    Street { alba, loden, .. } = street
+    expect place(alba, loden, `{"38":1}`).status() == 200
+    expect summary(cancel(alba, loden)) == ("cancelled", 1, 42_000)
+    expect is_conflict(cancel(alba, loden), "wrong_status")
+    expect summary(place(alba, loden, `{"38":2}`)) == ("requested", 2, 84_000)
+
+    wait(61m)
+    expect place(alba, loden, `{"38":3}`).status() == 404
+    expect summary(cancel(alba, loden)) == ("cancelled", 2, 84_000)
+  })
+}
+
+test "a buyer's list begins with the latest placing, even if the clock is set back" with scenarios {
+  with_loden(street => {
+    Street { staff, alba, como, .. } = street
+    _ = open_boutique(staff, "como2", 90_000)
+    coats = List.filled_by(4, _ => post_coat(staff))
+    expect place(log_in("como2"), coats[0], `{"one":1}`).status() == 200
+    for at in [0, 1, 2, 3, 1] {
+      expect place(como, coats[at], `{"one":1}`).status() == 200
+      move_clock(-5m)
+    }
+
+    expect cancel(como, coats[0]).status() == 200
+    expect listed(como, "/orders", "style") == [coats[1], coats[3], coats[2], coats[0]]
+    expect listed(alba, "/orders", "style").is_empty()
+  })
+}
