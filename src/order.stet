@@ -46,11 +46,18 @@ pub data Order {
 // A boutique's id, and a style's.
 pub type OrderKey = (Text, Text)
 
-pub data OrderIndexes { latest: store.Index<Int>, own_latest: store.Index<(Text, Int)> }
+// `latest` has each order under every filter that it passes: a style and a status, or "" for any.
+pub data OrderIndexes {
+  latest: store.Index<(Text, Text, Int)>,
+  own_latest: store.Index<(Text, Int)>,
+}
 
 pub OrderIndexes is store.Indexes<OrderKey, Order> {
   fn add_keys(edit self, _key: OrderKey, order: Order) {
-    @latest.add(order.number)
+    @latest.add(("", "", order.number))
+    @latest.add(("", order.status.name, order.number))
+    @latest.add((order.style, "", order.number))
+    @latest.add((order.style, order.status.name, order.number))
     @own_latest.add((order.boutique, order.own_number))
   }
 }
@@ -59,9 +66,32 @@ pub fn wrong_status() -> error.Error {
   error.conflict("the order's status doesn't allow that", code: "wrong_status")
 }
 
-pub fn Order.cancel(edit self) {
+pub fn Order.cancelled(self) -> Order {
   if @status is not :requested { fail wrong_status() }
-  @status = :cancelled
+  Order { ..self, status: :cancelled }
+}
+
+// Confirms all that was asked for, or just `part` of it.
+pub fn Order.confirmed(self, revision: Int, part: Quantities?) -> Order {
+  @check_revision(revision)
+  quantities = part else @quantities
+  was_asked =
+    quantities.all((size, units) => @quantities.get(size) is some(asked) and units <= asked)
+  error.check(was_asked, "only what was asked for can be confirmed")
+  if @status is not :requested { fail wrong_status() }
+  Order { ..self, status: :confirmed, confirmed_quantities: quantities }
+}
+
+pub fn Order.declined(self, revision: Int) -> Order {
+  @check_revision(revision)
+  if @status is not (:requested | :confirmed) { fail wrong_status() }
+  Order { ..self, status: :declined, confirmed_quantities: none }
+}
+
+fn Order.check_revision(self, seen: Int) {
+  if seen != @revision {
+    fail error.conflict("the order has been placed again", code: "order_changed")
+  }
 }
 
 // What's confirmed, or else what was asked for.

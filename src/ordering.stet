@@ -1,15 +1,26 @@
 // Taking boutiques' orders.
 part of showroom
 
-import ./order { OrderView, Placing, wrong_status }
+import ./order { OrderView, Placing, Quantities, Status, wrong_status }
 
 pub fn Showroom.order(self, boutique: Str, style: Str) -> Order {
   error.found(@orders.get((boutique, style)))
 }
 
-// The latest placing comes first.
+// The latest placing comes first, here and in `all_orders`.
 pub fn Showroom.orders_of(self, boutique: Str, cursor: Str, limit: Int) -> store.Page<OrderView> {
   rows = @orders.all_by(it => it.own_latest).under(boutique).reversed()
+  rows.page(cursor, limit, (_, order) => order.view())
+}
+
+pub fn Showroom.all_orders(
+  self,
+  style: Text?,
+  status: Status?,
+  cursor: Str,
+  limit: Int,
+) -> store.Page<OrderView> {
+  rows = @orders.all_by(it => it.latest).under((style else "", status?.name else "")).reversed()
   rows.page(cursor, limit, (_, order) => order.view())
 }
 
@@ -43,13 +54,28 @@ pub fn Showroom.place_order(edit self, boutique: Str, style: Str, placing: Placi
 
 // The numbers of the boutique's next placing, among everyone's and among its own.
 fn Showroom.next_numbers(self, boutique: Str) -> (Size, Size) {
-  latest = @orders.all_by(it => it.latest).reversed().limit(1).values()
+  latest = @orders.all_by(it => it.latest).under(("", "")).reversed().limit(1).values()
   own_latest = @orders.all_by(it => it.own_latest).under(boutique).reversed().limit(1).values()
   ((latest.first()?.number else 0) + 1, (own_latest.first()?.own_number else 0) + 1)
 }
 
 pub fn Showroom.cancel_order(edit self, boutique: Str, style: Str) {
-  var order = @order(boutique, style)
-  order.cancel()
+  order = @order(boutique, style).cancelled()
+  @orders.put((boutique, style), order)
+}
+
+pub fn Showroom.confirm_order(
+  edit self,
+  boutique: Str,
+  style: Str,
+  revision: Int,
+  part: Quantities?,
+) {
+  order = @order(boutique, style).confirmed(revision, part)
+  @orders.put((boutique, style), order)
+}
+
+pub fn Showroom.decline_order(edit self, boutique: Str, style: Str, revision: Int) {
+  order = @order(boutique, style).declined(revision)
   @orders.put((boutique, style), order)
 }

@@ -1,8 +1,10 @@
 // These run the real server, where buyers place orders and staff decide on them.
 import json
-import server/scenarios { Reply, TestClient, move_clock, wait }
+import server/scenarios { Reply, TestClient, kill, move_clock, start, wait }
 import ./main
-import ./scenes { add_person, cancel, correct, log_in, open_boutique, place, post_coat }
+import ./scenes {
+  add_person, cancel, confirm_order, correct, decline, log_in, open_boutique, place, post_coat,
+}
 
 // Alba and Brera are rivals, and Como is nobody's. Alba and Como have Loden for its first hour, and
 // Brera for the next.
@@ -161,5 +163,117 @@ test "a buyer's list begins with the latest placing, even if the clock is set ba
     expect cancel(como, coats[0]).status() == 200
     expect listed(como, "/orders", "style") == [coats[1], coats[3], coats[2], coats[0]]
     expect listed(alba, "/orders", "style").is_empty()
+  })
+}
+
+// ## Staff
+
+test "staff confirm the revision that they saw, and the buyer can then only read it"
+    with scenarios {
+  with_loden(street => {
+    Street { staff, alba, loden, .. } = street
+    expect summary(place(alba, loden, `{"38":4,"40":6}`)) == ("requested", 1, 420_000)
+    expect summary(place(alba, loden, `{"40":6,"42":2}`)) == ("requested", 2, 336_000)
+    expect is_conflict(confirm_order(staff, "alba", loden, revision: 1), "order_changed")
+    confirmed = confirm_order(staff, "alba", loden, revision: 2)
+    expect summary(confirmed) == ("confirmed", 2, 336_000)
+    expect confirmed.json_at("confirmed_quantities") == `{"40":6,"42":2}`
+
+    for refusal in [
+      place(alba, loden, `{"38":1}`),
+      place(alba, loden, `{"38":1}`, price: 1),
+      cancel(alba, loden),
+      confirm_order(staff, "alba", loden, revision: 2),
+    ] {
+      expect is_conflict(refusal, "wrong_status")
+    }
+
+    expect is_conflict(confirm_order(staff, "alba", loden, revision: 1), "order_changed")
+
+    wait(61m)
+    kill()
+    start([])
+    shown = alba.get("/orders/{loden}")
+    expect shown.body == confirmed.body and shown.text_at("details.name") == "Loden"
+    expect shown.int_at("details.price") == 42_000
+    expect shown.json_at("details.sizes") == `["38","40","42"]`
+  })
+}
+
+test "staff may confirm any part of what was asked, and then decline it" with scenarios {
+  with_loden(street => {
+    Street { staff, como, loden, .. } = street
+    expect place(como, loden, `{"40":5,"42":15}`).status() == 200
+    for part in [`{}`, `{"38":1}`, `{"44":1}`, `{"40":0}`, `{"40":6}`, `{"40":5,"42":16}`] {
+      expect confirm_order(staff, "como", loden, part: part).status() == 400
+    }
+
+    expect is_conflict(confirm_order(staff, "como", loden, 2, `{"38":1}`), "order_changed")
+    expect summary(confirm_order(staff, "como", loden, part: `{"40":5}`))
+      == ("confirmed", 1, 210_000)
+
+    expect is_conflict(decline(staff, "como", loden, revision: 0), "order_changed")
+    expect summary(decline(staff, "como", loden)) == ("declined", 1, 840_000)
+    for refusal in [
+      decline(staff, "como", loden),
+      confirm_order(staff, "como", loden),
+      cancel(como, loden),
+    ] {
+      expect is_conflict(refusal, "wrong_status")
+    }
+
+    expect summary(place(como, loden, `{"38":1}`)) == ("requested", 2, 42_000)
+  })
+}
+
+test "staff can't decide on an order that's missing or cancelled, or without its revision"
+    with scenarios {
+  with_loden(street => {
+    Street { staff, alba, loden, .. } = street
+    expect place(alba, loden, `{"38":1}`).status() == 200 and cancel(alba, loden).status() == 200
+    for action in ["confirm", "decline"] {
+      for order in ["como/{loden}", "nobody/{loden}", "alba/unknown"] {
+        expect staff.post("/showroom/orders/{order}/{action}", `{"revision":1}`).status() == 404
+      }
+
+      path = "/showroom/orders/alba/{loden}/{action}"
+      expect staff.post(path, `{}`).status() == 400
+      expect is_conflict(staff.post(path, `{"revision":2}`), "order_changed")
+      expect is_conflict(staff.post(path, `{"revision":1}`), "wrong_status")
+    }
+  })
+}
+
+test "staff's list begins with the latest placing, and can be filtered" with scenarios {
+  with_loden(street => {
+    Street { staff, alba, como, loden, .. } = street
+    coat = post_coat(staff)
+    for (buyer, style, quantities) in [
+      (alba, loden, `{"38":9}`),
+      (como, loden, `{"38":1}`),
+      (como, coat, `{"one":1}`),
+      (alba, loden, `{"38":1}`),
+    ] {
+      expect place(buyer, style, quantities).status() == 200
+      move_clock(-5m)
+    }
+
+    expect confirm_order(staff, "como", loden).status() == 200
+    expect listed(staff, "/showroom/orders", "style") == [loden, coat, loden]
+    cases: List<(Text, List<Text>)> = [
+      ("style=&status=", ["alba", "como", "como"]),
+      ("style={loden}", ["alba", "como"]),
+      ("status=requested", ["alba", "como"]),
+      ("style={loden}&status=requested", ["alba"]),
+      ("style={coat}&status=confirmed", []),
+      ("style={loden[..8]}", []),
+      ("style={"x".repeat(20_000)}", []),
+    ]
+
+    for (filter, boutiques) in cases {
+      expect listed(staff, "/showroom/orders", "boutique", filter) == boutiques
+    }
+
+    expect staff.get("/showroom/orders?status=lost").status() == 400
   })
 }

@@ -94,3 +94,23 @@ pub fn place(buyer: TestClient, style: Str, quantities: Str, price: Int = 42_000
 }
 
 pub fn cancel(buyer: TestClient, style: Str) -> Reply { buyer.post("/orders/{style}/cancel", "") }
+
+// Confirms an order, or just `part` of it.
+pub fn confirm_order(
+  staff: TestClient,
+  boutique: Str,
+  style: Str,
+  revision: Int = 1,
+  part: Str = "",
+) -> Reply {
+  quantities = if part.is_empty() { "" } else { ",\"quantities\":{part}" }
+  staff.post(
+    "/showroom/orders/{boutique}/{style}/confirm",
+    "\{\"revision\":{revision}{quantities}}",
+  )
+}
+
+pub fn decline(staff: TestClient, boutique: Str, style: Str, revision: Int = 1) -> Reply {
+  body = json.object().put("revision", revision).finish()
+  staff.post("/showroom/orders/{boutique}/{style}/decline", body)
+}

@@ -1,7 +1,9 @@
-// Orders, from the buyer's side.
-import server/http { Request, Response, SignedIn }
+// Orders, from the buyer's side and from the showroom's.
+import json { Json }
+import server/http { Request, Response, SignedIn, Staff }
 import server/verbs { Verbs }
-import ../order { OrderView, Placing }
+import ../boutique { Code }
+import ../order { OrderView, Placing, Quantities, Status }
 import ../state { database }
 import ./paging { Page, Paging }
 
@@ -10,6 +12,10 @@ pub fn add_routes(edit router: http.Router<Text>) {
   router.read("GET /orders/:style", show_own)
   router.write("PUT /orders/:style", place)
   router.write("POST /orders/:style/cancel", cancel)
+
+  router.read("GET /showroom/orders", list_all)
+  router.write("POST /showroom/orders/:boutique/:style/confirm", confirm)
+  router.write("POST /showroom/orders/:boutique/:style/decline", decline)
 }
 
 fn list_own(caller: SignedIn<Text>, request: Request, paging: Paging) -> Page<OrderView> {
@@ -33,5 +39,49 @@ fn cancel(caller: SignedIn<Text>, request: Request, style: Str) -> Response {
   database.write(request, caller, (state, _) => {
     buyer = state.buyer(caller)
     http.json_of(200, state.cancel_order(buyer, style))
+  })
+}
+
+data Filter is http.Query { style: Text?, status: Status? }
+
+fn list_all(
+  staff: Staff<Text>,
+  request: Request,
+  filter: Filter,
+  paging: Paging,
+) -> Page<OrderView> {
+  database.read(request, state => {
+    showroom = state.showroom_for(staff)
+    Page.of(showroom.all_orders(filter.style, filter.status, paging.from, paging.limit))
+  })
+}
+
+// `revision` is the one that staff saw.
+data Confirmation is Json { revision: Int, quantities: Quantities? }
+data Refusal is Json { revision: Int }
+
+fn confirm(
+  staff: Staff<Text>,
+  request: Request,
+  boutique: Code,
+  style: Str,
+  sent: Confirmation,
+) -> Response {
+  database.write(request, staff, (state, _) => {
+    state.showroom_for(staff).confirm_order(boutique, style, sent.revision, sent.quantities)
+    http.json_of(200, state.showroom_for(staff).order(boutique, style).view())
+  })
+}
+
+fn decline(
+  staff: Staff<Text>,
+  request: Request,
+  boutique: Code,
+  style: Str,
+  sent: Refusal,
+) -> Response {
+  database.write(request, staff, (state, _) => {
+    state.showroom_for(staff).decline_order(boutique, style, sent.revision)
+    http.json_of(200, state.showroom_for(staff).order(boutique, style).view())
   })
 }
