@@ -97,6 +97,10 @@ fn Order.check_revision(self, seen: Int) {
 // What's confirmed, or else what was asked for.
 pub fn Order.current_quantities(self) -> Quantities { @confirmed_quantities else @quantities }
 
+pub fn Order.confirmed_units(self) -> Int {
+  if @confirmed_quantities is some(quantities) { units_in(quantities) } else { 0 }
+}
+
 pub fn Order.total(self) -> Int { @details.price * units_in(@current_quantities()) }
 
 // It leaves out the placing's number, which would let a buyer count other boutiques' orders.

@@ -1,7 +1,8 @@
-// Taking boutiques' orders.
+// Taking boutiques' orders, against a limited run.
 part of showroom
 
 import ./order { OrderView, Placing, Quantities, Status, wrong_status }
+import ./run { RunUnits, Sum, Totals }
 
 pub fn Showroom.order(self, boutique: Str, style: Str) -> Order {
   error.found(@orders.get((boutique, style)))
@@ -72,10 +73,37 @@ pub fn Showroom.confirm_order(
   part: Quantities?,
 ) {
   order = @order(boutique, style).confirmed(revision, part)
+  @add_confirmed(style, order.confirmed_units())
   @orders.put((boutique, style), order)
 }
 
 pub fn Showroom.decline_order(edit self, boutique: Str, style: Str, revision: Int) {
-  order = @order(boutique, style).declined(revision)
+  earlier = @order(boutique, style)
+  order = earlier.declined(revision)
+  @add_confirmed(style, -earlier.confirmed_units())
   @orders.put((boutique, style), order)
+}
+
+// ## Runs
+
+fn Showroom.run(self, style: Str) -> Run { @runs.get(style) else Run {} }
+
+fn Showroom.add_confirmed(edit self, style: Str, units: Int) {
+  run = @run(style)
+  @runs.put(style, Run.checked(run.units, run.confirmed + units))
+}
+
+pub fn Showroom.set_run(edit self, style: Str, units: RunUnits?) {
+  if not @styles.has(style) { fail error.not_found() }
+  @runs.put(style, Run.checked(units, @run(style).confirmed))
+}
+
+pub fn Showroom.totals(self, style: Str) -> Totals {
+  sizes = @style(style).sizes
+  orders = @orders.all_by(it => it.latest).under((style, "")).values()
+  Totals {
+    run: @run(style).units,
+    requested: Sum.of(orders, :requested, sizes),
+    confirmed: Sum.of(orders, :confirmed, sizes),
+  }
 }

@@ -1,9 +1,11 @@
 // These run the real server, where buyers place orders and staff decide on them.
 import json
+import tasks
 import server/scenarios { Reply, TestClient, kill, move_clock, start, wait }
 import ./main
 import ./scenes {
   add_person, cancel, confirm_order, correct, decline, log_in, open_boutique, place, post_coat,
+  set_run, totals,
 }
 
 // Alba and Brera are rivals, and Como is nobody's. Alba and Como have Loden for its first hour, and
@@ -275,5 +277,119 @@ test "staff's list begins with the latest placing, and can be filtered" with sce
     }
 
     expect staff.get("/showroom/orders?status=lost").status() == 400
+  })
+}
+
+// ## Runs
+
+test "no more is confirmed than the run, but a sold-out style is still dealt and asked for"
+    with scenarios {
+  with_loden(street => {
+    Street { staff, alba, brera, como, loden } = street
+    expect set_run(staff, loden, 12).status() == 200
+    expect place(alba, loden, `{"38":4,"40":6}`).status() == 200
+    expect place(como, loden, `{"40":5,"42":15}`).status() == 200
+    expect confirm_order(staff, "alba", loden).status() == 200
+    expect is_conflict(confirm_order(staff, "alba", loden), "wrong_status")
+    expect is_conflict(confirm_order(staff, "como", loden), "over_run")
+    for part in [`{"38":1}`, `{"40":6}`] {
+      expect confirm_order(staff, "como", loden, part: part).status() == 400
+    }
+
+    partial = confirm_order(staff, "como", loden, part: `{"40":2}`)
+    expect summary(partial) == ("confirmed", 1, 84_000)
+    expect partial.json_at("quantities") == `{"40":5,"42":15}`
+    expect is_conflict(set_run(staff, loden, 11), "over_run")
+    sums = totals(staff, loden)
+    expect sums.int_at("run") == 12
+    expect sums.json_at("confirmed")
+      == `{"quantities":{"38":4,"40":8,"42":0},"units":12,"total":504000}`
+    expect sums.json_at("requested") == `{"quantities":{"38":0,"40":0,"42":0},"units":0,"total":0}`
+
+    wait(61m)
+    expect place(brera, loden, `{"38":2}`).status() == 200
+    expect is_conflict(confirm_order(staff, "brera", loden), "over_run")
+    declined = decline(staff, "como", loden)
+    expect declined.json_at("confirmed_quantities") == "null"
+      and declined.int_at("total") == 840_000
+    expect confirm_order(staff, "brera", loden).status() == 200
+  })
+}
+
+test "a run is 0 or more, or null for no limit" with scenarios {
+  with_loden(street => {
+    Street { staff, alba, loden, .. } = street
+    expect totals(staff, loden).json_at("run") == "null"
+    expect totals(staff, "unknown").status() == 404 and set_run(staff, "unknown", 1).status() == 404
+    expect place(alba, loden, `{"38":1}`).status() == 200
+    expect set_run(staff, loden, Int.max_value()).int_at("run") == Int.max_value()
+    expect set_run(staff, loden, 0).body == totals(staff, loden).body
+
+    path = "/showroom/styles/{loden}/run"
+    for body in [`{}`, `{"units":-1}`, `{"units":1.5}`] {
+      expect staff.put(path, body).status() == 400
+    }
+
+    expect is_conflict(confirm_order(staff, "alba", loden), "over_run")
+    expect staff.put(path, `{"units":null}`).json_at("run") == "null"
+    expect confirm_order(staff, "alba", loden).status() == 200
+  })
+}
+
+test "an order keeps its price through a correction, and can be confirmed after a withdrawal"
+    with scenarios {
+  with_loden(street => {
+    Street { staff, alba, como, loden, .. } = street
+    albas = place(alba, loden, `{"38":10}`)
+    expect albas.text_at("details.name") == "Loden" and albas.int_at("details.price") == 42_000
+    expect summary(albas) == ("requested", 1, 420_000)
+    expect correct(staff, loden, `{"name":"Loden Long","price":52000}`).status() == 200
+    expect alba.get("/orders/{loden}").body == albas.body
+
+    expect is_conflict(place(como, loden, `{"38":1}`), "price_changed")
+    comos = place(como, loden, `{"38":1}`, price: 52_000)
+    expect comos.text_at("details.name") == "Loden Long"
+    sums = totals(staff, loden)
+    expect sums.int_at("requested.units") == 11 and sums.int_at("requested.total") == 472_000
+
+    expect staff.post("/showroom/styles/{loden}/withdraw", "").status() == 204
+    expect place(como, loden, `{"38":2}`, price: 52_000).status() == 404
+    expect alba.get("/orders/{loden}").body == albas.body
+    expect como.get("/orders/{loden}").body == comos.body
+    expect summary(confirm_order(staff, "alba", loden)) == ("confirmed", 1, 420_000)
+    expect summary(confirm_order(staff, "como", loden)) == ("confirmed", 1, 52_000)
+  })
+}
+
+test "of two orders that are confirmed at once, only one gets the last of the run" with scenarios {
+  with_loden(street => {
+    Street { staff, alba, como, loden, .. } = street
+    expect set_run(staff, loden, 10).status() == 200
+    for buyer in [alba, como] { expect place(buyer, loden, `{"40":6}`).status() == 200 }
+    expect listed(staff, "/showroom/orders", "boutique") == ["como", "alba"]
+    expect listed(alba, "/orders", "boutique") == ["alba"]
+    expect listed(como, "/orders", "boutique") == ["como"]
+
+    ids = ["alba", "como"]
+    replies = simulate(only: [], () => tasks.map(ids, id => confirm_order(staff, id, loden)))
+    loser = if replies[0].status() == 200 { 1 } else { 0 }
+    expect replies[1 - loser].status() == 200 and is_conflict(replies[loser], "over_run")
+    expect listed(staff, "/showroom/orders", "boutique", "status=requested") == [ids[loser]]
+  })
+}
+
+test "a buyer can't use staff's routes, even for their own order" with scenarios {
+  with_loden(street => {
+    Street { alba, loden, .. } = street
+    expect place(alba, loden, `{"40":6}`).status() == 200
+    for refusal in [
+      totals(alba, loden),
+      set_run(alba, loden, 10),
+      alba.get("/showroom/orders"),
+      confirm_order(alba, "alba", loden),
+      decline(alba, "alba", loden),
+    ] {
+      expect refusal.status() == 403
+    }
   })
 }

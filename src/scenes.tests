@@ -114,3 +114,11 @@ pub fn decline(staff: TestClient, boutique: Str, style: Str, revision: Int = 1) 
   body = json.object().put("revision", revision).finish()
   staff.post("/showroom/orders/{boutique}/{style}/decline", body)
 }
+
+pub fn set_run(staff: TestClient, style: Str, units: Int) -> Reply {
+  staff.put("/showroom/styles/{style}/run", json.object().put("units", units).finish())
+}
+
+pub fn totals(staff: TestClient, style: Str) -> Reply {
+  staff.get("/showroom/styles/{style}/totals")
+}

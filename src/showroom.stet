@@ -10,6 +10,7 @@ import ./order { Order, OrderIndexes, OrderKey }
 import ./place { Place }
 import ./rivalry
 import ./rotation { Rotation, RotationIndexes }
+import ./run { Run }
 import ./standing { Standing }
 import ./style { Correction, Style }
 
@@ -26,6 +27,7 @@ pub type Showroom {
   pub readonly rotations: store.Table<Text, Rotation, store.InMemory, RotationIndexes> =
     store.Table(),
   pub readonly orders: store.Table<OrderKey, Order, store.InMemory, OrderIndexes> = store.Table(),
+  pub readonly runs: store.Table<Text, Run> = store.Table(),  // by style
 }
 
 pub Showroom is store.Tables

@@ -1,9 +1,11 @@
-// Orders, from the buyer's side and from the showroom's.
+// Orders, from the buyer's side and from the showroom's, and the runs that limit them.
+import error
 import json { Json }
 import server/http { Request, Response, SignedIn, Staff }
 import server/verbs { Verbs }
 import ../boutique { Code }
 import ../order { OrderView, Placing, Quantities, Status }
+import ../run { RunUnits, Totals }
 import ../state { database }
 import ./paging { Page, Paging }
 
@@ -16,6 +18,8 @@ pub fn add_routes(edit router: http.Router<Text>) {
   router.read("GET /showroom/orders", list_all)
   router.write("POST /showroom/orders/:boutique/:style/confirm", confirm)
   router.write("POST /showroom/orders/:boutique/:style/decline", decline)
+  router.write("PUT /showroom/styles/:style/run", set_run)
+  router.read("GET /showroom/styles/:style/totals", show_totals)
 }
 
 fn list_own(caller: SignedIn<Text>, request: Request, paging: Paging) -> Page<OrderView> {
@@ -84,4 +88,19 @@ fn decline(
     state.showroom_for(staff).decline_order(boutique, style, sent.revision)
     http.json_of(200, state.showroom_for(staff).order(boutique, style).view())
   })
+}
+
+// Null lifts the limit, but leaving `units` out doesn't.
+data NewRun is Json { units: RunUnits?? }
+
+fn set_run(staff: Staff<Text>, request: Request, style: Str, sent: NewRun) -> Response {
+  units = error.check_field("units", sent.units, "is needed")
+  database.write(request, staff, (state, _) => {
+    state.showroom_for(staff).set_run(style, units)
+    http.json_of(200, state.showroom_for(staff).totals(style))
+  })
+}
+
+fn show_totals(staff: Staff<Text>, request: Request, style: Str) -> Totals {
+  database.read(request, state => state.showroom_for(staff).totals(style))
 }
