@@ -310,3 +310,9 @@ pub spec fn Showroom.keeps_rivals_apart(self) -> Bool {
 pub proof fn new_showroom_is_valid() {
   claim Showroom.new().has_every_style() and Showroom.new().keeps_rivals_apart()
 }
+
+// ## Orders
+
+spec fn Showroom.has_confirmed_order(self, boutique: Str, style: Str) -> Bool {
+  @orders.row((boutique, style)) is some(order) and order.status is :confirmed
+}

@@ -8,6 +8,10 @@ pub fn Showroom.order(self, boutique: Str, style: Str) -> Order {
   error.found(@orders.get((boutique, style)))
 }
 
+fn Showroom.is_confirmed(self, boutique: Str, style: Str) -> Bool {
+  @orders.read((boutique, style), order => order.status is :confirmed) == some(true)
+}
+
 // The latest placing comes first, here and in `all_orders`.
 pub fn Showroom.orders_of(self, boutique: Str, cursor: Str, limit: Int) -> store.Page<OrderView> {
   rows = @orders.all_by(it => it.own_latest).under(boutique).reversed()
@@ -73,6 +77,7 @@ pub fn Showroom.confirm_order(
   part: Quantities?,
 ) {
   order = @order(boutique, style).confirmed(revision, part)
+  @rotation(style).check_no_exclusive(@rivals_of(boutique))
   @add_confirmed(style, order.confirmed_units())
   @orders.put((boutique, style), order)
 }

@@ -4,8 +4,8 @@ import tasks
 import server/scenarios { Reply, TestClient, kill, move_clock, start, wait }
 import ./main
 import ./scenes {
-  add_person, cancel, confirm_order, correct, decline, log_in, open_boutique, place, post_coat,
-  set_run, totals,
+  add_person, cancel, confirm, confirm_order, feed_of, say, correct, decline, log_in, open_boutique,
+  place, post_coat, set_run, totals,
 }
 
 // Alba and Brera are rivals, and Como is nobody's. Alba and Como have Loden for its first hour, and
@@ -391,5 +391,67 @@ test "a buyer can't use staff's routes, even for their own order" with scenarios
     ] {
       expect refusal.status() == 403
     }
+  })
+}
+
+// ## Exclusives
+
+test "a rival's confirmed order bars an exclusive, until it's declined" with scenarios {
+  with_loden(street => {
+    Street { staff, alba, brera, loden, .. } = street
+    expect place(alba, loden, `{"38":1}`).status() == 200
+    expect confirm_order(staff, "alba", loden).status() == 200
+    wait(61m)
+    expect confirm(staff, "brera", loden).status() == 404
+    expect say(brera, loden, "Ours, please").status() == 201
+    expect is_conflict(confirm(staff, "brera", loden), "rival_has_order")
+    expect feed_of(brera) == [loden]
+
+    expect decline(staff, "alba", loden).status() == 200
+    expect confirm(staff, "brera", loden).status() == 200
+  })
+}
+
+test "a rival's exclusive bars a confirmation, but later rivals keep what they have"
+    with scenarios {
+  with_loden(street => {
+    Street { staff, alba, brera, como, loden } = street
+    albas = place(alba, loden, `{"38":1}`)
+    expect place(como, loden, `{"38":1}`).status() == 200
+    expect say(alba, loden, "Ours, please").status() == 201
+    wait(61m)
+    expect say(brera, loden, "No, ours").status() == 201
+    expect confirm(staff, "brera", loden).status() == 200
+    expect alba.get("/orders/{loden}").body == albas.body
+    expect is_conflict(confirm_order(staff, "alba", loden), "rival_has_exclusive")
+    comos = confirm_order(staff, "como", loden)
+    expect summary(comos) == ("confirmed", 1, 42_000)
+
+    expect staff.put("/showroom/boutiques/brera/agreements/como", "").status() == 204
+    expect como.get("/orders/{loden}").body == comos.body
+    expect confirm(staff, "brera", loden).status() == 200
+
+    // Each of these has a second reason to be refused, which comes later.
+    expect set_run(staff, loden, 1).status() == 200
+    expect staff.put("/showroom/boutiques/alba/agreements/como", "").status() == 204
+    expect is_conflict(confirm_order(staff, "alba", loden), "rival_has_exclusive")
+    expect is_conflict(confirm_order(staff, "como", loden), "wrong_status")
+    expect is_conflict(confirm(staff, "alba", loden), "rival_has_exclusive")
+  })
+}
+
+test "of an order and a rival's exclusive that are confirmed at once, only one stands"
+    with scenarios {
+  with_loden(street => {
+    Street { staff, alba, brera, loden, .. } = street
+    expect place(alba, loden, `{"38":1}`).status() == 200
+    wait(61m)
+    expect say(brera, loden, "Ours, please").status() == 201
+    (order, exclusive) = simulate(only: [], () => {
+      tasks.all(() => confirm_order(staff, "alba", loden), () => confirm(staff, "brera", loden))
+    })
+
+    expect (order.status() == 200 and is_conflict(exclusive, "rival_has_order"))
+      or (exclusive.status() == 200 and is_conflict(order, "rival_has_exclusive"))
   })
 }

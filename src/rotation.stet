@@ -1,4 +1,5 @@
 // One style's way through the boutiques.
+import error
 import server/store
 
 pub data Rotation {
@@ -36,6 +37,12 @@ pub fn Rotation.end_wave(edit self) {
   for holder in @holders { @served[holder] = @wave }
   @holders = Set()
   @ends = none
+}
+
+pub fn Rotation.check_no_exclusive(self, rivals: Set<Text>) {
+  if @exclusives.has_any(rivals) {
+    fail error.conflict("a rival already has this style exclusively", code: "rival_has_exclusive")
+  }
 }
 
 // Whether the wave can't stay as it is, now that `boutique` has these rivals.

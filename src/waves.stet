@@ -165,10 +165,11 @@ pub fn Showroom.confirm_exclusive(edit self, style: Str, boutique: Str) {
   claim @keeps_exclusives(old self)
   claim if succeeds { @is_exclusive_to(boutique, style) }
 
-  // It's only refused for a rival's exclusive.
+  // It's only refused for a rival's exclusive or confirmed order.
   claim if @rotations.row(style) is not none and @boutiques.row(boutique) is not none and fails {
     any rival: Text {
-      @is_exclusive_to(rival, style) and compete(@boutiques, boutique, rival)
+      (@is_exclusive_to(rival, style) or @has_confirmed_order(rival, style))
+        and compete(@boutiques, boutique, rival)
     }
   }
 
@@ -176,8 +177,9 @@ pub fn Showroom.confirm_exclusive(edit self, style: Str, boutique: Str) {
   if rotation.exclusives.has(boutique) { return }
 
   rivals = @rivals_of(boutique)
-  if rotation.exclusives.has_any(rivals) {
-    fail error.conflict("a rival already has this style exclusively", code: "rival_has_exclusive")
+  rotation.check_no_exclusive(rivals)
+  if rivals.any(rival => @is_confirmed(rival, style)) {
+    fail error.conflict("a rival's order for this style is confirmed", code: "rival_has_order")
   }
 
   rotation.exclusives.add(boutique)
