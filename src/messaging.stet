@@ -103,8 +103,8 @@ fn State.sent_on_day(self, boutique: Str, now: Moment) -> Int {
   @messages.count_by(it => it.from_buyers, (boutique, time.date(now)))
 }
 
-// A conversation is opened by a buyer during their preview, and goes on after it. Any other style
-// gets the same 404, whether or not it exists.
+// A conversation is opened by a buyer during their preview, or by either side once there's an
+// order, and then goes on. Any other style gets the same 404, whether or not it exists.
 pub fn State.send(
   edit self,
   mailbox: Mailbox,
@@ -112,16 +112,17 @@ pub fn State.send(
   text: MessageText,
   now: Moment,
 ) -> MessageView {
-  // A buyer's reply is accepted in their preview, and after it if they've replied before, until
-  // their boutique has sent all that it may that day.
+  // A buyer's reply is accepted in their preview, and after it if they have a conversation or an
+  // order, until their boutique has sent all that it may that day.
   claim if mailbox.side is :buyer and old @sent_on_day(mailbox.reader.owner, now) >= 2000 {
     fails
   } else if old @conversation(mailbox, style) is some(open) {
     succeeds == (mailbox.side is :showroom or open.size < 1000)
   } else {
     succeeds
-      == (mailbox.side is :buyer
-        and @showroom.preview_until(mailbox.reader.owner, style, now) is not none)
+      == (@showroom.orders.row((mailbox.reader.owner, style)) is not none
+        or (mailbox.side is :buyer
+          and @showroom.preview_until(mailbox.reader.owner, style, now) is not none))
   }
 
   // It saves the message in this conversation, and changes nothing else.
@@ -150,10 +151,9 @@ pub fn State.send(
 
   (boutique, sender) = (mailbox.reader.owner, mailbox.side)
   earlier = @conversation(mailbox, style)?.size else {
-    if sender is :showroom or not @showroom.is_previewing(boutique, style, now) {
-      fail error.not_found()
-    }
-
+    may_open = @showroom.orders.has((boutique, style))
+      or (sender is :buyer and @showroom.is_previewing(boutique, style, now))
+    if not may_open { fail error.not_found() }
     0
   }
 

@@ -455,3 +455,43 @@ test "of an order and a rival's exclusive that are confirmed at once, only one s
       or (exclusive.status() == 200 and is_conflict(order, "rival_has_exclusive"))
   })
 }
+
+// ## Conversations
+
+fn write_to(staff: TestClient, boutique: Str, style: Str) -> Reply {
+  staff.post("/showroom/conversations/{boutique}/{style}/messages", `{"text":"About Loden"}`)
+}
+
+test "staff may open a conversation about an order, even after the preview" with scenarios {
+  with_loden(street => {
+    Street { staff, alba, como, loden, .. } = street
+    expect place(alba, loden, `{"38":1}`).status() == 200
+    wait(61m)
+    opening = write_to(staff, "alba", loden)
+    expect opening.status() == 201 and opening.int_at("number") == 1
+    expect say(alba, loden, "Yes?").int_at("number") == 2
+    expect write_to(staff, "como", loden).status() == 404
+    expect say(como, loden, "Is it too late?").status() == 404
+  })
+}
+
+test "so may the buyer, whatever became of the order" with scenarios {
+  status = each("requested", "confirmed", "cancelled", "declined")
+  with_loden(street => {
+    Street { staff, alba, loden, .. } = street
+    other = post_coat(staff)
+    placed = place(alba, loden, `{"38":1}`)
+    last = match status {
+      "confirmed" => confirm_order(staff, "alba", loden)
+      "cancelled" => cancel(alba, loden)
+      "declined" => decline(staff, "alba", loden)
+      else => placed
+    }
+
+    expect last.text_at("status") == status
+    wait(3h)
+    expect alba.get("/conversations").int_at("items.size") == 0
+    expect say(alba, loden, "About our order").int_at("number") == 1
+    expect say(alba, other, "And this one?").status() == 404
+  })
+}

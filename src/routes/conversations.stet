@@ -74,7 +74,8 @@ fn answer(
   })
 }
 
-// An exclusive is confirmed in a conversation, so only a boutique that has replied can have one.
+// An exclusive is confirmed in a conversation, so only a boutique that has replied or ordered can
+// have one.
 fn confirm_exclusive(staff: Staff<Text>, request: Request, boutique: Code, style: Str) -> Response {
   database.write(request, staff, (state, _) => {
     mailbox = mailbox_for_staff(staff, boutique)
