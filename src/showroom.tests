@@ -4,6 +4,7 @@ import bytes { Bytes }
 import time
 import ./boutique { Code, Price }
 import ./customers { CustomerKey }
+import ./order { Units }
 import ./state
 
 type Shop = Int where 0 <= it <= 5
@@ -50,6 +51,18 @@ data ModelStyle {
   served: List<Int> = [],
   exclusives: List<Int> = [],
   ends: Moment? = none,  // none once it's over
+  run: Int? = none,
+}
+
+// Its lists have the units of size "0" and of size "1".
+data ModelOrder {
+  shop: Int,
+  style: Int,
+  price: Int,
+  revision: Int,
+  status: Text,
+  asked: [Int; 2],
+  given: [Int; 2] = [0, 0],
 }
 
 data Model {
@@ -57,6 +70,7 @@ data Model {
   shops: List<ModelShop> = [],
   agreements: Set<(Int, Int)> = Set(),
   styles: List<ModelStyle> = [],
+  orders: List<ModelOrder> = [],  // from the latest placing
 }
 
 fn Model.compete(self, a: Int, b: Int) -> Bool {
@@ -195,8 +209,8 @@ fn take_step(edit showroom: Showroom, edit model: Model, step: Step) {
       model.settle(rival)
     }
     :post(line, price) => {
-      (id, style) =
-        ("{model.styles.size}", Style { name: "Style", category: Code(line.name), price })
+      id = "{model.styles.size}"
+      style = Style { name: "Style", category: Code(line.name), price, sizes: ["0", "1"] }
       if not model.shops.any(shop => shop.listing.carries(line, price)) {
         var draft = copy showroom  // The store discards a change that fails.
         expect draft.post_style(id, style, model.now) fails error.Error { status: 409, .. }
@@ -225,7 +239,9 @@ fn take_step(edit showroom: Showroom, edit model: Model, step: Step) {
     :confirm(pick, shop) => {
       style = model.pick_style(pick) else return
       exclusives = copy model.styles[style].exclusives
-      if not exclusives.has(shop) and exclusives.any(other => model.compete(shop, other)) {
+      is_barred = exclusives.any(other => model.compete(shop, other))
+        or model.orders_of(style, "confirmed").any(order => model.compete(shop, order.shop))
+      if not exclusives.has(shop) and is_barred {
         expect showroom.confirm_exclusive("{style}", "{shop}") fails error.Error { status: 409, .. }
         return
       }
@@ -344,6 +360,184 @@ test "two rivals alternate on the styles that suit both, whatever else each carr
     last_wave = wave
   }
 }
+
+// ## Orders
+
+type Made = Int where 0 <= it <= 12
+type Count = Int where 0 <= it <= 3
+
+// Requests usually name the current price or revision, and are out of date if `seen` is 2. An
+// order is picked from those that there are.
+type Trade =
+  | deal(Step)
+  | place(style: u8, Shop, [Count; 2], seen: Tier)
+  | cancel(order: u8)
+  | accept(order: u8, part: [Count; 2]?, seen: Tier)
+  | decline(order: u8, seen: Tier)
+  | set_run(style: u8, Made?)
+  | give_exclusive(order: u8, Shop)
+
+fn Model.orders_of(self, style: Int, status: Str) -> List<ModelOrder> {
+  @orders.filter(order => order.style == style and order.status == status)
+}
+
+fn Model.pick_order(self, pick: u8) -> Int? {
+  if @orders.is_empty() { none } else { Int(pick) % @orders.size }
+}
+
+fn Model.is_over_run(self, style: Int, run: Int?, more: Int) -> Bool {
+  run is some(made) and @orders_of(style, "confirmed").sum(order => order.given.sum()) + more > made
+}
+
+// This and the next return the request's answer.
+fn Model.place(edit self, shop: Int, style: Int, price: Int, asked: [Int; 2]) -> Str {
+  is_running = @styles[style].ends is some(ends) and @now < ends
+  if not is_running or not @styles[style].holders.has(shop) { return "404" }
+  earlier = @orders.filter(order => order.shop == shop and order.style == style)
+  if earlier.any(order => order.status == "confirmed") { return "wrong_status" }
+  if price != @styles[style].price { return "price_changed" }
+  revision = earlier.sum(order => order.revision) + 1
+  @orders.retain(order => not earlier.has(order))
+  @orders.insert(0, ModelOrder { shop, style, price, revision, status: "requested", asked })
+  "ok"
+}
+
+fn Model.accept(edit self, at: Int, revision: Int, given: [Int; 2]) -> Str {
+  order = copy @orders[at]
+  ModelStyle { exclusives, run, .. } = copy @styles[order.style]
+  if revision != order.revision { return "order_changed" }
+  if given[0] > order.asked[0] or given[1] > order.asked[1] { return "400" }
+  if order.status != "requested" { return "wrong_status" }
+  if exclusives.any(other => @compete(order.shop, other)) { return "rival_has_exclusive" }
+  if @is_over_run(order.style, run, given.sum()) { return "over_run" }
+  @orders[at] = ModelOrder { ..order, status: "confirmed", given }
+  "ok"
+}
+
+fn by_size(counts: [Int; 2]) -> Quantities? {
+  var quantities = Map<Text, Units>()
+  for size, count in counts {
+    if count > 0 { quantities["{size}"] = count }
+  }
+
+  Quantities.of(quantities)
+}
+
+// A conflict's code, any other refusal's status, or "ok".
+fn answer_to(request: fn() fails error.Error) -> Text {
+  request() catch refusal {
+    return if refusal.status == 409 { refusal.client_code() } else { "{refusal.status}" }
+  }
+
+  "ok"
+}
+
+fn trade(edit showroom: Showroom, edit model: Model, step: Trade) {
+  match step {
+    :deal(dealing_step) => take_step(edit showroom, edit model, dealing_step)
+    :place(pick, shop, counts, seen) => {
+      style = model.pick_style(pick) else return
+      asked = [counts[0] + 1, Int(counts[1])]
+      price = model.styles[style].price + seen / 2
+      placing = Placing { price, quantities: by_size(asked) else panic("it has a unit") }
+      expect answer_to(() => showroom.place_order("{shop}", "{style}", placing, model.now))
+        == model.place(shop, style, price, asked)
+    }
+    :cancel(pick) => {
+      edit order = model.orders[model.pick_order(pick) else return]
+      answer = answer_to(() => showroom.cancel_order("{order.shop}", "{order.style}"))
+      expect answer == if order.status == "requested" { "ok" } else { "wrong_status" }
+      if answer == "ok" { order.status = "cancelled" }
+    }
+    :accept(pick, counts, seen) => {
+      at = model.pick_order(pick) else return
+      ModelOrder { shop, style, revision, asked, .. } = copy model.orders[at]
+      given = if counts is some(part) { [Int(part[0]), Int(part[1])] } else { asked }
+      quantities = by_size(given) else return
+      part = if counts is none { none } else { some(quantities) }
+      expect answer_to(() => showroom.confirm_order("{shop}", "{style}", revision - seen / 2, part))
+        == model.accept(at, revision - seen / 2, given)
+    }
+    :decline(pick, seen) => {
+      edit order = model.orders[model.pick_order(pick) else return]
+      revision = order.revision - seen / 2
+      answer = answer_to(() => showroom.decline_order("{order.shop}", "{order.style}", revision))
+      is_open = order.status == "requested" or order.status == "confirmed"
+      expect answer
+        == if seen == 2 { "order_changed" } else if is_open { "ok" } else { "wrong_status" }
+      if answer == "ok" { (order.status, order.given) = ("declined", [0, 0]) }
+    }
+    :set_run(pick, units) => {
+      style = model.pick_style(pick) else return
+      answer = answer_to(() => showroom.set_run("{style}", units))
+      expect answer == if model.is_over_run(style, units, 0) { "over_run" } else { "ok" }
+      if answer == "ok" { model.styles[style].run = units }
+    }
+    :give_exclusive(pick, shop) => {
+      style = model.orders[model.pick_order(pick) else return].style
+      take_step(edit showroom, edit model, :confirm(u8(style), shop))
+    }
+  }
+}
+
+fn ModelOrder.counted(self) -> [Int; 2] {
+  if @status == "confirmed" { @given } else { @asked }
+}
+
+fn expect_same_list(page: store.Page<OrderView>, expected: [ModelOrder]) {
+  expect page.items.size == expected.size
+  for at, order in expected {
+    shown = page.items[at]
+    expect (shown.boutique, shown.style) == ("{order.shop}", "{order.style}")
+    expect shown.status.name == order.status and shown.revision == order.revision
+    expect some(shown.quantities) == by_size(order.asked)
+    expect shown.confirmed_quantities == by_size(order.given)
+    expect shown.details.price == order.price and shown.total == order.price * order.counted().sum()
+  }
+}
+
+fn expect_same_orders(showroom: Showroom, model: Model) {
+  expect_same_list(showroom.all_orders(none, none, "", 1000), model.orders)
+  for shop in 0..6 {
+    own = model.orders.filter(order => order.shop == shop)
+    expect_same_list(showroom.orders_of("{shop}", "", 1000), own)
+  }
+
+  for style, expected in model.styles {
+    totals = showroom.totals("{style}")
+    expect showroom.run("{style}").confirmed == totals.confirmed.units
+    expect totals.run == expected.run
+      and totals.confirmed.units <= (totals.run else Int.max_value())
+    for (status, sum) in [
+      (Status.requested, totals.requested),
+      (Status.confirmed, totals.confirmed),
+    ] {
+      orders = model.orders_of(style, status.name)
+      expect_same_list(showroom.all_orders("{style}", status, "", 1000), orders)
+      expect sum.quantities
+        == Map.of([0, 1], size => ("{size}", orders.sum(it => it.counted()[size])))
+      expect sum.units == orders.sum(order => order.counted().sum())
+      expect sum.total == orders.sum(order => order.price * order.counted().sum())
+    }
+  }
+}
+
+// It begins with orders from two waves, so that rivals have some, and confirms one. The model's
+// waves know nothing of orders or runs, so this also shows that those change no wave or standing.
+test "the showroom takes orders as the model does" (blocks: [Block; 6], steps: List<Trade>) {
+  var (showroom, model) = open_street(blocks.map(block => Listing { block }))
+  everyone = List.filled_by(6, shop => Trade.place(0, shop, [1, 2], seen: 0))
+  opening = [Trade.deal(:post(:coats, price: 1))] + everyone + [Trade.deal(:end_wave(0))] + everyone
+  for step in opening { trade(edit showroom, edit model, step) }
+  trade(edit showroom, edit model, :accept(0, none, seen: 0))
+  for step in steps {
+    trade(edit showroom, edit model, step)
+    expect_same(showroom, model)
+    expect_same_orders(showroom, model)
+  }
+}
+
+// ## Limits
 
 data SavedRow is Bytes { style: Text, rotation: Rotation }
 
