@@ -5,8 +5,8 @@ import server/scenarios {
 }
 import ./main
 import ./scenes {
-  add_person, confirm, correct, feed_of, holders, log_in, open_boutique, post_coat, profile_at,
-  put_boutique, say,
+  add_person, cancel, confirm, confirm_order, decline, place, set_run, totals, correct, feed_of,
+  holders, log_in, open_boutique, post_coat, profile_at, put_boutique, say,
 }
 
 fn with_server(scene: fn()) { scenarios.run(main.main, settings: scenes.settings, scene) }
@@ -162,5 +162,58 @@ test "a long outage skips nobody's wave, and loses no reply" with scenarios {
     // Setting the clock back doesn't give the first wave its preview again.
     move_clock(-100h)
     expect feed_of(ann).is_empty() and feed_of(bo) == [coat]
+  })
+}
+
+test "an order that's replaced or cancelled as it's confirmed is confirmed as staff saw it, or not at all"
+    with scenarios {
+  is_cancelled = each(true, false)
+  with_server(() => {
+    staff = log_in("admin")
+    ann = open_boutique(staff, "ann", 0)
+    coat = post_coat(staff)
+    expect place(ann, coat, `{"one":2}`).status() == 200
+    (anns, staffs) = simulate(only: [], () => {
+      tasks.all(
+        () => if is_cancelled { cancel(ann, coat) } else { place(ann, coat, `{"one":9}`) },
+        () => confirm_order(staff, "ann", coat),
+      )
+    })
+
+    expect [anns.status(), staffs.status()].sorted() == [200, 409]
+    (winner, units) = if anns.status() == 200 { (anns, 0) } else { (staffs, 2) }
+    expect ann.get("/orders/{coat}").body == winner.body
+    expect totals(staff, coat).int_at("confirmed.units") == units
+  })
+}
+
+test "whatever fails, the run is never oversold and none of it goes missing" with scenarios {
+  with_server(() => {
+    staff = log_in("admin")
+    (ann, bo) = (open_boutique(staff, "ann", 0), open_boutique(staff, "bo", 50_000))
+    coat = post_coat(staff)
+    for buyer in [ann, bo] { expect place(buyer, coat, `{"one":6}`).status() == 200 }
+    expect set_run(staff, coat, 12).status() == 200
+    expect confirm_order(staff, "ann", coat).status() == 200
+    replies = simulate(() => {
+      tasks.map_index(3, task => match task {
+        0 => decline(staff, "ann", coat)
+        1 => confirm_order(staff, "bo", coat)
+        else => set_run(staff, coat, 6)
+      })
+    })
+
+    for at, buyer in [ann, bo] {
+      if replies[at].end is :status(200) {
+        expect buyer.get("/orders/{coat}").body == replies[at].body
+      }
+    }
+
+    sums = totals(staff, coat)
+    units = sums.int_at("confirmed.units")
+    expect units <= sums.int_at("run")
+    if replies[2].end is :status(200) { expect sums.int_at("run") == 6 }
+    if units > 0 { expect set_run(staff, coat, units - 1).status() == 409 }
+    expect set_run(staff, coat, units).status() == 200
   })
 }

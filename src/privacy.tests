@@ -216,6 +216,45 @@ test "no account or style that's added later counts Ann's reply in its id" with 
   })
 }
 
+test "nobody else can tell that Ann ordered, even from a cursor" with scenarios {
+  set_time_limit(5m)
+  two_worlds.run(with_server, worlds => {
+    staff = log_in("admin")
+    (ann, bo) = (open_boutique(staff, "ann", 0), open_boutique(staff, "bo", 9000))
+    coats = [post_coat(staff), post_coat(staff), post_coat(staff)]
+    expect place(bo, coats[0], `{"one":1}`).status() == 200
+    _ = worlds.secretly(owner: ann, outsiders: [bo, anonymous()], () => {
+      placed = place(ann, coats[1], `{"one":12}`)
+      expect scenes.confirm_order(staff, "ann", coats[1]).status() == 200
+      placed
+    })
+
+    for coat in coats[1..] { expect place(bo, coat, `{"one":1}`).status() == 200 }
+    expect count_pages(bo, "/orders") == 3
+  })
+}
+
+test "a buyer can't tell that a style has a run, or that it's sold out" with scenarios {
+  set_time_limit(5m)
+  two_worlds.run(with_server, worlds => {
+    staff = log_in("admin")
+    ann = open_boutique(staff, "ann", 0)
+    put_boutique(staff, "bo", 9000)
+    coat = post_coat(staff)
+    _ = worlds.secretly(
+      owner: staff,
+      outsiders: [ann, anonymous()],
+      () => scenes.set_run(staff, coat, 0),
+    )
+    expect place(ann, coat, `{"one":12}`).status() == 200
+
+    // two_worlds can't make up arguments for these.
+    expect scenes.confirm_order(ann, "ann", coat).status() == 403
+    agreement = "/showroom/boutiques/ann/agreements/bo"
+    expect ann.put(agreement, "").status() == 403 and ann.delete(agreement).status() == 403
+  })
+}
+
 test "a reply's text isn't logged" with scenarios {
   with_server(() => {
     staff = log_in("admin")

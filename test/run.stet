@@ -1,5 +1,5 @@
 // Runs the built server at its limits: 1,000 boutiques, 1,000 styles in preview, and the longest
-// texts and lists. Tests of behavior, races and failures are in src/main.tests.
+// texts, lists and orders. Tests of behavior, races and failures are in src/main.tests.
 //
 // It's run in an empty folder, with the program's path in PROGRAM and its address in URL.
 import exec
@@ -12,6 +12,8 @@ data Invitation is Json { code: Text }
 data Posted is Json { id: Text, holders: List<Text> }
 data Preview is Json { id: Text }
 data Feed is Json { previews: List<Preview> }
+data Sum is Json { units: Int }
+data Totals is Json { requested: Sum, confirmed: Sum }
 
 const boutiques = 1000
 const styles = 1000
@@ -68,12 +70,15 @@ fn put_customers(staff: web.Client, number: Int) {
   })
 }
 
+fn size_label(number: Int) -> Text { "🧥".repeat(18) + number.zero_pad(2) }
+
 fn longest_style() -> Text {
   json.object()
     .put("name", "Coat")
     .put("description", "🧥".repeat(2000))
     .put("category", code(49))
     .put("price", 42_000)
+    .put("sizes", List.filled_by(30, i => size_label(i)))
     .finish()
 }
 
@@ -88,7 +93,7 @@ fn correct_style(staff: web.Client, id: Str) {
     .put("image_url", "https://".pad_end(2000, 'x'))
     .put("price", Int.max_value())
     .finish()
-  _ = staff.request("/showroom/styles/{id}", web.Request { method: "PUT", body: :json(correction) })
+  put_json(staff, "/showroom/styles/{id}", correction)
 }
 
 fn add_buyer(staff: web.Client, number: Int) -> web.Client {
@@ -118,6 +123,21 @@ fn deal_to_pairs(staff: web.Client) {
 
     _ = staff.post("/showroom/styles/{posted.id}/withdraw", :json("\{}"))
   }
+}
+
+fn put_json(caller: web.Client, path: Url, body: Str) {
+  _ = caller.request(path, web.Request { method: "PUT", body: :json(body) })
+}
+
+// 10,000 units in each of 30 sizes.
+fn place_largest_order(buyer: web.Client, style: Str) {
+  quantities = Map.of(List.filled_by(30, i => i), i => (size_label(i), 10_000))
+  order = json.object().put("price", 42_000).put("quantities", quantities).finish()
+  put_json(buyer, "/orders/{style}", order)
+}
+
+fn confirmation() -> web.Request {
+  web.Request { method: "POST", body: :json(`{"revision":1}`) }
 }
 
 fn main() {
@@ -164,12 +184,29 @@ fn main() {
     }
   }
 
+  // Two boutiques order every style whose price allows it, and one order takes a whole run.
+  ordered = ann.get_json<Feed>("/feed").previews.map(it => it.id).filter(id => id != last.id)
+  for style in ordered {
+    place_largest_order(ann, style)
+    place_largest_order(bo, style)
+  }
+
+  put_json(staff, "/showroom/styles/{ordered[0]}/run", `{"units":300000}`)
+  _ = staff.request("/showroom/orders/{code(0)}/{ordered[0]}/confirm", confirmation())
+  _ = ann.get("/orders?limit=200")
+  _ = staff.get("/showroom/orders?limit=200&status=requested")
+
   // This one change rewrites every wave, and is really on the disk.
   put_boutique(staff, 1, town: 0)
   _ = exec.stop(server, :kill, 0s)
   server = start()
   expect_feed(ann, styles)
   expect_feed(bo, 0)
+  expect_conflict(staff.send("/showroom/orders/{code(1)}/{ordered[0]}/confirm", confirmation()))
+  totals = staff.get_json<Totals>("/showroom/styles/{ordered[0]}/totals")
+  if (totals.requested.units, totals.confirmed.units) != (300_000, 300_000) {
+    panic("the totals are wrong")
+  }
 
   if exec.stop(server, :term, 10s) is not :exited(0) { panic("the server didn't stop cleanly") }
 }
