@@ -309,10 +309,89 @@ pub spec fn Showroom.keeps_rivals_apart(self) -> Bool {
 
 pub proof fn new_showroom_is_valid() {
   claim Showroom.new().has_every_style() and Showroom.new().keeps_rivals_apart()
+  claim Showroom.new().keeps_within_runs()
 }
 
 // ## Orders
 
 spec fn Showroom.has_confirmed_order(self, boutique: Str, style: Str) -> Bool {
   @orders.row((boutique, style)) is some(order) and order.status is :confirmed
+}
+
+// The units in all of the style's confirmed orders. It's written apart from `Order.confirmed_units`
+// and a run's count, so that a slip there can't hide.
+spec fn Showroom.units_sold(self, style: Str) -> Int {
+  @orders.sum(order => if order.style == style { units_given(order) } else { 0 })
+}
+
+spec fn units_given(order: Order) -> Int {
+  if order.confirmed_quantities is some(given) {
+    given.values().sum(units => Int(units))
+  } else {
+    0
+  }
+}
+
+// Each order is stored under its own boutique and style.
+pub spec fn Showroom.files_orders(self) -> Bool {
+  every boutique: Text {
+    every style: Text {
+      if @orders.row((boutique, style)) is some(order) {
+        order.boutique == boutique and order.style == style
+      }
+    }
+  }
+}
+
+// No style has more units confirmed than made. `State.rules` keeps this true.
+pub spec fn Showroom.keeps_within_runs(self) -> Bool {
+  @files_orders() and every style: Text {
+    @units_sold(style) == (@runs.row(style)?.confirmed else 0)
+      and (if @runs.row(style)?.units is some(made) { @units_sold(style) <= made })
+  }
+}
+
+// Since `before`, nobody has had an order confirmed against a rival's exclusive, or an exclusive
+// against a rival's confirmed order. `State.rules` proves this of every change.
+pub spec fn Showroom.honors_exclusives(self, before: Showroom) -> Bool {
+  every style: Text {
+    every buyer: Text {
+      every holder: Text {
+        if @has_confirmed_order(buyer, style)
+            and @is_exclusive_to(holder, style)
+            and compete(@boutiques, buyer, holder) {
+          before.has_confirmed_order(buyer, style) and before.is_exclusive_to(holder, style)
+        }
+      }
+    }
+  }
+}
+
+// An order's terms have only changed since `before` if it was placed during a preview, as the next
+// revision and with the style as it then was. `State.rules` proves this of every change.
+pub spec fn Showroom.keeps_terms(self, before: Showroom, now: Moment) -> Bool {
+  every boutique: Text {
+    every style: Text {
+      if @orders.row((boutique, style)) is some(order) {
+        was = before.orders.row((boutique, style))
+        (was is some(earlier) and have_same_terms(order, earlier))
+          or (order.status is :requested
+            and order.revision == (was?.revision else 0) + 1
+            and before.preview_until(boutique, style, now) is not none
+            and identical(some(order.details), before.styles.row(style)))
+      }
+    }
+  }
+}
+
+spec fn have_same_terms(a: Order, b: Order) -> Bool {
+  identical(a.details, b.details)
+    and identical(a.quantities, b.quantities)
+    and a.revision == b.revision
+}
+
+// If an order or a run has changed since `before`, nothing else has.
+pub spec fn Showroom.orders_stand_apart(self, before: Showroom) -> Bool {
+  (identical(@orders, before.orders) and identical(@runs, before.runs))
+    or identical(self, Showroom { ..before, orders: @orders, runs: @runs })
 }

@@ -14,8 +14,17 @@ fn Showroom.is_confirmed(self, boutique: Str, style: Str) -> Bool {
 
 // The latest placing comes first, here and in `all_orders`.
 pub fn Showroom.orders_of(self, boutique: Str, cursor: Str, limit: Int) -> store.Page<OrderView> {
+  // Each item is one of the boutique's own.
+  claim if succeeds {
+    every item in result.items {
+      any style: Text {
+        @orders.row((boutique, style)) is some(order) and identical(item, order.view())
+      }
+    }
+  }
+
   rows = @orders.all_by(it => it.own_latest).under(boutique).reversed()
-  rows.page(cursor, limit, (_, order) => order.view())
+  rows.page(cursor, limit, ((_, style), _) => @order(boutique, style).view())
 }
 
 pub fn Showroom.all_orders(
@@ -32,6 +41,13 @@ pub fn Showroom.all_orders(
 // Places an order or replaces it. Any style that the boutique isn't previewing gets the same 404,
 // whether or not it exists.
 pub fn Showroom.place_order(edit self, boutique: Str, style: Str, placing: Placing, now: Moment) {
+  // The order is at the price that the buyer saw, for what they asked.
+  claim if succeeds {
+    @orders.row((boutique, style)) is some(order)
+      and order.details.price == placing.price
+      and identical(order.quantities, placing.quantities)
+  }
+
   if not @is_previewing(boutique, style, now) { fail error.not_found() }
   details = @style(style)
   placing.check_against(details)
@@ -76,6 +92,15 @@ pub fn Showroom.confirm_order(
   revision: Int,
   part: Quantities?,
 ) {
+  // It confirms what staff chose, from the revision that they saw, and no more than was asked.
+  claim if succeeds {
+    @orders.row((boutique, style)) is some(order)
+      and order.revision == revision
+      and order.confirmed_quantities is some(given)
+      and identical(given, part else order.quantities)
+      and every size, units in given { units <= (order.quantities.get(size) else 0) }
+  }
+
   order = @order(boutique, style).confirmed(revision, part)
   @rotation(style).check_no_exclusive(@rivals_of(boutique))
   @add_confirmed(style, order.confirmed_units())
@@ -99,6 +124,13 @@ fn Showroom.add_confirmed(edit self, style: Str, units: Int) {
 }
 
 pub fn Showroom.set_run(edit self, style: Str, units: RunUnits?) {
+  claim if succeeds { @runs.row(style) is some(run) and run.units == units }
+
+  // It's only refused if there's no such style, or more has been confirmed.
+  claim if fails and (old self).keeps_within_runs() and @styles.row(style) is not none {
+    units is some(made) and made < @units_sold(style)
+  }
+
   if not @styles.has(style) { fail error.not_found() }
   @runs.put(style, Run.checked(units, @run(style).confirmed))
 }

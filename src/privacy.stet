@@ -2,12 +2,16 @@
 // code. Each proof makes the calls that its route does, so give a new buyer's route one here.
 part of state
 
-// The two states agree on all that the boutique may know at `now`: its previews, conversations
-// and exclusives, and how many messages it has sent that day. They may differ in anything else,
-// such as which other boutiques there are, who else holds a style or has it exclusively, and what
-// others have said or been told.
+import ./order { Order, Quantities }
+import ./run { RunUnits }
+
+// The two states agree on all that the boutique may know at `now`: its previews, orders,
+// conversations and exclusives, and how many messages it has sent that day. They may differ in
+// anything else, such as the runs, which other boutiques there are, who else holds a style or has
+// it exclusively, and what others have ordered, said or been told.
 spec fn look_alike(a: State, b: State, boutique: Str, now: Moment) -> Bool {
   same_previews(a.showroom, b.showroom, boutique, now)
+    and same_orders(a.showroom, b.showroom, boutique)
     and same_conversations(a, b, boutique)
     and same_messages(a, b, boutique)
     and same_count_today(a, b, boutique, now)
@@ -20,6 +24,17 @@ spec fn same_previews(a: Showroom, b: Showroom, boutique: Str, now: Moment) -> B
       and (until is none or identical(a.styles.row(style), b.styles.row(style)))
   }
 }
+
+// An order lets a buyer open a conversation, which shows the style's name.
+spec fn same_orders(a: Showroom, b: Showroom, boutique: Str) -> Bool {
+  every style: Text {
+    stored = a.orders.row((boutique, style))
+    identical(unnumbered(stored), unnumbered(b.orders.row((boutique, style))))
+      and (stored is none or a.styles.row(style)?.name == b.styles.row(style)?.name)
+  }
+}
+
+spec fn unnumbered(order: Order?) -> Order? { Order { ..try order, number: 0, own_number: 0 } }
 
 spec fn same_conversations(a: State, b: State, boutique: Str) -> Bool {
   every style: Text {
@@ -146,6 +161,54 @@ pub fn replying_tells_nothing(
   proof_only(not were_alike or (identical(in_a, in_b) and look_alike_to(a, b, caller, now)))
 }
 
+// GET /orders/:style, and each item of GET /orders
+pub fn order_tells_nothing(
+  a: State,
+  b: State,
+  caller: SignedIn<Text>,
+  style: Str,
+  now: Moment,
+) -> ProofOnly<Bool> fails nothing {
+  claim result
+
+  in_a = outcome(() => a.own_order(a.buyer(caller), style))
+  in_b = outcome(() => b.own_order(b.buyer(caller), style))
+  proof_only(not look_alike_to(a, b, caller, now) or identical(in_a, in_b))
+}
+
+// PUT /orders/:style
+pub fn placing_tells_nothing(
+  edit a: State,
+  edit b: State,
+  caller: SignedIn<Text>,
+  style: Str,
+  placing: Placing,
+  now: Moment,
+) -> ProofOnly<Bool> fails nothing {
+  claim result
+
+  spec were_alike = look_alike_to(a, b, caller, now)
+  in_a = outcome(() => a.place_order(a.buyer(caller), style, placing, now))
+  in_b = outcome(() => b.place_order(b.buyer(caller), style, placing, now))
+  proof_only(not were_alike or (identical(in_a, in_b) and look_alike_to(a, b, caller, now)))
+}
+
+// POST /orders/:style/cancel
+pub fn cancelling_tells_nothing(
+  edit a: State,
+  edit b: State,
+  caller: SignedIn<Text>,
+  style: Str,
+  now: Moment,
+) -> ProofOnly<Bool> fails nothing {
+  claim result
+
+  spec were_alike = look_alike_to(a, b, caller, now)
+  in_a = outcome(() => a.cancel_order(a.buyer(caller), style))
+  in_b = outcome(() => b.cancel_order(b.buyer(caller), style))
+  proof_only(not were_alike or (identical(in_a, in_b) and look_alike_to(a, b, caller, now)))
+}
+
 // ## What others do
 
 // Another boutique's reply, or the showroom's answer to it, changes nothing that this one may know.
@@ -180,4 +243,45 @@ pub fn others_exclusives_leave_no_trace(
     or (state.showroom.holds(boutique, style) and state.showroom.are_rivals(other, boutique))
   state.showroom.confirm_exclusive(style, other) catch _ {}
   proof_only(is_affected or look_alike(before, state, boutique, now))
+}
+
+pub type OrderChange = place(Placing, Moment) | cancel | confirm(Int, Quantities?) | decline(Int)
+
+// Nor does any change to another's order.
+pub fn others_orders_leave_no_trace(
+  edit state: State,
+  boutique: Str,
+  other: Str,
+  style: Str,
+  change: OrderChange,
+  now: Moment,
+) -> ProofOnly<Bool> fails nothing {
+  claim result
+
+  spec before = state
+  match change {
+    :place(placing, at) => state.showroom.place_order(other, style, placing, at) catch _ {}
+    :cancel => state.showroom.cancel_order(other, style) catch _ {}
+    :confirm(revision, part) => state.showroom.confirm_order(
+      other, style, revision, part,
+    ) catch _ {}
+    :decline(revision) => state.showroom.decline_order(other, style, revision) catch _ {}
+  }
+
+  proof_only(other == boutique or look_alike(before, state, boutique, now))
+}
+
+// Nor does a run.
+pub fn runs_leave_no_trace(
+  edit state: State,
+  boutique: Str,
+  style: Str,
+  units: RunUnits?,
+  now: Moment,
+) -> ProofOnly<Bool> fails nothing {
+  claim result
+
+  spec before = state
+  state.showroom.set_run(style, units) catch _ {}
+  proof_only(look_alike(before, state, boutique, now))
 }

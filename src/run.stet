@@ -9,6 +9,7 @@ pub type RunUnits = Int where it >= 0
 // `units` is none if there's no limit. `confirmed` counts the units in the style's confirmed
 // orders.
 pub data Run { units: RunUnits? = none, confirmed: Size = 0 }
+  where confirmed <= (units else confirmed)
 
 pub fn Run.checked(units: RunUnits?, confirmed: Size) -> Run {
   if units is some(made) and confirmed > made {

@@ -100,6 +100,30 @@ pub State is saved_state.Stored {
       tx.keeps_rule("a boutique's buyers send at most 2,000 messages a day", within_allowance)
     proved require kept_allowance
 
+    orders = showroom.orders
+    by_its_side = orders.all_changes(before.showroom.orders, ((boutique, _), _, row) => {
+      match row?.status {
+        some(:requested) | some(:cancelled) => own_boutique == some(boutique)
+        some(:confirmed) | some(:declined) => is_staff
+        none => false
+      }
+    })
+
+    kept_by_its_side =
+      tx.keeps_rule("only its buyers place or cancel an order, and only staff decide", by_its_side)
+    proved require kept_by_its_side
+
+    stays_confirmed = orders.all_changes(before.showroom.orders, (_, was, row) => {
+      was?.status != some(:confirmed) or row?.status == some(:declined)
+    })
+
+    kept_stays_confirmed = tx.keeps_rule("a confirmed order can only be declined", stays_confirmed)
+    proved require kept_stays_confirmed
+
+    runs_by_staff = is_staff or showroom.runs.all_changes(before.showroom.runs, (_, _, _) => false)
+    kept_runs_by_staff = tx.keeps_rule("only staff can change a run", runs_by_staff)
+    proved require kept_runs_by_staff
+
     // No route or job can let a rival of a preview's holder have that preview, or an exclusive.
     if not tx.skips_proof {
       proved require if before.showroom.keeps_rivals_apart() { showroom.keeps_rivals_apart() }
@@ -123,6 +147,14 @@ pub State is saved_state.Stored {
         showroom.is_only_corrected(before.showroom)
           and identical(after, State { ..before, showroom })
       }
+
+      // We never confirm more than the run, or against a rival's exclusive or confirmed order.
+      proved require if before.showroom.keeps_within_runs() { showroom.keeps_within_runs() }
+      proved require showroom.honors_exclusives(before.showroom)
+
+      // Only a placing alters an order's terms, and orders and runs change no wave or standing.
+      proved require showroom.keeps_terms(before.showroom, tx.now)
+      proved require showroom.orders_stand_apart(before.showroom)
 
       // A feed never fails for want of a style.
       proved require if before.showroom.has_every_style() { showroom.has_every_style() }

@@ -1,6 +1,7 @@
 // These tests break each rule in `State.rules` on purpose. The routes never do, so nothing else
 // would notice if a rule were weakened.
 import ./boutique { Profile }
+import ./order { Placing }
 import ./style { Correction }
 
 const shop = Profile { name: "Shop", latitude: 45.0, longitude: 9.0, categories: ["coats"] }
@@ -99,4 +100,64 @@ test "a boutique's buyers send at most 2,000 messages a day" {
 
   row = Private("ann", uncounted)
   expect not is_allowed("ann", 0, state => state.messages.put(("ann", "coat", 2), row))
+}
+
+// ## Orders
+
+fn place_order(edit state: State) {
+  placing = Placing { price: 1, quantities: Map.of_pairs([("one", 1)]) }
+  state.showroom.place_order("ann", "coat", placing, Moment.epoch())
+}
+
+// Ann has ordered the coat, and Bo buys for another boutique.
+fn with_order() -> State {
+  var state = State {}
+  for id in ["ann", "bo"] {
+    state.buyers.put(id, BuyerAccount { boutique: id, invited_by: "sam" })
+  }
+
+  state.showroom.set_profile("ann", shop)
+  state.showroom.post_style(
+    "coat",
+    Style { name: "Coat", category: "coats", price: 1 },
+    Moment.epoch(),
+  )
+  place_order(edit state)
+  state
+}
+
+// Which of Ann, Bo and Sam, who is staff, the rules allow to make the edit.
+fn who_may(before: State, make_edit: fn(edit State) fails error.Error) -> List<Text> {
+  var after = copy before, allowed = List<Text>()
+  make_edit(edit after)
+  for (user_id, role) in [("ann", 0), ("bo", 0), ("sam", staff_role)] {
+    var tx = saved_state.fake_tx(user_id, Moment.epoch(), role)
+    saved_state.run_rules(before, after, edit tx)
+    if tx.broken_rule is none { allowed.push(user_id) }
+  }
+
+  allowed
+}
+
+test "only its buyers place or cancel an order, and only staff decide" {
+  before = with_order()
+  expect who_may(before, state => place_order(edit state)) == ["ann"]
+  expect who_may(before, state => state.showroom.cancel_order("ann", "coat")) == ["ann"]
+  expect who_may(before, state => state.showroom.confirm_order("ann", "coat", 1, none)) == ["sam"]
+  expect who_may(before, state => state.showroom.decline_order("ann", "coat", 1)) == ["sam"]
+}
+
+test "a confirmed order can only be declined" {
+  var before = with_order()
+  before.showroom.confirm_order("ann", "coat", 1, none)
+  expect who_may(before, state => state.showroom.decline_order("ann", "coat", 1)) == ["sam"]
+  expect who_may(before, state => {
+    state.showroom.decline_order("ann", "coat", 1)
+    place_order(edit state)
+    state.showroom.confirm_order("ann", "coat", 2, none)
+  }).is_empty()
+}
+
+test "only staff can change a run" {
+  expect who_may(with_order(), state => state.showroom.set_run("coat", 5)) == ["sam"]
 }

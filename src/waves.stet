@@ -163,7 +163,9 @@ pub fn Showroom.withdraw_style(edit self, id: Str) {
 pub fn Showroom.confirm_exclusive(edit self, style: Str, boutique: Str) {
   claim if succeeds and (old self).keeps_rivals_apart() { @keeps_rivals_apart() }
   claim @keeps_exclusives(old self)
-  claim if succeeds { @is_exclusive_to(boutique, style) }
+  claim if succeeds {
+    @is_exclusive_to(boutique, style) and @honors_exclusives(old self)
+  }
 
   // It's only refused for a rival's exclusive or confirmed order.
   claim if @rotations.row(style) is not none and @boutiques.row(boutique) is not none and fails {
