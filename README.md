@@ -3,6 +3,7 @@
 An HTTP showroom feed that previews each new style to boutiques that don't compete with each other,
 and rotates the advantage among rivals. Staff post a style, and it's dealt to one wave of boutiques
 after another. A buyer's reply opens a private conversation, where staff can confirm an exclusive.
+Buyers order during their preview, and staff confirm those orders against the style's run.
 
 ## Running it
 
@@ -33,6 +34,11 @@ coat=$(api $staff POST /showroom/styles '{"name": "Loden", "category": "coats", 
 api $ann GET /feed
 api $ann POST /conversations/$coat/messages '{"text": "Twelve, if it is ours alone."}'
 api $staff PUT /showroom/conversations/alba/$coat/exclusive
+
+# She orders twelve, but only ten will be made.
+api $ann PUT /orders/$coat '{"price": 42000, "quantities": {"one": 12}}'
+api $staff PUT /showroom/styles/$coat/run '{"units": 10}'
+api $staff POST /showroom/orders/alba/$coat/confirm '{"revision": 1, "quantities": {"one": 10}}'
 ```
 
 ### Replacing an admin
@@ -76,6 +82,22 @@ A wave has every suitable boutique that hasn't had the style, apart from those w
 rival, or whose rival has it exclusively. When it ends, the next is dealt, until nobody is left.
 NOTES.md has the finer points.
 
+## Orders
+
+A boutique has at most one order for each style. It has `boutique`, `style`, `details` (the style as
+the feed showed it at the latest placing), `placed_at`, `revision`, `status`, `quantities`,
+`confirmed_quantities` (null unless it's confirmed) and `total`, which is its price times the
+confirmed units, or else the requested ones. Each change answers with the order.
+
+| Change | From | To | Refusals, in the order that they're checked |
+|-|-|-|-|
+| Place | No order, or any but `confirmed` | `requested`, with the next revision | 404 without a preview, 400 for its sizes or total, `wrong_status`, `price_changed` |
+| Cancel | `requested` | `cancelled` | 404, `wrong_status` |
+| Confirm | `requested` | `confirmed` | 404, `order_changed`, 400 for more than was asked, `wrong_status`, `rival_has_exclusive`, `over_run` |
+| Decline | `requested` or `confirmed` | `declined` | 404, `order_changed`, `wrong_status` |
+
+The named refusals are 409s. A malformed body gets 400 before any of these.
+
 ## Routes
 
 Bodies are JSON, and errors look like `{"error": "not_found", "message": "…"}`. A list marked *paged*
@@ -93,6 +115,9 @@ retry a write safely, send it with an `Idempotency-Key` header.
 | `GET /feed` | The styles that their boutique is previewing, each with its `until`, latest first |
 | `GET /conversations` | Their boutique's conversations, with `is_exclusive`. Paged |
 | `GET`, `POST /conversations/:style/messages` | Reads one (paged), or adds a `text` |
+| `GET /orders` | Their boutique's orders, latest placing first. Paged |
+| `GET`, `PUT /orders/:style` | Shows one, or places it with the `price` that they saw and `quantities` by size |
+| `POST /orders/:style/cancel` | Cancels it, even after the preview |
 
 | Staff, under `/showroom` | |
 |-|-|
@@ -112,13 +137,20 @@ retry a write safely, send it with an `Idempotency-Key` header.
 | `POST /styles/:style/withdraw` | Ends its previews for good |
 | `GET /conversations` | All of them, latest first. Paged |
 | `GET`, `POST /conversations/:boutique/:style/messages` | Reads one (paged), or adds a `text` |
-| `PUT /conversations/:boutique/:style/exclusive` | Confirms an exclusive |
+| `PUT /conversations/:boutique/:style/exclusive` | Confirms an exclusive. A new one gets 409 `rival_has_exclusive`, or else `rival_has_order` if a rival's order is confirmed |
+| `GET /orders` | All of them, latest placing first, or those of one `?style=` or `?status=`. Paged |
+| `POST /orders/:boutique/:style/confirm` | Confirms the `revision` that staff saw, or just some `quantities` of it |
+| `POST /orders/:boutique/:style/decline` | Declines that `revision`, and frees its units |
+| `PUT /styles/:style/run` | Sets how many `units` will be made, or null for no limit, and returns the totals. Fewer than are confirmed gets 409 `over_run` |
+| `GET /styles/:style/totals` | Its `run`, and the `quantities`, `units` and `total` of its `requested` and its `confirmed` orders |
 
 Ids of boutiques and categories are up to 40 lower-case letters, digits or hyphens. Prices are whole
 numbers, in the smallest unit of the house's currency. The limits are 1,000 boutiques, 5,000
 customers and 50 categories for each, a radius of 200 km, 1,000 styles in preview at once, 720 hours
 for a wave, and 2,000 characters for a message or a description. A boutique's buyers can send 2,000
-messages a day between them, and then get 429 `too_many_today` until midnight in UTC.
+messages a day between them, and then get 429 `too_many_today` until midnight in UTC. A style
+has up to 30 sizes of up to 20 characters. An order has 1 to 10,000 units of each size that it names,
+and a total of up to 1,000,000,000,000.
 
 ## What's proved, and what's tested
 
@@ -139,11 +171,21 @@ a boutique, and the time that they're told, so those are only tested.
 - A confirmed exclusive stays confirmed.
 - A style that's withdrawn, or whose waves have ended, is never dealt again and is in no feed.
 - A change that alters a posted style keeps its category and hours, and changes no standing, wave,
-  exclusive, conversation or message.
+  exclusive, order, conversation or message.
 - Only staff post or correct a style, edit a boutique's profile or agreements, or say who buys for it.
 - Only a conversation's two sides add to it, and no message is edited or removed. That a buyer's
   message is saved for the account that sent it is checked on every call.
 - A boutique's buyers save at most 2,000 messages a day.
+- A style's confirmed orders never have more units between them than its run.
+- A confirmed order stays just as it is, unless it's declined. No order is removed.
+- An order's details and requested quantities only change when it's placed. That takes a running
+  preview, and gives it the next revision and the style as it then is.
+- No order is confirmed while a rival has the exclusive, nor a new exclusive while a rival's order is
+  confirmed.
+- A change to an order or a run alters no style, boutique, wave, standing or exclusive. So a change to
+  one of those alters no order.
+- Only a boutique's buyers place or cancel its orders, and only staff confirm or decline one, or set a
+  run. That a buyer's change is saved for the account that sent it is checked on every call.
 
 **Proved of the functions that the routes and the job call.** That each calls the right one, with the
 real caller and time, and sends what it returns, is only tested.
@@ -161,31 +203,41 @@ real caller and time, and sends what it returns, is only tested.
 - A standing that has just recorded a wait beats, for 30 days, one that has just recorded a first look
   that a rival waited for.
 - Withdrawing a posted style always ends its previews. Confirming records the exclusive, and for a
-  stored style and boutique, it's refused for nothing but a rival's exclusive.
+  stored style and boutique, it's refused for nothing but a rival's exclusive or confirmed order.
 - A buyer's message is saved if their conversation has room, or if they have none yet and are
-  previewing the style, until their boutique has sent 2,000 that day. Any other is refused.
+  previewing the style or have an order for it, until their boutique has sent 2,000 that day. Any
+  other is refused. Staff can open a conversation just when there's an order.
+- An order is stored with the price and quantities that the buyer sent. A confirmation is of the
+  revision and quantities that staff sent, and for no more of any size than was asked.
+- A run is stored as it was sent. For a stored style, it's only refused if more has been confirmed.
 - Rivalry is mutual.
 
 **Proved about privacy** (src/privacy.stet), with the same limit
 - A saved conversation or message is only opened for staff, or for a buyer of the boutique that owns it.
-- A buyer's feed, each conversation and message that they're shown, the answer to a message that they
-  send, and a refusal to show a conversation's messages depend only on their own boutique's previews,
-  conversations, exclusives and count of the day's messages. They're the same whoever else there is,
-  and whatever others have said.
-- Another boutique's reply, or staff's answer to it, changes none of those. Nor does confirming another
-  boutique's exclusive, except that it ends a rival's preview.
+- A buyer's feed, each order, conversation and message that they're shown, the answer when they send a
+  message or place or cancel an order, and a refusal to show an order or a conversation's messages
+  depend only on their own boutique's previews, orders, conversations, exclusives and count of the
+  day's messages, and the names of those styles. They're the same whatever the run is, whoever else
+  there is, and whatever others have said or ordered.
+- Another boutique's reply, or staff's answer to it, changes none of those. Nor does a run, or any
+  change to another's order. Nor does confirming another boutique's exclusive, except that it ends a
+  rival's preview.
 - Which previews a boutique gets, and when, does depend on its rivals, so a buyer may guess that
-  someone went first or has an exclusive. Nothing checks how long a reply takes.
+  someone went first or has an exclusive. They may also guess at the run from what staff confirm.
+  Nothing checks how long a reply takes.
 
 **Only tested**
 - Who is a rival, which styles suit a boutique, how a tie is broken, and who leaves a wave after an
   edit. Besides examples, a slow model runs generated histories, with different radii and price
   ranges, corrections, exclusives and withdrawals, and checks that a style reaches everyone who may
   have it.
+- That a valid order, cancellation, confirmation or decline is accepted, which refusal any other gets,
+  an order's total, a style's totals, and what each list of orders has and in what order. Besides
+  examples, that model runs generated orders and runs among its waves and exclusives.
 - Who may remove whom, that a removed person's tokens, password and codes stop working, and what the
   list of people says of each inviter. Another model runs generated restarts, invitations and removals.
-- That older data opens, that its admins are equal, and that its invitations to staff end when one of
-  those admins is removed.
+- That older data opens, that its styles have one size and can be ordered, that its admins are equal,
+  and that its invitations to staff end when one of those admins is removed.
 - That a preview or a style ends early only for the reasons in NOTES.md. The proofs would let a route
   end a wave before its time, or drop a boutique from it.
 - That a style which suits someone is accepted, and that an exclusive is refused if there's no
@@ -193,8 +245,8 @@ real caller and time, and sends what it returns, is only tested.
 - That the largest edit to a boutique fits in one change to the store.
 - That two rivals alternate on the styles that suit both, whatever else each carries.
 - That the next wave is dealt on time, and that nothing is lost or dealt twice in a race, a crash or
-  an outage.
+  an outage. Confirmations are raced against each other, a buyer's change, a run and an exclusive.
 - That nothing leaks through which items are on a page, a cursor, the headers, joining or logging in.
   Tests compare all that buyers are sent with and without a secret: a reply, staff's answer, the
-  conversations beside their own, who their rival is, and an exclusive. To a rival, an exclusive looks
-  just like a withdrawal.
+  conversations beside their own, who their rival is, an order, a run and an exclusive. To a rival, an
+  exclusive looks just like a withdrawal.
