@@ -1,11 +1,10 @@
 # Notes
 
 ## Open questions about the spec
-- **Does a run with no `units` at all lift the limit?** It gets 400, so that a slip in a client can't
-  oversell. Only an explicit null lifts it.
-- **Which comes first, an order's 400 or its 409?** A buyer's 400 does, and their total goes by the
-  price that they name. For staff, `order_changed` comes before the 400 for quantities that weren't
-  asked for, since they chose those from another revision. That 400 comes before the other 409s.
+- **May a second look go ahead of a rival who is still waiting for their first?** Not while the waves
+  are running, if that rival has the better claim (rules 3 and 4). It gets 409 `rival_is_waiting`
+  until they've had their turn. Once the waves have ended nobody has a turn to lose, so it's given,
+  and a rival who has come since is dealt the wave after it.
 
 ## Rules that must always hold
 1. The shop across the street never has a preview of a style while I have it.
@@ -29,6 +28,8 @@
 14. No order is confirmed while a rival has the exclusive, nor a new exclusive while a rival's order
     is confirmed.
 15. A buyer is shown nothing of the run, or of another boutique's orders.
+16. A second look changes no standing, order or run, and only staff can give one.
+17. A withdrawn style never returns to a feed.
 
 ## Other rules
 - A season is a calendar half-year in UTC, from January or from July.
@@ -46,11 +47,16 @@
 - A confirmed exclusive also ends a rival's current preview. That buyer may guess why, but isn't told.
 - If two boutiques with exclusives on one style become rivals later, both keep them, and neither has
   a preview or can have another order of it confirmed.
-- A boutique that leaves a wave early waits for a later one. Its first look still counts.
+- A boutique that leaves a wave early waits for a later one, and hasn't had its preview until then. Its
+  first look still counts. A second look that's cut short is just lost, and staff may give another.
 - A wave runs its full time, even if everyone has left it. After an outage, the next wave starts
   when the server is back, and also gets its full time.
 - Each wave is dealt from the boutiques as they are then, so a newcomer joins a style's later waves.
-  A style whose waves have ended isn't dealt again.
+  A style whose waves have ended isn't dealt again, unless a second look starts one more.
+- A second look is refused while a rival is previewing the style (rule 1) or has it exclusively (rule 5).
+  One that starts a wave counts toward the limit on styles in preview.
+- A second look never moves the end of a wave. If the wave's time is up but the next hasn't been dealt,
+  that's dealt first.
 - A boutique keeps a preview that stops suiting it. To retire a boutique, empty its categories.
 - A new style that suits no boutique is refused with 409, but a correction is accepted.
 - Staff may correct a style's name, price, description and picture, even once it's withdrawn or its
@@ -65,6 +71,8 @@
 - A buyer can't add to a conversation that has 1,000 messages, but staff can.
 - An exclusive needs a conversation, and is refused with 409 if a rival already has one on the style,
   or else has a confirmed order for it. It may be confirmed on a withdrawn style, and so may an order.
+- A run with no `units` at all gets 400. Only an explicit null lifts the limit.
+- The limit on a buyer's total goes by the price that they name.
 - A style's sizes are matched exactly, and can't be corrected.
 - An order keeps the style's details and price from its latest placing. Corrections, withdrawals,
   exclusives and edits to boutiques change no order, so boutiques that become rivals keep what they have.
