@@ -10,6 +10,7 @@ pub data Rotation {
   served: Map<Text, Size> = Map(),  // those who have had their preview, and in which wave
   cut_short: Set<Text> = Set(),     // those who have lost a preview partway through
   exclusives: Set<Text> = Set(),    // those whose rivals are kept from the style
+  has_finished: Bool = false,       // whether it's over only because nobody was left waiting
 }
 
 pub data RotationIndexes { posted: store.Index<Moment>, ends: store.Due }
@@ -21,10 +22,14 @@ pub RotationIndexes is store.Indexes<Text, Rotation> {
   }
 }
 
+// Older data doesn't say why a style is over, so there it counts as withdrawn.
+pub fn Rotation.is_withdrawn(self) -> Bool { @ends is none and not @has_finished }
+
 pub fn Rotation.start_wave(edit self, take holders: Set<Text>, ends: Moment) {
   @wave += 1
   @holders = holders
   @ends = ends
+  @has_finished = false
 }
 
 pub fn Rotation.end_wave(edit self) {

@@ -51,6 +51,7 @@ data ModelStyle {
   served: List<Int> = [],
   exclusives: List<Int> = [],
   ends: Moment? = none,  // none once it's over
+  is_withdrawn: Bool = false,
   run: Int? = none,
 }
 
@@ -144,7 +145,13 @@ fn Model.deal(edit self, style: Int, is_first: Bool) {
 
 fn Model.withdraw(edit self, style: Int) {
   served = @styles[style].served + @styles[style].holders
-  @styles[style] = ModelStyle { ..@styles[style], served, ends: none, holders: [] }
+  @styles[style] = ModelStyle {
+    ..@styles[style],
+    served,
+    ends: none,
+    holders: [],
+    is_withdrawn: true,
+  }
 }
 
 // Exclusives push their rivals out of every wave, and then the edited shop gives way.
@@ -264,7 +271,7 @@ fn expect_same(showroom: Showroom, model: Model) {
 
   for style, expected in model.styles {
     rotation = showroom.rotation("{style}")
-    expect rotation.ends == expected.ends
+    expect rotation.ends == expected.ends and rotation.is_withdrawn() == expected.is_withdrawn
     is_running = expected.ends is some(ends) and model.now < ends
     for shop in 0..6 {
       holds = expected.holders.has(shop)

@@ -139,7 +139,9 @@ fn Showroom.deal_next_wave(edit self, id: Str, now: Moment) {
   rotation.end_wave()
 
   waiting = @waiting_for(style, rotation, now)
-  if not waiting.is_empty() {
+  if waiting.is_empty() {
+    rotation.has_finished = true
+  } else {
     rotation.start_wave(@choose(waiting, now), ends: now + style.preview_hours * 1h)
     if rotation.wave == 1 { @record_first_wave(waiting, rotation.holders, now) }
   }
@@ -156,6 +158,7 @@ pub fn Showroom.withdraw_style(edit self, id: Str) {
 
   var rotation = @rotation(id)
   rotation.end_wave()
+  rotation.has_finished = false
   @rotations.put(id, rotation)
 }
 
