@@ -7,7 +7,7 @@ pub data Rotation {
   wave: Size = 0,                   // the latest one, counting from 1
   ends: Moment? = none,             // when that wave ends, or none once the rotation is over
   holders: Set<Text> = Set(),       // the boutiques in that wave
-  served: Map<Text, Size> = Map(),  // those who have had their preview, and in which wave
+  served: Map<Text, Size> = Map(),  // those who have had their preview, and the wave of their first
   cut_short: Set<Text> = Set(),     // those who have lost a preview partway through
   exclusives: Set<Text> = Set(),    // those whose rivals are kept from the style
   has_finished: Bool = false,       // whether it's over only because nobody was left waiting
@@ -39,7 +39,10 @@ pub fn Rotation.end_wave(edit self) {
     @served.has(boutique) == ((old @served).has(boutique) or (old @holders).has(boutique))
   }
 
-  for holder in @holders { @served[holder] = @wave }
+  for holder in @holders {
+    if not @served.has(holder) { @served[holder] = @wave }
+  }
+
   @holders = Set()
   @ends = none
 }
@@ -60,7 +63,7 @@ fn Rotation.must_leave(self, boutique: Str, rivals: Set<Text>) -> Bool {
 }
 
 // Ends a clash. If the boutique has the style exclusively, its rivals leave the wave, and otherwise
-// it does. Whoever leaves isn't counted as served, so they may get a whole preview later.
+// it does. Leaving doesn't count as being served, so a whole first preview may come later.
 pub fn Rotation.separate(edit self, boutique: Str, rivals: Set<Text>) {
   if @exclusives.has(boutique) {
     @cut_short.add_all(@holders.intersection(rivals))

@@ -79,6 +79,11 @@ pub fn correct(caller: TestClient, style: Str, body: Str) -> Reply {
   caller.put("/showroom/styles/{style}", body)
 }
 
+pub fn second_look(caller: TestClient, boutique: Str, style: Str) -> Reply {
+  body = json.object().put("boutique", boutique).finish()
+  caller.post("/showroom/styles/{style}/second-look", body)
+}
+
 // Sends a buyer's message.
 pub fn say(buyer: TestClient, style: Str, text: Str) -> Reply {
   buyer.post("/conversations/{style}/messages", json.object().put("text", text).finish())

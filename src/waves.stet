@@ -41,15 +41,18 @@ pub fn Showroom.has_exclusive(self, boutique: Str, style: Str) -> Bool {
 pub fn Showroom.post_style(edit self, id: Str, style: Style, now: Moment) {
   claim if succeeds { identical(@styles.row(id), some(style)) }
 
-  if @rotations.all_by(it => it.ends.index).count() >= max_running {
-    fail error.conflict("too many styles are in preview", code: "too_many_styles")
-  }
-
+  @check_room_to_run()
   @styles.insert(id, style)
   @rotations.insert(id, Rotation { posted_at: now })
   @deal_next_wave(id, now)
   if @rotation(id).wave == 0 {
     fail error.conflict("no boutique carries that category at that price", code: "suits_nobody")
+  }
+}
+
+fn Showroom.check_room_to_run(self) {
+  if @rotations.all_by(it => it.ends.index).count() >= max_running {
+    fail error.conflict("too many styles are in preview", code: "too_many_styles")
   }
 }
 
@@ -162,6 +165,50 @@ pub fn Showroom.withdraw_style(edit self, id: Str) {
   @rotations.put(id, rotation)
 }
 
+// Lets a boutique that has had its preview join the running wave, or else starts one for it alone.
+pub fn Showroom.give_second_look(edit self, id: Str, boutique: Str, now: Moment) {
+  (style, profile) = (@style(id), @boutique(boutique).profile)
+
+  // The job may be late. Nobody can join a wave whose time is up, and those who are waiting go
+  // next.
+  if @rotation(id).ends is some(ends) and ends <= now { @deal_next_wave(id, now) }
+
+  var rotation = @rotation(id)
+  if rotation.is_withdrawn() {
+    fail error.conflict("the style has been withdrawn", code: "withdrawn")
+  }
+
+  if rotation.preview_end(boutique, now) is not none { return }
+  if not rotation.served.has(boutique) {
+    fail error.conflict("the boutique hasn't had its preview", code: "not_had_yet")
+  }
+
+  if not style.suits(profile) {
+    fail error.conflict("the style no longer suits the boutique", code: "not_suited")
+  }
+
+  rivals = @rivals_of(boutique)
+  rotation.check_no_exclusive(rivals)
+  if rotation.holders.has_any(rivals) {
+    fail error.conflict("a rival is previewing this style", code: "rival_has_preview")
+  }
+
+  if rotation.ends is none {
+    @check_room_to_run()
+    rotation.start_wave(Set.of([boutique]), ends: now + style.preview_hours * 1h)
+  } else {
+    own = @standing(boutique).priority(now)
+    waiting = @waiting_for(style, rotation, now)
+    if waiting.any(other => rivals.has(other.id) and other.priority.beats(own)) {
+      fail error.conflict("a rival with a better claim is waiting", code: "rival_is_waiting")
+    }
+
+    rotation.holders.add(boutique)
+  }
+
+  @rotations.put(id, rotation)
+}
+
 // Keeps the style from the boutique's rivals, starting now.
 pub fn Showroom.confirm_exclusive(edit self, style: Str, boutique: Str) {
   claim if succeeds and (old self).keeps_rivals_apart() { @keeps_rivals_apart() }
@@ -193,7 +240,6 @@ pub fn Showroom.confirm_exclusive(edit self, style: Str, boutique: Str) {
 }
 
 fn Showroom.waiting_for(self, style: Style, rotation: Rotation, now: Moment) -> List<Candidate> {
-  proved require rotation.holders.is_empty()
   claim have_distinct_ids(result)
   claim every candidate in result {
     @describes(candidate, now) and is_waiting(@boutiques, style, rotation, candidate.id)
@@ -210,6 +256,7 @@ fn Showroom.waiting_for(self, style: Style, rotation: Rotation, now: Moment) -> 
   everyone.filter(candidate => {
     style.suits(candidate.boutique.profile)
       and not rotation.served.has(candidate.id)
+      and not rotation.holders.has(candidate.id)
       and not with_exclusives.any(other => candidate.competes_with(other))
   })
 }

@@ -15,6 +15,7 @@ pub fn add_routes(edit router: http.Router<Text>) {
   router.read("GET /showroom/styles/:style", show)
   router.write("PUT /showroom/styles/:style", correct)
   router.write("POST /showroom/styles/:style/withdraw", withdraw)
+  router.write("POST /showroom/styles/:style/second-look", give_second_look)
 }
 
 data StyleSummary { id: Text, name: Text, posted_at: Moment, wave: Int, wave_ends: Moment? }
@@ -90,5 +91,19 @@ fn withdraw(staff: Staff<Text>, request: Request, style: Str) -> Response {
   database.write(request, staff, (state, _) => {
     state.showroom_for(staff).withdraw_style(style)
     http.empty(204)
+  })
+}
+
+data SecondLook is Json { boutique: Text }
+
+fn give_second_look(
+  staff: Staff<Text>,
+  request: Request,
+  style: Str,
+  sent: SecondLook,
+) -> Response {
+  database.write(request, staff, (state, tx) => {
+    state.showroom_for(staff).give_second_look(style, sent.boutique, tx.now)
+    http.json_of(200, view(state.showroom_for(staff), style))
   })
 }

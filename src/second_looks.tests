@@ -1,0 +1,214 @@
+// These run the real server, where staff give a boutique a second look at a style.
+import server/scenarios { Reply, TestClient, anonymous, kill, start, wait }
+import ./main
+import ./scenes {
+  confirm, correct, feed_of, holders, log_in, open_boutique, place, post_coat, profile_at,
+  put_boutique, say, second_look, standing_of,
+}
+
+// Alba and Brera are rivals, and Como is nobody's. Alba and Como have Loden for its first 48 hours,
+// and Brera for the next.
+data Street {
+  staff: TestClient,
+  alba: TestClient,
+  brera: TestClient,
+  como: TestClient,
+  loden: Text,
+}
+
+fn with_loden(scene: fn(Street)) {
+  scenarios.run(main.main, settings: scenes.settings, () => {
+    staff = log_in("admin")
+    (alba, brera) = (open_boutique(staff, "alba", 0), open_boutique(staff, "brera", 20))
+    como = open_boutique(staff, "como", 50_000)
+    style = `{"name":"Loden","category":"coats","price":42000}`
+    loden = staff.post("/showroom/styles", style).text_at("id")
+    scene(Street { staff, alba, brera, como, loden })
+  })
+}
+
+fn show(staff: TestClient, style: Str) -> Reply { staff.get("/showroom/styles/{style}") }
+
+fn withdraw(staff: TestClient, style: Str) {
+  expect staff.post("/showroom/styles/{style}/withdraw", "").status() == 204
+}
+
+fn retire(staff: TestClient, boutique: Str, meters: Int) {
+  profile = profile_at(boutique, meters).replace(`"coats"`, "")
+  expect staff.put("/showroom/boutiques/{boutique}", profile).status() == 200
+}
+
+// Asks for a second look that gets 409 and changes nothing, and returns its code.
+fn refusal(staff: TestClient, boutique: Str, style: Str) -> Text {
+  before = show(staff, style)
+  reply = second_look(staff, boutique, style)
+  expect reply.status() == 409 and show(staff, style).body == before.body
+  reply.text_at("error")
+}
+
+const first_wave_served = `[{"boutique":"alba","wave":1},{"boutique":"como","wave":1}]`
+
+test "a second look joins the running wave, and is an ordinary preview until that ends"
+    with scenarios {
+  with_loden(street => {
+    Street { staff, brera, como, loden, .. } = street
+    wait(49h)
+    expect place(como, loden, `{"one":3}`).status() == 404
+    ends = show(staff, loden).text_at("wave_ends")
+
+    given = second_look(staff, "como", loden)
+    expect given.status() == 200 and given.body == show(staff, loden).body
+    expect given.int_at("wave") == 2 and given.text_at("wave_ends") == ends
+    expect given.json_at("holders") == `["brera","como"]`
+    expect given.json_at("served") == first_wave_served
+    expect feed_of(como) == [loden] and como.get("/feed").body == brera.get("/feed").body
+    expect say(como, loden, "We were away.").status() == 201
+    expect place(como, loden, `{"one":3}`).status() == 200
+    expect second_look(staff, "como", loden).body == given.body
+
+    wait(48h)
+    ended = show(staff, loden)
+    expect feed_of(como).is_empty()
+    expect ended.int_at("wave") == 2 and ended.json_at("wave_ends") == "null"
+    expect ended.json_at("served.1") == `{"boutique":"como","wave":1}`
+  })
+}
+
+test "a second look after the last wave starts another, which outlasts a restart" with scenarios {
+  with_loden(street => {
+    Street { staff, alba, como, loden, .. } = street
+    wait(120h)
+    albas = second_look(staff, "alba", loden)
+    expect albas.int_at("wave") == 3 and albas.is_time_near("wave_ends", 48h)
+    expect albas.json_at("holders") == `["alba"]`
+    wait(10h)
+    ends = albas.text_at("wave_ends")
+    expect second_look(staff, "como", loden).text_at("wave_ends") == ends
+
+    kill()
+    start([])
+    wait(37h + 59m)
+    for buyer in [alba, como] {
+      expect feed_of(buyer) == [loden] and buyer.get("/feed").text_at("previews.0.until") == ends
+    }
+
+    wait(2m)
+    expect feed_of(alba).is_empty() and feed_of(como).is_empty()
+    expect second_look(staff, "como", loden).int_at("wave") == 4
+  })
+}
+
+test "a second look changes nothing during a first, and can't come before one" with scenarios {
+  with_loden(street => {
+    Street { staff, loden, .. } = street
+    before = show(staff, loden)
+    given = second_look(staff, "como", loden)
+    expect given.status() == 200 and given.body == before.body
+
+    put_boutique(staff, "dora", 100_000)
+    expect refusal(staff, "dora", loden) == "not_had_yet"
+    wait(49h)
+    expect holders(staff, loden) == ["brera", "dora"]
+  })
+}
+
+test "a withdrawn style gets no second look, even if its waves had ended first" with scenarios {
+  with_loden(street => {
+    Street { staff, como, loden, .. } = street
+    wait(49h)
+    expect second_look(staff, "como", loden).status() == 200
+    withdraw(staff, loden)
+    expect feed_of(como).is_empty() and refusal(staff, "como", loden) == "withdrawn"
+
+    coat = post_coat(staff)
+    wait(3h)
+    expect show(staff, coat).json_at("wave_ends") == "null"
+    withdraw(staff, coat)
+    expect refusal(staff, "como", coat) == "withdrawn"
+  })
+}
+
+test "a second look changes no order or standing" with scenarios {
+  with_loden(street => {
+    Street { staff, como, loden, .. } = street
+    placed = place(como, loden, `{"one":3}`)
+    wait(49h)
+    expect correct(staff, loden, `{"name":"Loden","price":45000}`).status() == 200
+    expect second_look(staff, "como", loden).status() == 200
+    expect como.get("/orders/{loden}").body == placed.body and placed.int_at("total") == 126_000
+
+    replaced = place(como, loden, `{"one":5}`, price: 45_000)
+    expect replaced.int_at("revision") == 2 and replaced.int_at("total") == 225_000
+    expect ["alba", "como", "brera"].map(id => standing_of(staff, id)) == [(0, 1), (0, 1), (1, 0)]
+  })
+}
+
+test "a second look needs staff, and a style that still suits the boutique" with scenarios {
+  with_loden(street => {
+    Street { staff, como, loden, .. } = street
+    wait(49h)
+    retire(staff, "como", 50_000)
+    expect refusal(staff, "como", loden) == "not_suited"
+    expect second_look(staff, "como", "no-such-style").status() == 404
+    for unknown in ["dora", "Como", "", "x".repeat(60_000)] {
+      expect second_look(staff, unknown, loden).status() == 404
+    }
+
+    expect staff.post("/showroom/styles/{loden}/second-look", `{}`).status() == 400
+    expect second_look(como, "como", loden).status() == 403
+    expect second_look(anonymous(), "como", loden).status() == 401
+  })
+}
+
+// ## Rivals
+
+test "a second look is refused while a rival has a preview, first or second" with scenarios {
+  with_loden(street => {
+    Street { staff, loden, .. } = street
+    wait(49h)
+    expect refusal(staff, "alba", loden) == "rival_has_preview"
+    wait(48h)
+    expect second_look(staff, "alba", loden).status() == 200
+    expect refusal(staff, "brera", loden) == "rival_has_preview"
+  })
+}
+
+test "an exclusive ends a rival's second look, and bars another" with scenarios {
+  with_loden(street => {
+    Street { staff, alba, brera, loden, .. } = street
+    expect say(alba, loden, "Ours, please.").status() == 201
+    wait(97h)
+    expect second_look(staff, "brera", loden).status() == 200
+    expect confirm(staff, "alba", loden).status() == 200
+    expect feed_of(brera).is_empty() and refusal(staff, "brera", loden) == "rival_has_exclusive"
+    wait(49h)
+    expect refusal(staff, "brera", loden) == "rival_has_exclusive"
+    expect second_look(staff, "alba", loden).json_at("holders") == `["alba"]`
+  })
+}
+
+test "a second look doesn't go ahead of a rival whose turn is still to come" with scenarios {
+  with_loden(street => {
+    Street { staff, loden, .. } = street
+    wait(49h)
+    put_boutique(staff, "dora", 50_020)
+    expect refusal(staff, "como", loden) == "rival_is_waiting"
+    wait(48h)
+    expect holders(staff, loden) == ["dora"]
+    wait(48h)
+    expect second_look(staff, "como", loden).status() == 200
+  })
+}
+
+test "whoever came after the last wave is dealt to when a second look's wave ends" with scenarios {
+  meters = each(20, 100_000)  // Dora is Alba's rival, or nobody's.
+  with_loden(street => {
+    Street { staff, loden, .. } = street
+    wait(97h)
+    put_boutique(staff, "dora", meters)
+    expect second_look(staff, "alba", loden).json_at("holders") == `["alba"]`
+    wait(49h)
+    expect holders(staff, loden) == ["dora"] and show(staff, loden).int_at("wave") == 4
+    expect standing_of(staff, "dora") == (0, 0)
+  })
+}
