@@ -35,6 +35,7 @@ type Step =
   | end_wave(style: u8)
   | withdraw(style: u8)
   | confirm(style: u8, Shop)
+  | look_again(style: u8, Shop)
   | pass(Days)
 
 data ModelShop {
@@ -48,7 +49,8 @@ data ModelStyle {
   line: Line,
   price: Int,
   holders: List<Int> = [],
-  served: List<Int> = [],
+  wave: Int = 0,
+  served: List<(Int, Int)> = [],  // each shop's previews that weren't cut short, with their waves
   exclusives: List<Int> = [],
   ends: Moment? = none,  // none once it's over
   is_withdrawn: Bool = false,
@@ -113,11 +115,31 @@ fn Model.is_offered(self, style: Int, shop: Int) -> Bool {
     and not @styles[style].exclusives.any(other => @compete(shop, other))
 }
 
+fn ModelStyle.first_wave_of(self, shop: Int) -> Int? {
+  @served.first_where(((other, _)) => other == shop)?.1
+}
+
+fn ModelStyle.close_wave(edit self) {
+  @served += @holders.map(shop => (shop, @wave))
+  (@holders, @ends) = ([], none)
+}
+
+fn Model.waiting(self, style: Int) -> List<Int> {
+  List.filled_by(6, shop => shop).filter(shop => {
+    @is_offered(style, shop)
+      and @styles[style].first_wave_of(shop) is none
+      and not @styles[style].holders.has(shop)
+  })
+}
+
+fn Model.open_wave(edit self, style: Int, holders: List<Int>) {
+  wave = @styles[style].wave + 1
+  @styles[style] = ModelStyle { ..@styles[style], wave, holders, ends: @now + 48h }
+}
+
 fn Model.deal(edit self, style: Int, is_first: Bool) {
-  served = @styles[style].served + @styles[style].holders
-  waiting = List
-    .filled_by(6, shop => shop)
-    .filter(shop => @is_offered(style, shop) and not served.has(shop))
+  @styles[style].close_wave()
+  waiting = @waiting(style)
   var wave = List<Int>()
   for shop in waiting.sorted_by(shop => @shops[shop].first_looks.last() else Moment.epoch()) {
     if not waiting.any(
@@ -139,19 +161,35 @@ fn Model.deal(edit self, style: Int, is_first: Bool) {
     }
   }
 
-  ends = if wave.is_empty() { none } else { some(@now + 48h) }
-  @styles[style] = ModelStyle { ..@styles[style], served, ends, holders: wave }
+  if not wave.is_empty() { @open_wave(style, wave) }
 }
 
 fn Model.withdraw(edit self, style: Int) {
-  served = @styles[style].served + @styles[style].holders
-  @styles[style] = ModelStyle {
-    ..@styles[style],
-    served,
-    ends: none,
-    holders: [],
-    is_withdrawn: true,
+  @styles[style].close_wave()
+  @styles[style].is_withdrawn = true
+}
+
+// Returns the request's answer. The caller discards the model if that's a refusal.
+fn Model.look_again(edit self, style: Int, shop: Int) -> Str {
+  if @styles[style].is_withdrawn { return "withdrawn" }
+  if @styles[style].ends is some(ends) and @now >= ends { @deal(style, is_first: false) }
+  ModelStyle { line, price, holders, exclusives, .. } = copy @styles[style]
+  if holders.has(shop) { return "ok" }
+  if @styles[style].first_wave_of(shop) is none { return "not_had_yet" }
+  if not @shops[shop].listing.carries(line, price) { return "not_suited" }
+  if exclusives.any(other => @compete(shop, other)) { return "rival_has_exclusive" }
+  if holders.any(other => @compete(shop, other)) { return "rival_has_preview" }
+  if @styles[style].ends is none {
+    @open_wave(style, [shop])
+    return "ok"
   }
+
+  if @waiting(style).any(other => @compete(shop, other) and @rank(other) < @rank(shop)) {
+    return "rival_is_waiting"
+  }
+
+  @styles[style].holders.push(shop)
+  "ok"
 }
 
 // Exclusives push their rivals out of every wave, and then the edited shop gives way.
@@ -257,6 +295,13 @@ fn take_step(edit showroom: Showroom, edit model: Model, step: Step) {
       model.styles[style].exclusives.push(shop)
       model.settle(shop)
     }
+    :look_again(pick, shop) => {
+      style = model.pick_style(pick) else return
+      var draft = copy showroom, expected = copy model
+      answer = answer_to(() => draft.give_second_look("{style}", "{shop}", model.now))
+      expect answer == expected.look_again(style, shop)
+      if answer == "ok" { (showroom, model) = (draft, expected) }
+    }
     :pass(days) => model.now += 24h * days + 1s
   }
 }
@@ -272,12 +317,13 @@ fn expect_same(showroom: Showroom, model: Model) {
   for style, expected in model.styles {
     rotation = showroom.rotation("{style}")
     expect rotation.ends == expected.ends and rotation.is_withdrawn() == expected.is_withdrawn
+    expect rotation.wave == expected.wave
     is_running = expected.ends is some(ends) and model.now < ends
     for shop in 0..6 {
       holds = expected.holders.has(shop)
       expect rotation.holders.has("{shop}") == holds
       expect showroom.is_previewing("{shop}", "{style}", model.now) == (holds and is_running)
-      expect rotation.served.has("{shop}") == expected.served.has(shop)
+      expect rotation.served.get("{shop}") == expected.first_wave_of(shop)
       expect showroom.has_exclusive("{shop}", "{style}") == expected.exclusives.has(shop)
     }
   }
@@ -322,6 +368,14 @@ test "the showroom deals as the model does to shops of any radius and range" (
   steps: List<Step>,
 ) {
   expect_same_history(listings, steps)
+}
+
+// Few histories ask for a second look of a shop that has had the style, so here every shop asks
+// after each step.
+test "the showroom gives second looks as the model does" (blocks: [Block; 6], steps: List<Step>) {
+  everyone = List.filled_by(6, shop => Step.look_again(0, shop))
+  history = ([Step.end_wave(0)] + steps).flat_map(step => [step] + everyone)
+  expect_same_history(blocks.map(block => Listing { block }), history)
 }
 
 test "however the shops stand, none has to wait for six styles in a row" (blocks: [Block; 6]) {
