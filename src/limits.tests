@@ -3,7 +3,7 @@
 import server/saved_state
 import server/scenarios { Reply, TestClient, wait }
 import ./main
-import ./scenes { add_person, confirm, holders, log_in, post_coat, profile_at, say }
+import ./scenes { add_person, confirm, holders, log_in, post_coat, profile_at, say, second_look }
 import ./state { store_options }
 
 fn id_of(number: Int) -> Text { number.zero_pad(40) }
@@ -39,5 +39,24 @@ test "new rivals are parted in every wave, after 999 boutiques have been cut sho
 
     expect put_shop(staff, 2, meters: 100).status() == 200
     expect coats.all(coat => not holders(staff, coat).has(id_of(2)))
+  })
+}
+
+test "a second look is given among 1,000 boutiques, in a wave of 500 and after it" with scenarios {
+  set_time_limit(5m)
+  scenarios.run(small_server, settings: scenes.settings, () => {
+    // They stand in pairs, apart from the first and the last, who are nobody's rivals.
+    staff = log_in("admin")
+    for number in 0..1000 {
+      expect put_shop(staff, number, (number + 1) / 2 * 100, radius: 10).status() == 200
+    }
+
+    coat = post_coat(staff)
+    wait(61m)
+    expect second_look(staff, id_of(0), coat).int_at("holders.size") == 500
+    expect second_look(staff, id_of(1), coat).text_at("error") == "rival_has_preview"
+    wait(1h)
+    given = second_look(staff, id_of(1), coat)
+    expect given.int_at("holders.size") == 1 and given.int_at("served.size") == 1000
   })
 }

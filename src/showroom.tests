@@ -606,13 +606,14 @@ test "every running wave fits in one change, however full its lists are" {
   ids = List.filled_by(max_boutiques, number => number.zero_pad(40))
   (everyone, now) = (Set.of(ids), Moment.from_seconds(1_800_000_000))
 
-  // A boutique is never both a holder and served, and it takes more room as served.
+  // Second looks can make everyone both a holder and served, and can add any number of waves.
+  last_wave = Size(1 << 56)
   fullest = Rotation {
     posted_at: now,
-    wave: 1000,
+    wave: last_wave,
     ends: now,
-    holders: Set(),
-    served: Map.of(ids, id => (id, Size(1000))),
+    holders: everyone,
+    served: Map.of(ids, id => (id, last_wave)),
     cut_short: everyone,
     exclusives: everyone,
   }
@@ -620,4 +621,23 @@ test "every running wave fits in one change, however full its lists are" {
   // The edited boutique and its customers take well under a megabyte more.
   size = bytes.encode(SavedRow { style: "0".repeat(32), rotation: fullest }).size
   expect size * max_running + 1_000_000 <= state.store_options.max_change_bytes
+}
+
+test "a second look can't start a wave while 1,000 styles are in preview, but can join one" {
+  var (showroom, model) = open_street([Listing { block: 0 }])
+  coat = Style { name: "Coat", category: "coats", price: 1 }
+  showroom.post_style("ended", coat, model.now)
+  showroom.advance("ended", model.now)
+  for number in 0..1000 { showroom.post_style("{number}", coat, model.now) }
+  expect answer_to(() => showroom.give_second_look("ended", "0", model.now)) == "too_many_styles"
+
+  showroom.set_profile("1", Listing { block: 7 }.profile())
+  showroom.advance("0", model.now)
+  showroom.give_second_look("0", "0", model.now)
+  expect showroom.rotation("0").holders == Set.of(["0", "1"])
+
+  // A style that's revived takes up a place like any other.
+  showroom.withdraw_style("1")
+  showroom.give_second_look("ended", "0", model.now)
+  expect answer_to(() => showroom.post_style("extra", coat, model.now)) == "too_many_styles"
 }

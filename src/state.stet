@@ -31,7 +31,7 @@ pub State is store.Tables
 pub const database = saved_state.Database<State>.new()
 
 // An edit that makes a new rivalry may rewrite every running wave, and has to do it in one change.
-pub const store_options = saved_state.Options { max_change_bytes: 128 << 20 }
+pub const store_options = saved_state.Options { max_change_bytes: 192 << 20 }
 
 // Deals each style's next wave when its current one ends, for as long as the server runs.
 pub fn keep_dealing() {

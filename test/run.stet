@@ -96,6 +96,13 @@ fn correct_style(staff: web.Client, id: Str) {
   put_json(staff, "/showroom/styles/{id}", correction)
 }
 
+// No wave ends while this runs, so a second look can only find the boutique still previewing.
+fn look_again(staff: web.Client, style: Posted) {
+  body = json.object().put("boutique", code(0)).finish()
+  given = staff.post_json<Posted>("/showroom/styles/{style.id}/second-look", body)
+  if given.holders != style.holders { panic("a second look changed a first wave") }
+}
+
 fn add_buyer(staff: web.Client, number: Int) -> web.Client {
   name = json.object().put("name", "buyer{number}").finish()
   invitation = staff.post_json<Invitation>("/showroom/boutiques/{code(number)}/buyers", name)
@@ -152,6 +159,7 @@ fn main() {
   for _ in 1..styles { last = post_style(staff) }
   if last.holders.size != boutiques { panic("a boutique with no rival had to wait") }
   correct_style(staff, last.id)
+  look_again(staff, last)
   expect_feed(bo, styles)
 
   extra = `{"name":"a","latitude":0,"longitude":0,"categories":[]}`

@@ -15,8 +15,9 @@ pub fn add_routes(edit router: http.Router<Text>) {
   router.read("GET /showroom/boutiques/:boutique/rivals", list_rivals)
   router.read("GET /showroom/boutiques/:boutique/standing", show_standing)
 
-  // A new rivalry may change every running wave, which takes about 0.3 s at the limits.
-  router.with(http.Options { cpu: 5s }, edits => {
+  // A new rivalry may change every running wave. If all of their lists are full, that takes about
+  // 2 s and 700 MB.
+  router.with(http.Options { cpu: 5s, memory: 1 << 30 }, edits => {
     edits.write("PUT /showroom/boutiques/:boutique", save)
     edits.write("PUT /showroom/boutiques/:boutique/agreements/:rival", agree)
     edits.write("DELETE /showroom/boutiques/:boutique/agreements/:rival", end_agreement)
