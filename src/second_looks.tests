@@ -1,5 +1,5 @@
 // These run the real server, where staff give a boutique a second look at a style.
-import server/scenarios { Reply, TestClient, anonymous, kill, start, wait }
+import server/scenarios { Reply, TestClient, anonymous, kill, move_clock, start, wait, write_file }
 import ./main
 import ./scenes {
   confirm, correct, feed_of, holders, log_in, open_boutique, place, post_coat, profile_at,
@@ -210,5 +210,28 @@ test "whoever came after the last wave is dealt to when a second look's wave end
     wait(49h)
     expect holders(staff, loden) == ["dora"] and show(staff, loden).int_at("wave") == 4
     expect standing_of(staff, "dora") == (0, 0)
+  })
+}
+
+// ## Older data
+// The server wrote these files in a scene, before it recorded why a style is over. Alba had three
+// coats. The first one's waves ended, the second was withdrawn, and the third has 48 hours to run.
+const older_files = embed "../test/before_second_looks/"
+
+test "in older data, a style that's over counts as withdrawn, and one that's running doesn't"
+    with scenarios {
+  scenarios.run(main.main, autostart: false, settings: scenes.settings, () => {
+    for (name, contents) in older_files { write_file("data/{name}", contents) }
+    move_clock(3h)
+    start([])
+    staff = log_in("admin")
+    styles = staff.get("/showroom/styles")
+    ids = List.filled_by(3, at => styles.text_at("items.{at}.id"))
+    (running, withdrawn, ended) = (ids[0], ids[1], ids[2])
+    expect holders(staff, running) == ["alba"]
+
+    wait(48h)
+    for style in [withdrawn, ended] { expect refusal(staff, "alba", style) == "withdrawn" }
+    expect second_look(staff, "alba", running).int_at("wave") == 2
   })
 }
