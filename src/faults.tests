@@ -6,7 +6,7 @@ import server/scenarios {
 import ./main
 import ./scenes {
   add_person, cancel, confirm, confirm_order, decline, place, set_run, totals, correct, feed_of,
-  holders, log_in, open_boutique, post_coat, profile_at, put_boutique, say,
+  holders, log_in, open_boutique, post_coat, profile_at, put_boutique, say, second_look,
 }
 
 fn with_server(scene: fn()) { scenarios.run(main.main, settings: scenes.settings, scene) }
@@ -215,5 +215,68 @@ test "whatever fails, the run is never oversold and none of it goes missing" wit
     if replies[2].end is :status(200) { expect sums.int_at("run") == 6 }
     if units > 0 { expect set_run(staff, coat, units - 1).status() == 409 }
     expect set_run(staff, coat, units).status() == 200
+  })
+}
+
+test "of two rivals' second looks that are given at once, only one stands" with scenarios {
+  with_server(() => {
+    staff = log_in("admin")
+    for id in ["ann", "bo"] { put_boutique(staff, id, 0) }
+    coat = post_coat(staff)
+    wait(3h)
+    replies = simulate(only: [], () => tasks.map(["ann", "bo"], id => second_look(staff, id, coat)))
+    expect replies.map(reply => reply.status()).sorted() == [200, 409]
+    expect holders(staff, coat) == [if replies[0].status() == 200 { "ann" } else { "bo" }]
+  })
+}
+
+test "a style that's withdrawn as a second look is given stays out of the feed" with scenarios {
+  with_server(() => {
+    staff = log_in("admin")
+    ann = open_boutique(staff, "ann", 0)
+    coat = post_coat(staff)
+    wait(2h)
+    (_, withdrawal) = simulate(only: [], () => {
+      tasks.all(
+        () => second_look(staff, "ann", coat),
+        () => staff.post("/showroom/styles/{coat}/withdraw", ""),
+      )
+    })
+
+    expect withdrawal.status() == 204 and feed_of(ann).is_empty()
+    expect second_look(staff, "ann", coat).text_at("error") == "withdrawn"
+  })
+}
+
+test "a second look that comes before an overdue wave is dealt joins it, and skips nobody"
+    with scenarios {
+  with_server(() => {
+    staff = log_in("admin")
+    for (id, meters) in [("ann", 0), ("bo", 20), ("cy", 9000)] { put_boutique(staff, id, meters) }
+    coat = post_coat(staff)
+    move_clock(1h)
+    replies = simulate(only: [], () => tasks.map(["ann", "cy"], id => second_look(staff, id, coat)))
+    expect replies[0].text_at("error") == "rival_has_preview"
+    expect replies[1].int_at("wave") == 2 and replies[1].json_at("holders") == `["bo","cy"]`
+
+    // The job doesn't end the new wave in place of the old one.
+    wait(58m)
+    expect staff.get("/showroom/styles/{coat}").body == replies[1].body
+  })
+}
+
+test "whatever fails, a second look that's asked for again starts one wave, which ends"
+    with scenarios {
+  with_server(() => {
+    staff = log_in("admin")
+    put_boutique(staff, "ann", 0)
+    coat = post_coat(staff)
+    wait(2h)
+    first = simulate(() => second_look(staff, "ann", coat))
+    again = second_look(staff, "ann", coat)
+    expect again.int_at("wave") == 2 and again.json_at("holders") == `["ann"]`
+    if first.end is :status(200) { expect first.body == again.body }
+    wait(61m)
+    expect holders(staff, coat).is_empty()
   })
 }

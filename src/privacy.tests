@@ -36,6 +36,7 @@ fn set_up_customer(name: Str) -> Customer {
   expect scenes.confirm_order(staff, name, coat, part: `{"38":1,"40":1}`).status() == 200
   expect scenes.decline(staff, name, coat).status() == 200
   expect place(buyer, coat, `{"38":1}`, price: 100).status() == 200
+  expect scenes.second_look(staff, name, coat).status() == 200
 
   invitation = invite(staff, "/showroom/boutiques/{name}/buyers", "{name}2")
   expect join("{name}2", invitation).status() == 204
@@ -252,6 +253,24 @@ test "a buyer can't tell that a style has a run, or that it's sold out" with sce
     expect scenes.confirm_order(ann, "ann", coat).status() == 403
     agreement = "/showroom/boutiques/ann/agreements/bo"
     expect ann.put(agreement, "").status() == 403 and ann.delete(agreement).status() == 403
+  })
+}
+
+test "nobody else can tell that Ann has a second look, even in the same wave" with scenarios {
+  set_time_limit(5m)
+  two_worlds.run(with_server, worlds => {
+    staff = log_in("admin")
+    ann = open_boutique(staff, "ann", 9000)
+    (bo, cy) = (open_boutique(staff, "bo", 0), open_boutique(staff, "cy", 20))
+    coat = post_coat(staff)
+    wait(61m)
+    _ = worlds.secretly(
+      owner: ann,
+      outsiders: [bo, cy, anonymous()],
+      () => scenes.second_look(staff, "ann", coat),
+    )
+
+    expect say(cy, coat, "Six").status() == 201
   })
 }
 
