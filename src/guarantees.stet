@@ -199,11 +199,60 @@ spec fn Showroom.starts_fairly(
     and not before.has_served(boutique, id)
     and @has_been_dealt(id)  // or a first look could go uncounted
     and @rotations.row(id)?.ends == some(now + style.preview_hours * 1h)
-    and every rival: Text {
-      if @awaits(rival, id) and compete(@boutiques, rival, boutique) {
-        not before.is_ahead(rival, boutique, now)
-      }
+    and @passes_no_rival(before, boutique, id, now)
+}
+
+// None of the boutique's rivals who are still waiting for the style had a better claim.
+spec fn Showroom.passes_no_rival(
+  self,
+  before: Showroom,
+  boutique: Str,
+  id: Str,
+  now: Moment,
+) -> Bool {
+  every rival: Text {
+    if @awaits(rival, id) and compete(@boutiques, rival, boutique) {
+      not before.is_ahead(rival, boutique, now)
     }
+  }
+}
+
+// The boutique has had the style, and holds it by a preview that it didn't have in `before`.
+spec fn Showroom.looks_again(self, before: Showroom, boutique: Str, style: Str) -> Bool {
+  @holds(boutique, style)
+    and @has_served(boutique, style)
+    and not (before.holds(boutique, style)
+      and @rotations.row(style)?.ends == before.rotations.row(style)?.ends)
+}
+
+pub spec fn Showroom.has_given_second_look(self, before: Showroom) -> Bool {
+  any style: Text {
+    any boutique: Text { @looks_again(before, boutique, style) }
+  }
+}
+
+// The boutique may start a second look at `now`. It ends with the running wave, or if there's none,
+// after the style's hours. Nobody is in line for a style that's over.
+spec fn Showroom.restarts_fairly(
+  self,
+  before: Showroom,
+  boutique: Str,
+  id: Str,
+  now: Moment,
+) -> Bool {
+  @styles.row(id) is some(style)
+    and @boutiques.row(boutique) is some(own)
+    and style.suits(own.profile)
+    and before.preview_until(boutique, id, now) is none
+    and @rotations.row(id)?.ends
+      == some(before.running_until(id, now) else (now + style.preview_hours * 1h))
+    and (before.is_over(id) or @passes_no_rival(before, boutique, id, now))
+}
+
+// When the style's wave ends, or none if it has none or its time is up.
+pub spec fn Showroom.running_until(self, style: Str, now: Moment) -> Moment? {
+  ends = try @rotations.row(style)?.ends
+  if ends > now { ends } else { none }
 }
 
 // Each preview either began fairly since `before`, or still ends when it did then. `State.rules`
@@ -212,7 +261,9 @@ pub spec fn Showroom.deals_in_turn(self, before: Showroom, now: Moment) -> Bool 
   every style: Text {
     every boutique: Text {
       if @holds(boutique, style) {
-        if before.holds(boutique, style) {
+        if @looks_again(before, boutique, style) {
+          @restarts_fairly(before, boutique, style, now)
+        } else if before.holds(boutique, style) {
           @rotations.row(style)?.ends == before.rotations.row(style)?.ends
         } else {
           @starts_fairly(before, boutique, style, now)
@@ -255,15 +306,39 @@ pub spec fn Showroom.is_over(self, style: Str) -> Bool {
   @rotations.row(style) is some(rotation) and rotation.ends is none
 }
 
-// No style that was over in `before` is running again, or has a new holder.
-pub spec fn Showroom.revives_no_style(self, before: Showroom) -> Bool {
+// It's over, and not because its waves ran their course.
+spec fn Showroom.is_withdrawn(self, style: Str) -> Bool {
+  @rotations.row(style) is some(rotation) and rotation.ends is none and not rotation.has_finished
+}
+
+// A style that was over in `before` still is and has no new holder, unless it's running again for a
+// second look alone. One that was withdrawn still is, so it's in no feed.
+pub spec fn Showroom.keeps_styles_over(self, before: Showroom) -> Bool {
   every style: Text {
-    if before.is_over(style) {
-      @is_over(style) and every boutique: Text {
-        if @holds(boutique, style) { before.holds(boutique, style) }
-      }
+    (if before.is_withdrawn(style) { @is_withdrawn(style) })
+      and (if before.is_over(style) {
+        @stays_over(before, style) or @is_revived_for_one(before, style)
+      })
+  }
+}
+
+spec fn Showroom.stays_over(self, before: Showroom, style: Str) -> Bool {
+  @is_over(style) and every boutique: Text {
+    if @holds(boutique, style) { before.holds(boutique, style) }
+  }
+}
+
+spec fn Showroom.is_revived_for_one(self, before: Showroom, style: Str) -> Bool {
+  not @is_over(style) and any boutique: Text {
+    @looks_again(before, boutique, style) and every other: Text {
+      if @holds(other, style) { other == boutique }
     }
   }
+}
+
+// The showroom is as it was `before`, apart from its waves.
+pub spec fn Showroom.is_only_dealt(self, before: Showroom) -> Bool {
+  identical(self, Showroom { ..before, rotations: @rotations })
 }
 
 // A style that was posted before `before` no longer reads as it did then.
@@ -286,6 +361,7 @@ spec fn has_only_shrunk(rotation: Rotation?, was: Rotation?) -> Bool {
   match (rotation, was) {
     (some(a), some(b)) => a.wave == b.wave
       and a.ends == b.ends
+      and a.has_finished == b.has_finished
       and identical(a.served, b.served)
       and identical(a.exclusives, b.exclusives)
       and every boutique in a.holders { b.holders.has(boutique) }

@@ -245,6 +245,23 @@ pub fn others_exclusives_leave_no_trace(
   proof_only(is_affected or look_alike(before, state, boutique, now))
 }
 
+// Nor does another's second look, unless it deals a wave that was overdue.
+pub fn others_second_looks_leave_no_trace(
+  edit state: State,
+  boutique: Str,
+  other: Str,
+  style: Str,
+  now: Moment,
+) -> ProofOnly<Bool> fails nothing {
+  claim result
+
+  spec before = state
+  spec is_overdue =
+    not state.showroom.is_over(style) and state.showroom.running_until(style, now) is none
+  state.showroom.give_second_look(style, other, now) catch _ {}
+  proof_only(other == boutique or is_overdue or look_alike(before, state, boutique, now))
+}
+
 pub type OrderChange = place(Placing, Moment) | cancel | confirm(Int, Quantities?) | decline(Int)
 
 // Nor does any change to another's order.

@@ -140,7 +140,12 @@ pub State is saved_state.Stored {
 
       // A confirmed exclusive stays confirmed, and a withdrawn style stays withdrawn.
       proved require showroom.keeps_exclusives(before.showroom)
-      proved require showroom.revives_no_style(before.showroom)
+      proved require showroom.keeps_styles_over(before.showroom)
+
+      // Only staff give a second look, and it changes no standing, order or run.
+      proved require if showroom.has_given_second_look(before.showroom) {
+        is_staff and showroom.is_only_dealt(before.showroom)
+      }
 
       // A correction changes no standing, preview, exclusive or message.
       proved require if showroom.has_corrected(before.showroom) {

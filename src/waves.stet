@@ -84,6 +84,9 @@ pub fn Showroom.advance(edit self, id: Str, now: Moment) {
     }
   }
 
+  // A style that runs out of boutiques can still have a second look.
+  claim if succeeds { @is_withdrawn(id) == (old self).is_withdrawn(id) }
+
   if @rotation(id).ends is not none { @deal_next_wave(id, now) }
 }
 
@@ -156,7 +159,7 @@ fn Showroom.deal_next_wave(edit self, id: Str, now: Moment) {
 pub fn Showroom.withdraw_style(edit self, id: Str) {
   claim succeeds == ((old @rotations).row(id) is not none)
   claim if succeeds {
-    @is_over(id) and every boutique: Text { not @holds(boutique, id) }
+    @is_withdrawn(id) and every boutique: Text { not @holds(boutique, id) }
   }
 
   var rotation = @rotation(id)
@@ -167,7 +170,27 @@ pub fn Showroom.withdraw_style(edit self, id: Str) {
 
 // Lets a boutique that has had its preview join the running wave, or else starts one for it alone.
 pub fn Showroom.give_second_look(edit self, id: Str, boutique: Str, now: Moment) {
+  claim if succeeds { @holds(boutique, id) and not @is_over(id) }
+  claim if (old self).preview_until(boutique, id, now) is not none { identical(self, old self) }
+  claim @rotations.differs_only_at(old @rotations, id)
+
+  // `State.rules` needs these.
+  claim if succeeds and (old self).keeps_rivals_apart() { @keeps_rivals_apart() }
+  claim if succeeds { @deals_in_turn(old self, now) }
+  claim if succeeds { @keeps_styles_over(old self) }
+  claim if succeeds { @is_only_dealt(old self) }
+  claim if succeeds { (old self).has_been_dealt(id) and @has_been_dealt(id) }
+
+  // Joining a wave takes nobody's preview or place in line, and doesn't make them wait any longer.
+  claim if succeeds and (old self).running_until(id, now) is some(ends) {
+    @running_until(id, now) == some(ends) and every other: Text {
+      @awaits(other, id) == (old self).awaits(other, id)
+        and (other == boutique or @holds(other, id) == (old self).holds(other, id))
+    }
+  }
+
   (style, profile) = (@style(id), @boutique(boutique).profile)
+  if @rotation(id).wave == 0 { panic("a style is only saved once it has had a wave") }
 
   // The job may be late. Nobody can join a wave whose time is up, and those who are waiting go
   // next.
