@@ -82,6 +82,29 @@ A wave has every suitable boutique that hasn't had the style, apart from those w
 rival, or whose rival has it exclusively. When it ends, the next is dealt, until nobody is left.
 NOTES.md has the finer points.
 
+### A second look
+
+Staff can give a **second look** to a boutique that has had its preview, as often as they like. It joins
+the running wave, and its preview ends with that. If the waves have ended, it starts one more for that
+boutique alone, after which anyone who is waiting is dealt to as usual. To the buyer it's an ordinary
+preview. It changes no standing, order or run, and `served` keeps the wave of the first preview.
+
+An unknown style or boutique gets 404, and a boutique that's previewing the style now gets 200 with
+nothing changed. Otherwise, the first of these that applies is a 409:
+
+| Code | Why |
+|-|-|
+| `withdrawn` | The style was withdrawn, even after its waves had ended |
+| `not_had_yet` | The boutique hasn't had its preview, or had it cut short |
+| `not_suited` | The style no longer suits it |
+| `rival_has_exclusive` | A rival has the style exclusively |
+| `rival_has_preview` | A rival is previewing it now |
+| `rival_is_waiting` | The waves are running, and a rival who is still waiting goes first by 1 or 2 above |
+| `too_many_styles` | The waves have ended, and 1,000 other styles are in preview |
+
+Data from before second looks doesn't say why a style is over. So **a style that's already over in
+older data counts as withdrawn.** One that's still running there can have second looks like any other.
+
 ## Orders
 
 A boutique has at most one order for each style. It has `boutique`, `style`, `details` (the style as
@@ -135,6 +158,7 @@ retry a write safely, send it with an `Idempotency-Key` header.
 | `GET /styles`, `GET /styles/:style` | Lists them (paged), or shows who holds one and who has had it |
 | `PUT /styles/:style` | Corrects one, by replacing its `name`, `price`, `description` and `image_url`. The last two are cleared if they're left out. Unlike posting it again, this costs nobody a turn |
 | `POST /styles/:style/withdraw` | Ends its previews for good |
+| `POST /styles/:style/second-look` | Gives a `boutique` another preview, and shows the style |
 | `GET /conversations` | All of them, latest first. Paged |
 | `GET`, `POST /conversations/:boutique/:style/messages` | Reads one (paged), or adds a `text` |
 | `PUT /conversations/:boutique/:style/exclusive` | Confirms an exclusive. A new one gets 409 `rival_has_exclusive`, or else `rival_has_order` if a rival's order is confirmed |
@@ -160,16 +184,20 @@ a boutique, and the time that they're told, so those are only tested.
 **Proved of every route and background job,** including any that's added later (`State.rules`)
 - Two rivals never hold the same style's preview, and no boutique holds one while its rival has the
   exclusive.
-- A preview only starts for a boutique that the style suits, and that isn't marked as having had it.
-  It never starts ahead of a waiting rival with more recent waits, or with as many and fewer first
-  looks this season.
-- A preview is set to end after the style's hours, and that time can't be moved while it's held.
+- A preview only starts for a boutique that the style suits. It never starts ahead of a waiting rival
+  with more recent waits, or with as many and fewer first looks this season, unless it's a second look
+  at a style whose waves had ended.
+- A preview is set to end after the style's hours, or with the running wave if it's a second look that
+  joins one. That time can't be moved while the preview lasts.
+- Only staff give a second look, which is any preview for a boutique that's marked as having had the
+  style. It changes no standing, order or run.
 - Only a boutique that held a style is marked as having had it, and the mark stays.
 - A style has one first wave. It adds one first look for each boutique in it, and one wait for each
   that's left waiting. It clears the waits of just those who kept a rival waiting. Nothing else alters
   a standing.
 - A confirmed exclusive stays confirmed.
-- A style that's withdrawn, or whose waves have ended, is never dealt again and is in no feed.
+- A style that's withdrawn stays so, and is in no feed. One whose waves have ended only runs again for
+  one boutique's second look.
 - A change that alters a posted style keeps its category and hours, and changes no standing, wave,
   exclusive, order, conversation or message.
 - Only staff post or correct a style, edit a boutique's profile or agreements, or say who buys for it.
@@ -196,14 +224,18 @@ real caller and time, and sends what it returns, is only tested.
   gone. That the record is kept afterward is only tested.
 - A feed has exactly the previews that its boutique holds and that haven't ended, once each, with the
   stored style and the right `until`.
-- A wave has only boutiques that were waiting for the style. When it ends, those in it are marked as
+- A wave is dealt only to boutiques that were waiting for the style. When it ends, those in it are marked as
   having had the style, and if anyone is still waiting, the next wave isn't empty.
+- A second look that's given puts the boutique in a wave, and changes nothing if it's previewing
+  already. Joining a wave doesn't move its end, or change who else is in it or is waiting.
 - First looks count for their calendar half-year, and waits for 30 days after the last.
 - Once a first wave is dealt, each boutique that's left waiting is ahead of every rival in that wave.
 - A standing that has just recorded a wait beats, for 30 days, one that has just recorded a first look
   that a rival waited for.
-- Withdrawing a posted style always ends its previews. Confirming records the exclusive, and for a
-  stored style and boutique, it's refused for nothing but a rival's exclusive or confirmed order.
+- Withdrawing a posted style always ends its previews and marks it as withdrawn, which the end of its
+  waves never does.
+- Confirming records the exclusive, and for a stored style and boutique, it's refused for nothing but a
+  rival's exclusive or confirmed order.
 - A buyer's message is saved if their conversation has room, or if they have none yet and are
   previewing the style or have an order for it, until their boutique has sent 2,000 that day. Any
   other is refused. Staff can open a conversation just when there's an order.
@@ -221,7 +253,7 @@ real caller and time, and sends what it returns, is only tested.
   there is, and whatever others have said or ordered.
 - Another boutique's reply, or staff's answer to it, changes none of those. Nor does a run, or any
   change to another's order. Nor does confirming another boutique's exclusive, except that it ends a
-  rival's preview.
+  rival's preview. Nor does giving another a second look, except that it deals a wave that's overdue.
 - Which previews a boutique gets, and when, does depend on its rivals, so a buyer may guess that
   someone went first or has an exclusive. They may also guess at the run from what staff confirm.
   Nothing checks how long a reply takes.
@@ -231,22 +263,27 @@ real caller and time, and sends what it returns, is only tested.
   edit. Besides examples, a slow model runs generated histories, with different radii and price
   ranges, corrections, exclusives and withdrawals, and checks that a style reaches everyone who may
   have it.
+- That a valid second look is given, which refusal any other gets, that a refusal changes nothing, and
+  the waves' numbers, also in `served`. Besides examples, that model runs generated second looks. They're
+  raced against a rival's, a withdrawal and the end of a wave.
 - That a valid order, cancellation, confirmation or decline is accepted, which refusal any other gets,
   an order's total, a style's totals, and what each list of orders has and in what order. Besides
   examples, that model runs generated orders and runs among its waves and exclusives.
 - Who may remove whom, that a removed person's tokens, password and codes stop working, and what the
   list of people says of each inviter. Another model runs generated restarts, invitations and removals.
-- That older data opens, that its styles have one size and can be ordered, that its admins are equal,
-  and that its invitations to staff end when one of those admins is removed.
+- That older data opens, that its styles have one size and can be ordered, that those which are over
+  count as withdrawn, that its admins are equal, and that its invitations to staff end when one of
+  those admins is removed.
 - That a preview or a style ends early only for the reasons in NOTES.md. The proofs would let a route
   end a wave before its time, or drop a boutique from it.
 - That a style which suits someone is accepted, and that an exclusive is refused if there's no
   conversation or a rival has one.
-- That the largest edit to a boutique fits in one change to the store.
+- That the largest edit to a boutique fits in one change to the store. That it also fits in a
+  request's memory was only measured by hand.
 - That two rivals alternate on the styles that suit both, whatever else each carries.
 - That the next wave is dealt on time, and that nothing is lost or dealt twice in a race, a crash or
   an outage. Confirmations are raced against each other, a buyer's change, a run and an exclusive.
 - That nothing leaks through which items are on a page, a cursor, the headers, joining or logging in.
   Tests compare all that buyers are sent with and without a secret: a reply, staff's answer, the
-  conversations beside their own, who their rival is, an order, a run and an exclusive. To a rival, an
-  exclusive looks just like a withdrawal.
+  conversations beside their own, who their rival is, an order, a run, a second look and an
+  exclusive. To a rival, an exclusive looks just like a withdrawal.
