@@ -196,10 +196,11 @@ a boutique, and the time that they're told, so those are only tested.
   that's left waiting. It clears the waits of just those who kept a rival waiting. Nothing else alters
   a standing.
 - A confirmed exclusive stays confirmed.
-- A style that's withdrawn stays so, and is in no feed. One whose waves have ended only runs again for
-  one boutique's second look.
-- A change that alters a posted style keeps its category and hours, and changes no standing, wave,
-  exclusive, order, conversation or message.
+- A style that's withdrawn stays so, and is in no feed.
+- A style whose waves have ended only starts again with one boutique's second look. Later waves may
+  then take it to others who are waiting.
+- Correcting a style keeps its category and hours, and changes no standing, wave, exclusive, order,
+  conversation or message.
 - Only staff post or correct a style, edit a boutique's profile or agreements, or say who buys for it.
 - Only a conversation's two sides add to it, and no message is edited or removed. That a buyer's
   message is saved for the account that sent it is checked on every call.
@@ -208,10 +209,10 @@ a boutique, and the time that they're told, so those are only tested.
 - A confirmed order stays just as it is, unless it's declined. No order is removed.
 - An order's details and requested quantities only change when it's placed. That takes a running
   preview, and gives it the next revision and the style as it then is.
-- No order is confirmed while a rival has the exclusive, nor a new exclusive while a rival's order is
-  confirmed.
-- A change to an order or a run alters no style, boutique, wave, standing or exclusive. So a change to
-  one of those alters no order.
+- Staff can't confirm an order while a rival has the exclusive, or a new exclusive while a rival has a
+  confirmed order. Boutiques that only become rivals afterward keep both.
+- Changing an order or a run alters no style, boutique, wave, standing or exclusive, and changing one
+  of those alters no order.
 - Only a boutique's buyers place or cancel its orders, and only staff confirm or decline one, or set a
   run. That a buyer's change is saved for the account that sent it is checked on every call.
 
@@ -219,56 +220,58 @@ a boutique, and the time that they're told, so those are only tested.
 real caller and time, and sends what it returns, is only tested.
 - A style is stored as it was posted. A correction stores its four fields in that style alone, and is
   only refused if there's no such style.
-- A new admin's role is above that of every account in the list that it's worked out from.
-- Inviting someone records the sender, and they can't join if their record names an account that's
-  gone. That the record is kept afterward is only tested.
+- A new admin outranks the existing accounts. Looking those up is only tested.
+- An invitation records who sent it, and can't be used once that account is gone. That the record is
+  kept until then is only tested.
 - A feed has exactly the previews that its boutique holds and that haven't ended, once each, with the
   stored style and the right `until`.
-- A wave is dealt only to boutiques that were waiting for the style. When it ends, those in it are marked as
-  having had the style, and if anyone is still waiting, the next wave isn't empty.
+- Second looks aside, a wave is dealt only to boutiques that were waiting for the style. When it ends,
+  those in it are marked as having had the style. If anyone is still waiting, the next wave isn't empty.
 - A second look that's given puts the boutique in a wave, and changes nothing if it's previewing
   already. Joining a wave doesn't move its end, or change who else is in it or is waiting.
 - First looks count for their calendar half-year, and waits for 30 days after the last.
-- Once a first wave is dealt, each boutique that's left waiting is ahead of every rival in that wave.
-- A standing that has just recorded a wait beats, for 30 days, one that has just recorded a first look
-  that a rival waited for.
-- Withdrawing a posted style always ends its previews and marks it as withdrawn, which the end of its
-  waves never does.
-- Confirming records the exclusive, and for a stored style and boutique, it's refused for nothing but a
-  rival's exclusive or confirmed order.
-- A buyer's message is saved if their conversation has room, or if they have none yet and are
-  previewing the style or have an order for it, until their boutique has sent 2,000 that day. Any
-  other is refused. Staff can open a conversation just when there's an order.
+- A boutique that a first wave leaves waiting is then ahead of each of its rivals in that wave. It stays
+  ahead for 30 days, unless either has another first look or wait.
+- Withdrawing a style always ends its previews and marks it as withdrawn. Reaching the end of its waves
+  never marks it so.
+- Once there's a conversation, confirming an exclusive records it, and is only refused for a rival's
+  exclusive or confirmed order.
+- A buyer can open a conversation just when they're previewing the style or have an order for it, and
+  staff just when there's an order. A buyer's message is then saved, unless the conversation is full or
+  their boutique has sent 2,000 that day.
 - An order is stored with the price and quantities that the buyer sent. A confirmation is of the
   revision and quantities that staff sent, and for no more of any size than was asked.
 - A run is stored as it was sent. For a stored style, it's only refused if more has been confirmed.
 - Rivalry is mutual.
 
-**Proved about privacy** (src/privacy.stet), with the same limit
+**Proved about privacy** (src/privacy.stet). Here too, that the routes call these functions is only tested.
 - A saved conversation or message is only opened for staff, or for a buyer of the boutique that owns it.
-- A buyer's feed, each order, conversation and message that they're shown, the answer when they send a
-  message or place or cancel an order, and a refusal to show an order or a conversation's messages
-  depend only on their own boutique's previews, orders, conversations, exclusives and count of the
-  day's messages, and the names of those styles. They're the same whatever the run is, whoever else
-  there is, and whatever others have said or ordered.
-- Another boutique's reply, or staff's answer to it, changes none of those. Nor does a run, or any
-  change to another's order. Nor does confirming another boutique's exclusive, except that it ends a
-  rival's preview. Nor does giving another a second look, except that it deals a wave that's overdue.
+- What a buyer is told depends only on their own boutique's records: its previews, orders,
+  conversations, exclusives and count of the day's messages, and those styles' current names. That
+  covers the feed, each order, conversation and message that they're shown, a refusal to show one, and
+  the answer when they send a message, or place or cancel an order.
+- Those records aren't changed by a run, or by another boutique's messages, orders, exclusives or second
+  looks. That leaves out two cases: a rival's exclusive that ends the buyer's preview, and a second
+  look that deals an overdue wave.
 - Which previews a boutique gets, and when, does depend on its rivals, so a buyer may guess that
   someone went first or has an exclusive. They may also guess at the run from what staff confirm.
   Nothing checks how long a reply takes.
 
 **Only tested**
-- Who is a rival, which styles suit a boutique, how a tie is broken, and who leaves a wave after an
-  edit. Besides examples, a slow model runs generated histories, with different radii and price
-  ranges, corrections, exclusives and withdrawals, and checks that a style reaches everyone who may
-  have it.
+- That only staff read anything under `/showroom`, withdraw a style, confirm an exclusive or upload
+  customers.
+- Who is a rival, which styles suit a boutique, how a tie is broken, that a wave has everyone who needn't
+  wait, and who leaves a wave after an edit. Besides examples, a slow model runs generated histories,
+  with different radii and price ranges, corrections, exclusives and withdrawals, and checks that a
+  style reaches everyone who may have it.
 - That a valid second look is given, which refusal any other gets, that a refusal changes nothing, and
   the waves' numbers, also in `served`. Besides examples, that model runs generated second looks. They're
   raced against a rival's, a withdrawal and the end of a wave.
-- That a valid order, cancellation, confirmation or decline is accepted, which refusal any other gets,
-  an order's total, a style's totals, and what each list of orders has and in what order. Besides
+- That a valid order, cancellation, confirmation or decline is accepted, and which refusal any other
+  gets. The proofs would let staff confirm a cancelled order, or a buyer order a size that isn't made.
+- An order's total, a style's totals, and what each list of orders has and in what order. Besides
   examples, that model runs generated orders and runs among its waves and exclusives.
+- That a correction keeps a style's sizes.
 - Who may remove whom, that a removed person's tokens, password and codes stop working, and what the
   list of people says of each inviter. Another model runs generated restarts, invitations and removals.
 - That older data opens, that its styles have one size and can be ordered, that those which are over
