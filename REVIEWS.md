@@ -39,3 +39,48 @@ Each of these follows README.md or NOTES.md, but could hurt someone. I saw them 
    of one whose 5,000 customers include `N/A`.
 8. **Staff can't tell a withdrawn style from one whose waves have ended,** except by asking for a second
    look. If it wasn't withdrawn, asking puts it back in that buyer's feed.
+
+## 2027-01-09, at 4b1bf6b
+
+**No bug found.** This review looked where the one above didn't, all on the built server.
+
+### What I tried
+- **Older data,** written by builds of 1f09bd4, 996ebb0, 9f2e49f and 2587876, opened directly and through
+  each in turn. Feeds, standings, messages, orders, tokens, invitations and a retried write carried over.
+  Waves that ran out before the upgrade were dealt after it, and took second looks. An older build
+  refuses data that it would lose part of.
+- **The real clock:** 1,000 one-hour styles among 500 pairs of rivals all moved to wave 2 on time. After
+  an outage the same 1,000 caught up in 4 s, though the server was killed halfway through.
+- **Many callers:** 12 at once sent 53,000 edits, orders, exclusives, messages and reads, with ten kills.
+  After each, no rivals shared a preview, totals added up, and every accepted message was there. When
+  its files couldn't grow, writes got 507 and nothing was lost.
+- **Other limits:** 1,000 boutiques each placing the largest order for one style, paging through those,
+  10,000 past styles, and replacing admins among 13,000 accounts. With 1,000 overlapping lists of 5,000
+  customers, posting usually took under 210 ms, and once 420 ms, but was never refused.
+- **Odd input:** one Idempotency-Key from several buyers, staff taking over an invitation to staff,
+  look-alike names, odd filters and paths, the poles and the date line.
+- I didn't cross the end of a season or the 30 days for waits, or restore a backup.
+
+### For the owner to decide
+I saw each of these. They're numbered on from the list above.
+
+9. **One rival can get every first look in a category,** since all categories share one standing. Alba
+   and Brera both carry coats and hats. Post a coat and then a hat, 20 times: Alba is first for every
+   coat, and Brera for every hat. Or let Dora be Como's rival for capes and Elba's for belts, and post
+   two capes and a belt, 20 times: Dora gets half of the capes, and none of the belts.
+10. **An exclusive outlasts the order that it was given for.** Gela orders ten, gets the exclusive, and
+    cancels. Staff can't take the exclusive back, even by retiring Gela, so its rivals stay shut out.
+11. **A decline can undo a colleague's confirmation, for good.** Confirming keeps the revision. So staff
+    who saw `requested` and decline revision 1 get 200, though it has been confirmed since. It can't be
+    confirmed again until the buyer places it again, which a withdrawn style never allows.
+12. **An order at a mistyped price is confirmed without warning.** Post at 420, take an order for ten,
+    and correct the price to 42000. Confirming gets 200, with a total of 4200.
+13. **A slip in a profile costs running previews, even if it's undone at once.** Save a radius of 200000
+    that takes in another holder, and then 1000 again. The boutique is out of every wave that they shared
+    until it ends, and a second look gets `not_had_yet`.
+14. **An ordinary restart logs a false warning.** With the same `ADMIN_NAME`, the log says "no working
+    admin has the admin's name", and to give a new name, though that admin works. 996ebb0 didn't say
+    it. The same line is the log's only sign that a replacement admin really wasn't added.
+15. **Some customers that differ only in case aren't matched,** though NOTES.md says that case is ignored.
+    The Turkish `IŞIK` and `Işık` never are. `Strauß@x.de` in a list saved by 1f09bd4 doesn't match
+    `STRAUSS@x.de` until that list is uploaded again, and README.md doesn't say to do so.
