@@ -126,3 +126,41 @@ test "between rivals who have waited alike, every first look counts" with scenar
       == ["alba", "brera", "corso", "brera"]
   })
 }
+
+// ## Categories
+
+// Alba and Brera both carry coats and hats.
+fn open_street_of_equals() -> TestClient {
+  staff = open_street()
+  put_range(staff, "brera", 20, ["coats", "hats"])
+  staff
+}
+
+// Posts the categories in turn, twenty times over, and counts first waves such as "hats alba".
+fn post_twenty_rounds(staff: TestClient, categories: [Str]) -> Map<Text, Int> {
+  var counts = Map<Text, Int>()
+  for _ in 0..20 {
+    for category in categories { counts.increment("{category} {post(staff, category)}") }
+  }
+
+  counts
+}
+
+test "rivals share the coats and the hats, though those are posted in turn" with scenarios {
+  with_server(() => {
+    expect post_twenty_rounds(open_street_of_equals(), ["coats", "hats"])
+      == Map.of(["coats alba", "coats brera", "hats alba", "hats brera"], wave => (Text(wave), 10))
+  })
+}
+
+test "a boutique has its share of the belts, though it waits for capes in between" with scenarios {
+  with_server(() => {
+    staff = log_in("admin")
+    put_range(staff, "como", 0, ["capes"])
+    put_range(staff, "dora", 20, ["capes", "belts"])
+    put_range(staff, "elba", 40, ["belts"])
+    counts = post_twenty_rounds(staff, ["capes", "capes", "belts"])
+    expect counts["capes como"] == 20 and counts["capes dora"] == 20
+    expect counts["belts elba"] == 10 and counts["belts dora"] == 10
+  })
+}
