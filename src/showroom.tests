@@ -422,6 +422,27 @@ test "two rivals alternate on the styles that suit both, whatever else each carr
   }
 }
 
+// Nor does this. Each shop carries any of the lines, and they're posted in any order.
+test "the rivals in one street take turns in each category, whatever is posted in the others" (
+  carried: [List<Line>; 4],
+  posts: List<Line>,
+) {
+  var (showroom, model) = open_street(carried.map(lines => Listing { block: 0, lines }))
+  var firsts = Map<Line, List<Text>>()
+  for number, line in posts + posts + posts {
+    rivals = carried.count(lines => lines.has(line))
+    if rivals == 0 { continue }
+    style = Style { name: "Style", category: Code(line.name), price: 1 }
+    showroom.post_style("{number}", style, model.now + 1s * number)
+
+    // Nobody is first again until all the others have been.
+    [first] = showroom.rotation("{number}").holders.keys() else panic("they're all rivals")
+    edit earlier = firsts.get_or_insert(line, [])
+    expect not earlier.last_items(rivals - 1).has(first)
+    earlier.push(first)
+  }
+}
+
 // ## Orders
 
 type Made = Int where 0 <= it <= 12
