@@ -10,7 +10,7 @@
 1. The shop across the street never has a preview of a style while I have it.
 2. Other buyers never see my replies, or learn who I am.
 3. If my rival and I have waited alike, and I've had fewer first looks this season, I go first.
-4. If I've just had to wait, I go ahead of the rival who had the first look.
+4. If I've just had to wait, I go ahead of the rival who had the first look, in that category.
 5. Once my exclusive is confirmed, it stays so, and no rival of mine is offered the style.
 6. A style in preview that suits my shop reaches me in the end, unless it's withdrawn or a rival has
    it exclusively.
@@ -30,16 +30,19 @@
 15. A buyer is shown nothing of the run, or of another boutique's orders.
 16. A second look changes no standing, order or run, and only staff can give one.
 17. A withdrawn style never returns to a feed.
+18. If I have more recent waits in a category than my rival, I go first there, whatever was posted in
+    the others.
 
 ## Other rules
 - A season is a calendar half-year in UTC, from January or from July.
-- Rivals are "otherwise equal", or have "waited alike", if they have as many recent waits.
+- Rivals are "otherwise equal", or have "waited alike", if they have as many recent waits in the
+  style's category.
 - A boutique waits for a rival with a better claim, even while that rival is itself waiting for a
   third. That makes some waves smaller than they could be.
-- A first look clears a boutique's waits only if one of its rivals had to wait for that style when it
-  was posted. Any other leaves them as they were, to be forgotten 30 days after the last wait.
+- A boutique that drops a category keeps its waits there, though its standing doesn't show them. They
+  count again if it takes the category back before they're forgotten.
 - A first look that clears no waits still counts as one. So it can put a boutique behind a rival with
-  as many recent waits (rule 3), but never behind one with fewer (rule 7).
+  as many recent waits in a category (rule 3), but never behind one with fewer (rules 7 and 18).
 - An *agreed* exclusive is a standing agreement that makes two named boutiques rivals for every style,
   and gives neither of them priority. A *confirmed* exclusive is for one style, and makes no new rivalry.
 - When an edit makes rivals of two boutiques in a wave, the edited one leaves it at once. For an

@@ -66,17 +66,20 @@ A style **suits** a boutique that carries its category at its price. Two boutiqu
 - staff have recorded an agreed exclusive between them.
 
 A place in a style's first wave is a **first look**, and a suitable boutique that's left out of that
-wave has a **wait**. A first look clears a boutique's waits only if at least one of its rivals had to
-wait for that style, as things stood when it was posted. Any other first look leaves them as they
-were. They're forgotten 30 days after the last wait, and until then they're its **recent waits**.
+wave has a **wait** in the style's category. All prices in a category share its waits. A first look
+clears a boutique's waits in that category alone, and only if at least one of its rivals had to wait
+for that style, as things stood when it was posted. Any other first look leaves them as they were.
+A boutique's waits are all forgotten together, 30 days after its last in any category, and until then
+they're its **recent waits**. Waits in data from before they had categories count in every category.
 
 Between two rivals, the one who goes first is:
-1. the one with more recent waits;
+1. the one with more recent waits in the style's category;
 2. or else the one with fewer first looks this season;
 3. or else, unless it has to wait for a third boutique, the one whose last first look was longer
    ago, and then the one whose id sorts first.
 
-Every first look counts in 2 and 3, whether or not a rival waited for it. Later waves change no standing.
+Every first look counts in 2 and 3, whatever its category, and whether or not a rival waited for it.
+Later waves change no standing.
 
 A wave has every suitable boutique that hasn't had the style, apart from those who must wait for a
 rival, or whose rival has it exclusively. When it ends, the next is dealt, until nobody is left.
@@ -149,7 +152,7 @@ retry a write safely, send it with an `Idempotency-Key` header.
 | `PUT /boutiques/:boutique/customers` | Replaces its `customers`, a list of emails or other keys that all boutiques share |
 | `PUT`, `DELETE /boutiques/:boutique/agreements/:rival` | Records or ends its agreed exclusive against that rival |
 | `GET /boutiques/:boutique/rivals` | Its rivals, and the reasons |
-| `GET /boutiques/:boutique/standing` | Its recent waits, and its first looks this season |
+| `GET /boutiques/:boutique/standing` | Its `waits_by_category`, for each that it carries, the highest of those (or 0) as `recent_waits`, and `first_looks_this_season` |
 | `POST /boutiques/:boutique/buyers` | Invites a buyer by `name`, and returns a `code` to hand over |
 | `POST /staff` | The same for staff. Only an admin may |
 | `GET /people` | Lists accounts, each with `invited_by`, the id of whoever sent its latest invitation, and `inviter_removed`. Paged |
@@ -185,16 +188,16 @@ a boutique, and the time that they're told, so those are only tested.
 - Two rivals never hold the same style's preview, and no boutique holds one while its rival has the
   exclusive.
 - A preview only starts for a boutique that the style suits. It never starts ahead of a waiting rival
-  with more recent waits, or with as many and fewer first looks this season, unless it's a second look
-  at a style whose waves had ended.
+  with more recent waits in its category, or with as many and fewer first looks this season, unless
+  it's a second look at a style whose waves had ended.
 - A preview is set to end after the style's hours, or with the running wave if it's a second look that
   joins one. That time can't be moved while the preview lasts.
 - Only staff give a second look, which is any preview for a boutique that's marked as having had the
   style. It changes no standing, order or run.
 - Only a boutique that held a style is marked as having had it, and the mark stays.
-- A style has one first wave. It adds one first look for each boutique in it, and one wait for each
-  that's left waiting. It clears the waits of just those who kept a rival waiting. Nothing else alters
-  a standing.
+- A style has one first wave. It adds one first look for each boutique in it, and one wait in its
+  category for each that's left waiting. It clears the waits of just those who kept a rival waiting,
+  and just in that category. Nothing else alters a standing.
 - A confirmed exclusive stays confirmed.
 - A style that's withdrawn stays so, and is in no feed.
 - A style whose waves have ended only starts again with one boutique's second look. Later waves may
@@ -229,9 +232,9 @@ real caller and time, and sends what it returns, is only tested.
   those in it are marked as having had the style. If anyone is still waiting, the next wave isn't empty.
 - A second look that's given puts the boutique in a wave, and changes nothing if it's previewing
   already. Joining a wave doesn't move its end, or change who else is in it or is waiting.
-- First looks count for their calendar half-year, and waits for 30 days after the last.
-- A boutique that a first wave leaves waiting is then ahead of each of its rivals in that wave. It stays
-  ahead for 30 days, unless either has another first look or wait.
+- First looks count for their calendar half-year, and waits for 30 days after the last in any category.
+- A boutique that a first wave leaves waiting is then ahead of each of its rivals in that wave, for
+  that category. It stays ahead for 30 days, unless either has another first look or wait.
 - Withdrawing a style always ends its previews and marks it as withdrawn. Reaching the end of its waves
   never marks it so.
 - Once there's a conversation, confirming an exclusive records it, and is only refused for a rival's
@@ -283,7 +286,9 @@ real caller and time, and sends what it returns, is only tested.
   conversation or a rival has one.
 - That the largest edit to a boutique fits in one change to the store. That it also fits in a
   request's memory was only measured by hand.
-- That two rivals alternate on the styles that suit both, whatever else each carries.
+- That two rivals alternate on a category's styles that suit both, whatever else each carries, and that
+  the rivals in one street take turns in each category.
+- What a standing shows, and that waits in older data count in every category.
 - That the next wave is dealt on time, and that nothing is lost or dealt twice in a race, a crash or
   an outage. Confirmations are raced against each other, a buyer's change, a run and an exclusive.
 - That nothing leaks through which items are on a page, a cursor, the headers, joining or logging in.

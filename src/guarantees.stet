@@ -66,10 +66,10 @@ pub spec fn Showroom.preview_until(self, boutique: Str, style: Str, now: Moment)
 }
 
 // The candidate is a true copy of what's stored.
-spec fn Showroom.describes(self, candidate: Candidate, now: Moment) -> Bool {
+spec fn Showroom.describes(self, candidate: Candidate, category: Str, now: Moment) -> Bool {
   @boutiques.row(candidate.id) is some(boutique)
     and identical(boutique, candidate.boutique)
-    and candidate.priority == @standing(candidate.id).priority(now)
+    and candidate.priority == @standing(candidate.id).priority(category, now)
 }
 
 spec fn have_distinct_ids(candidates: [Candidate]) -> Bool {
@@ -78,8 +78,10 @@ spec fn have_distinct_ids(candidates: [Candidate]) -> Bool {
   }
 }
 
-spec fn Showroom.is_ahead(self, a: Str, b: Str, now: Moment) -> Bool {
-  dealing.goes_before(@standing(a).priority(now), @standing(b).priority(now))
+spec fn Showroom.category_of(self, style: Str) -> Text { @styles.row(style)?.category else "" }
+
+spec fn Showroom.is_ahead(self, a: Str, b: Str, category: Str, now: Moment) -> Bool {
+  dealing.goes_before(@standing(a).priority(category, now), @standing(b).priority(category, now))
 }
 
 // The boutique has the style, and a rival that could have had it is left waiting.
@@ -93,17 +95,22 @@ spec fn Showroom.has_been_dealt(self, style: Str) -> Bool {
   @rotations.row(style) is some(rotation) and rotation.wave > 0
 }
 
-spec fn Showroom.recent_waits(self, boutique: Str, now: Moment) -> Int {
-  @standing(boutique).priority(now).recent_waits
+spec fn Showroom.recent_waits(self, boutique: Str, category: Str, now: Moment) -> Int {
+  @standing(boutique).recent_waits(category, now)
 }
 
 // No boutique has lost a recent wait since `before`, unless it has had the turn that it waited for:
-// the first look at a new style, ahead of a rival. `State.rules` proves this of every change.
+// the first look at a new style in that category, ahead of a rival. `State.rules` proves this of
+// every change.
 pub spec fn Showroom.keeps_turns(self, before: Showroom, now: Moment) -> Bool {
   every boutique: Text {
-    if @recent_waits(boutique, now) < before.recent_waits(boutique, now) {
-      any style: Text {
-        not before.has_been_dealt(style) and @keeps_rival_waiting(boutique, style)
+    every category: Text {
+      if @recent_waits(boutique, category, now) < before.recent_waits(boutique, category, now) {
+        any style: Text {
+          not before.has_been_dealt(style)
+            and category == @category_of(style)
+            and @keeps_rival_waiting(boutique, style)
+        }
       }
     }
   }
@@ -113,21 +120,28 @@ pub spec fn Showroom.keeps_turns(self, before: Showroom, now: Moment) -> Bool {
 spec fn adds_first_look(
   standing: Standing,
   was: Standing,
+  category: Str,
   now: Moment,
   rival_waited: Bool,
 ) -> Bool {
-  standing.first_looks == was.priority(now).first_looks + 1
+  standing.first_looks == was.first_looks_this_season(now) + 1
     and standing.last_first_look == now
-    and standing.waits == (if rival_waited { 0 } else { was.waits })
     and standing.last_wait == was.last_wait
+    and every other: Text {
+      standing.waits_in(other)
+        == if rival_waited and other == category { 0 } else { was.waits_in(other) }
+    }
 }
 
 // The same, for a first wave that it had to wait for.
-spec fn adds_wait(standing: Standing, was: Standing, now: Moment) -> Bool {
-  standing.waits == was.priority(now).recent_waits + 1
-    and standing.last_wait == now
+spec fn adds_wait(standing: Standing, was: Standing, category: Str, now: Moment) -> Bool {
+  standing.last_wait == now
     and standing.first_looks == was.first_looks
     and standing.last_first_look == was.last_first_look
+    and every other: Text {
+      standing.waits_in(other)
+        == was.recent_waits(other, now) + if other == category { 1 } else { 0 }
+    }
 }
 
 // The candidate's standing has the first wave in which `holders` were chosen from `waiting`.
@@ -137,23 +151,25 @@ spec fn is_counted(
   was: Standing,
   waiting: [Candidate],
   holders: Set<Text>,
+  category: Str,
   now: Moment,
 ) -> Bool {
-  if not holders.has(own.id) { return adds_wait(standing, was, now) }
+  if not holders.has(own.id) { return adds_wait(standing, was, category, now) }
   rival_waited = any other in waiting { not holders.has(other.id) and own.competes_with(other) }
-  adds_first_look(standing, was, now, rival_waited)
+  adds_first_look(standing, was, category, now, rival_waited)
 }
 
 // The standings are those of `before`, with just the style's first wave added.
 spec fn Showroom.counts_first_wave(self, before: Showroom, style: Str, now: Moment) -> Bool {
+  category = @category_of(style)
   every boutique: Text {
     (standing, was) = (@standing(boutique), before.standing(boutique))
     if @holds(boutique, style) {
-      adds_first_look(standing, was, now, @keeps_rival_waiting(boutique, style))
+      adds_first_look(standing, was, category, now, @keeps_rival_waiting(boutique, style))
     } else if @awaits(boutique, style) {
-      adds_wait(standing, was, now)
+      adds_wait(standing, was, category, now)
     } else {
-      standing == was
+      identical(standing, was)
     }
   }
 }
@@ -212,7 +228,7 @@ spec fn Showroom.passes_no_rival(
 ) -> Bool {
   every rival: Text {
     if @awaits(rival, id) and compete(@boutiques, rival, boutique) {
-      not before.is_ahead(rival, boutique, now)
+      not before.is_ahead(rival, boutique, @category_of(id), now)
     }
   }
 }

@@ -200,7 +200,7 @@ test "rivals take turns at the first look" with scenarios {
     }
 
     expect staff.get("/showroom/boutiques/ann/standing").body
-      == `{"recent_waits":2,"first_looks_this_season":2}`
+      == `{"recent_waits":2,"waits_by_category":{"coats":2},"first_looks_this_season":2}`
     expect staff.get("/showroom/styles").text_at("items.0.id") == last
   })
 }

@@ -38,10 +38,12 @@ type Step =
   | look_again(style: u8, Shop)
   | pass(Days)
 
+data ModelWait { line: Line, at: Moment, is_cleared: Bool = false }
+
 data ModelShop {
   listing: Listing,
   customers: Set<Int> = Set(),
-  waits: List<Moment> = [],  // since the last first look that one of its rivals waited for
+  waits: List<ModelWait> = [],  // all that it has ever had
   first_looks: List<Moment> = [],
 }
 
@@ -94,12 +96,12 @@ fn season_of(moment: Moment) -> Int {
 }
 
 // The lower goes first.
-fn Model.rank(self, shop: Int) -> (Int, Int) {
+fn Model.rank(self, shop: Int, line: Line) -> (Int, Int) {
   var recent = 0, later = @now
   for wait in reverse @shops[shop].waits {
-    if later - wait >= 24h * 30 { break }
-    recent += 1
-    later = wait
+    if later - wait.at >= 24h * 30 { break }
+    if wait.line == line and not wait.is_cleared { recent += 1 }
+    later = wait.at
   }
 
   (-recent, @shops[shop].first_looks.count(look => season_of(look) == season_of(@now)))
@@ -139,11 +141,11 @@ fn Model.open_wave(edit self, style: Int, holders: List<Int>) {
 
 fn Model.deal(edit self, style: Int, is_first: Bool) {
   @styles[style].close_wave()
-  waiting = @waiting(style)
+  (waiting, line) = (@waiting(style), @styles[style].line)
   var wave = List<Int>()
   for shop in waiting.sorted_by(shop => @shops[shop].first_looks.last() else Moment.epoch()) {
     if not waiting.any(
-      other => @compete(shop, other) and (wave.has(other) or @rank(other) < @rank(shop))
+      other => @compete(shop, other) and (wave.has(other) or @rank(other, line) < @rank(shop, line))
     ) {
       wave.push(shop)
     }
@@ -151,10 +153,12 @@ fn Model.deal(edit self, style: Int, is_first: Bool) {
 
   for shop in waiting {
     if is_first and not wave.has(shop) {
-      @shops[shop].waits.push(@now)
+      @shops[shop].waits.push(ModelWait { line, at: @now })
     } else if is_first {
       if waiting.any(other => not wave.has(other) and @compete(shop, other)) {
-        @shops[shop].waits = []
+        for edit wait in @shops[shop].waits {
+          if wait.line == line { wait.is_cleared = true }
+        }
       }
 
       @shops[shop].first_looks.push(@now)
@@ -184,7 +188,8 @@ fn Model.look_again(edit self, style: Int, shop: Int) -> Str {
     return "ok"
   }
 
-  if @waiting(style).any(other => @compete(shop, other) and @rank(other) < @rank(shop)) {
+  if @waiting(style)
+      .any(other => @compete(shop, other) and @rank(other, line) < @rank(shop, line)) {
     return "rival_is_waiting"
   }
 
@@ -308,8 +313,11 @@ fn take_step(edit showroom: Showroom, edit model: Model, step: Step) {
 
 fn expect_same(showroom: Showroom, model: Model) {
   for shop in 0..6 {
-    priority = showroom.standing("{shop}").priority(model.now)
-    expect (-priority.recent_waits, Int(priority.first_looks)) == model.rank(shop)
+    for line in Line.all {
+      priority = showroom.standing("{shop}").priority(line.name, model.now)
+      expect (-priority.recent_waits, Int(priority.first_looks)) == model.rank(shop, line)
+    }
+
     expect showroom.rivals_of("{shop}")
       == Set.of([0, 1, 2, 3, 4, 5].filter(other => model.compete(shop, other)).map(id => "{id}"))
   }
@@ -370,6 +378,15 @@ test "the showroom deals as the model does to shops of any radius and range" (
   expect_same_history(listings, steps)
 }
 
+// In few of those do rivals share both lines, so here every shop carries both.
+test "the showroom counts waits by category as the model does" (
+  blocks: [Block; 6],
+  steps: List<Step>,
+) {
+  history = steps.flat_map(step => [step, Step.post(:hats, price: 1)])
+  expect_same_history(blocks.map(block => Listing { block, lines: [:coats, :hats] }), history)
+}
+
 // Few histories ask for a second look of a shop that has had the style, so here every shop asks
 // after each step.
 test "the showroom gives second looks as the model does" (blocks: [Block; 6], steps: List<Step>) {
@@ -394,7 +411,7 @@ test "however the shops stand, none has to wait for six styles in a row" (blocks
 data Range { lines: List<Line>, from: Tier, to: Tier }
 
 // This says what the rotation is for, and knows nothing of waits or how they're counted.
-test "two rivals alternate on the styles that suit both, whatever else each carries" (
+test "two rivals alternate on a category's styles that suit both, whatever else each carries" (
   ranges: [Range; 2],
   posts: List<(Line, Tier)>,
 ) {
@@ -409,7 +426,7 @@ test "two rivals alternate on the styles that suit both, whatever else each carr
     showroom.set_profile("{shop}", profiles[shop])
   }
 
-  var last_wave = Set<Text>()
+  var last_waves = Map<Line, Set<Text>>()
   for number, (line, price) in posts + posts {
     style = Style { name: "Style", category: Code(line.name), price }
     suited = profiles.count(profile => style.suits(profile))
@@ -417,8 +434,8 @@ test "two rivals alternate on the styles that suit both, whatever else each carr
     showroom.post_style("{number}", style, Moment.from_seconds(1_800_000_000 + number))
     if suited == 1 { continue }
     wave = showroom.rotation("{number}").holders
-    expect wave.size == 1 and wave != last_wave
-    last_wave = wave
+    expect wave.size == 1 and some(wave) != last_waves.get(line)
+    last_waves[line] = wave
   }
 }
 

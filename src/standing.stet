@@ -1,29 +1,48 @@
 // How a boutique has fared in past waves, which decides who goes first in the next.
 import time
+import server/store
 
-// A boutique's waits are forgotten once it has gone this long without one.
+// A boutique's waits are all forgotten once it has gone this long without one in any category.
 const memory = 720h
 
-// `waits` counts the styles that it has had to wait for since it last kept a rival waiting, and
-// `first_looks` counts the first looks in the season of its last one.
+// `waits_by_category` counts the styles that it has had to wait for since it last kept a rival
+// waiting in that category, and `first_looks` counts the first looks in the season of its last one.
 pub data Standing {
-  waits: Size = 0,
+  older_waits: Size = 0,  // from data that has no categories, and so for any that isn't listed
   last_wait: Moment = Moment.epoch(),
   first_looks: Size = 0,
   last_first_look: Moment = Moment.epoch(),
+  waits_by_category: Map<Text, Size> = Map(),
 }
 
-// A standing as it counts at one moment.
+pub Standing is store.Row { older_waits as "waits" }
+
+// This includes waits that have since been forgotten.
+pub fn Standing.waits_in(self, category: Str) -> Size {
+  @waits_by_category.get(category) else @older_waits
+}
+
+pub fn Standing.recent_waits(self, category: Str, now: Moment) -> Size {
+  claim result == if now - @last_wait < 720h { @waits_in(category) } else { 0 }
+
+  if @has_waited_lately(now) { @waits_in(category) } else { 0 }
+}
+
+fn Standing.has_waited_lately(self, now: Moment) -> Bool { now - @last_wait < memory }
+
+pub fn Standing.first_looks_this_season(self, now: Moment) -> Size {
+  claim result == if season_of(@last_first_look) == season_of(now) { @first_looks } else { 0 }
+
+  if are_same_season(@last_first_look, now) { @first_looks } else { 0 }
+}
+
+// A standing as it counts for one category, at one moment.
 pub data Priority { recent_waits: Size, first_looks: Size }
 
-pub fn Standing.priority(self, now: Moment) -> Priority {
-  claim result.recent_waits == if now - @last_wait < 720h { @waits } else { 0 }
-  claim result.first_looks
-    == if season_of(@last_first_look) == season_of(now) { @first_looks } else { 0 }
-
+pub fn Standing.priority(self, category: Str, now: Moment) -> Priority {
   Priority {
-    recent_waits: if now - @last_wait < memory { @waits } else { 0 },
-    first_looks: if are_same_season(@last_first_look, now) { @first_looks } else { 0 },
+    recent_waits: @recent_waits(category, now),
+    first_looks: @first_looks_this_season(now),
   }
 }
 
@@ -32,34 +51,54 @@ pub fn Priority.beats(self, other: Priority) -> Bool {
     or (@recent_waits == other.recent_waits and @first_looks < other.first_looks)
 }
 
-pub fn Standing.after_wait(self, now: Moment) -> Standing {
-  claim result.waits == @priority(now).recent_waits + 1 and result.last_wait == now
+pub fn Standing.after_wait(self, category: Str, now: Moment) -> Standing {
+  claim every other: Text {
+    result.waits_in(other) == @recent_waits(other, now) + if other == category { 1 } else { 0 }
+  }
+
+  claim result.last_wait == now
   claim result.first_looks == @first_looks and result.last_first_look == @last_first_look
 
-  Standing { ..self, waits: @priority(now).recent_waits + 1, last_wait: now }
+  var next = Standing { ..self, last_wait: now }
+  if not @has_waited_lately(now) { (next.older_waits, next.waits_by_category) = (0, Map()) }
+  next.waits_by_category[category] = @recent_waits(category, now) + 1
+  next
 }
 
-// Every first look is counted, but only one that a rival waited for uses up the boutique's turn.
-pub fn Standing.after_first_look(self, now: Moment, rival_waited: Bool) -> Standing {
-  claim result.waits == (if rival_waited { 0 } else { @waits }) and result.last_wait == @last_wait
-  claim result.priority(now).first_looks == @priority(now).first_looks + 1
+// Every first look is counted, but only one that a rival waited for uses up the boutique's turn,
+// and only in that category.
+pub fn Standing.after_first_look(self, category: Str, now: Moment, rival_waited: Bool) -> Standing {
+  claim every other: Text {
+    result.waits_in(other) == if rival_waited and other == category { 0 } else { @waits_in(other) }
+  }
+
+  claim result.last_wait == @last_wait
+  claim result.first_looks_this_season(now) == @first_looks_this_season(now) + 1
   claim result.last_first_look == now
 
-  Standing {
+  var next = Standing {
     ..self,
-    waits: if rival_waited { 0 } else { @waits },
-    first_looks: @priority(now).first_looks + 1,
+    first_looks: @first_looks_this_season(now) + 1,
     last_first_look: now,
   }
+
+  if rival_waited { next.waits_by_category[category] = 0 }
+  next
 }
 
-// Whatever went before, a boutique that has just had to wait is ahead of the rival whose first look
-// it waited for, and stays ahead for 30 days.
-pub proof fn waiting_pays(waited: Standing, looked: Standing, now: Moment, later: Moment) {
+// Whatever went before, a boutique that has just had to wait is ahead in that category of the rival
+// whose first look it waited for, and stays ahead for 30 days.
+pub proof fn waiting_pays(
+  waited: Standing,
+  looked: Standing,
+  category: Str,
+  now: Moment,
+  later: Moment,
+) {
   require 0s <= later - now < 720h
-  claim if waited.after_wait(now) returns a
-      and looked.after_first_look(now, rival_waited: true) returns b {
-    a.priority(later).beats(b.priority(later))
+  claim if waited.after_wait(category, now) returns a
+      and looked.after_first_look(category, now, rival_waited: true) returns b {
+    a.priority(category, later).beats(b.priority(category, later))
   }
 }
 

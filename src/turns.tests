@@ -1,6 +1,6 @@
 // These run the real server, where rivals with different ranges take turns at the first look.
 import json
-import server/scenarios { TestClient, wait }
+import server/scenarios { TestClient, move_clock, start, wait, write_file }
 import ./main
 import ./scenes { holders, log_in, profile_at, standing_of }
 
@@ -63,39 +63,58 @@ test "a wider range of prices doesn't cost a boutique its turn" with scenarios {
   })
 }
 
+// All prices in a category share its waits.
+const cheap = 20_000
+const dear = 60_000
+
+// Alba carries all coats, and Brera, across the street, only dear ones.
+fn open_street_of_coats() -> TestClient {
+  staff = log_in("admin")
+  put_range(staff, "alba", 0, ["coats"])
+  put_range(staff, "brera", 20, ["coats"], min_price: dear)
+  staff
+}
+
+fn put_cheap_shop(staff: TestClient, id: Str, meters: Int) {
+  profile = profile_at(id, meters).replace(`"name"`, "\"max_price\":{cheap},\"name\"")
+  expect staff.put("/showroom/boutiques/{id}", profile).status() == 200
+}
+
+fn post_coats(staff: TestClient, prices: [Int]) -> List<Text> {
+  prices.map(price => post(staff, "coats", price))
+}
+
 test "sharing a first look with a boutique that's no rival clears no waits" with scenarios {
   with_server(() => {
-    staff = open_street()
-    put_range(staff, "duomo", 50_000, ["hats"])
-    expect post_each(staff, ["coats", "hats", "coats", "hats", "coats"])
+    staff = open_street_of_coats()
+    put_cheap_shop(staff, "duomo", 50_000)
+    expect post_coats(staff, [dear, cheap, dear, cheap, dear])
       == ["alba", "alba duomo", "brera", "alba duomo", "alba"]
   })
 }
 
 test "a first look clears no waits if only someone else's rival waited for it" with scenarios {
   with_server(() => {
-    staff = open_street()
-    put_range(staff, "duomo", 50_000, ["hats"])
-    put_range(staff, "emilia", 50_020, ["hats"])
-    expect post_each(staff, ["coats", "coats", "hats", "coats"])
-      == ["alba", "brera", "alba duomo", "alba"]
+    staff = open_street_of_coats()
+    put_cheap_shop(staff, "duomo", 50_000)
+    put_cheap_shop(staff, "emilia", 50_020)
+    expect post_coats(staff, [dear, dear, cheap, dear]) == ["alba", "brera", "alba duomo", "alba"]
   })
 }
 
 test "a first look that any rival waited for clears a boutique's waits" with scenarios {
   with_server(() => {
-    staff = open_street()
-    put_range(staff, "corso", 40, ["hats"])
-    expect post_each(staff, ["coats", "coats", "hats", "coats"])
-      == ["alba", "brera", "alba", "brera"]
+    staff = open_street_of_coats()
+    put_cheap_shop(staff, "corso", 40)
+    expect post_coats(staff, [dear, dear, cheap, dear]) == ["alba", "brera", "alba", "brera"]
   })
 }
 
 test "a rival who only joins a later wave clears no waits" with scenarios {
   with_server(() => {
-    staff = open_street()
-    expect post_each(staff, ["coats", "coats", "hats"]) == ["alba", "brera", "alba"]
-    put_range(staff, "brera", 20, ["coats", "hats"])
+    staff = open_street_of_coats()
+    expect post_coats(staff, [dear, dear, cheap]) == ["alba", "brera", "alba"]
+    put_range(staff, "brera", 20, ["coats"])
     wait(49h)
     expect standing_of(staff, "alba") == (1, 2) and standing_of(staff, "brera") == (0, 1)
   })
@@ -103,17 +122,19 @@ test "a rival who only joins a later wave clears no waits" with scenarios {
 
 test "waits that a first look left are forgotten 30 days after the last wait" with scenarios {
   with_server(() => {
-    expect post_each(open_street(), ["coats", "coats"]) == ["alba", "brera"]
+    expect post_coats(open_street_of_coats(), [dear, dear]) == ["alba", "brera"]
     wait(24h * 29)
     staff = log_in("admin")
-    expect post(staff, "hats") == "alba"
+    expect post(staff, "coats", cheap) == "alba"
     expect standing_of(staff, "alba") == (1, 2)
 
     wait(48h)
     expect standing_of(staff, "alba") == (0, 2) and standing_of(staff, "brera") == (0, 1)
-    expect post(staff, "coats") == "brera"
+    expect post(staff, "coats", dear) == "brera"
   })
 }
+
+// ## Categories
 
 test "between rivals who have waited alike, every first look counts" with scenarios {
   with_server(() => {
@@ -126,8 +147,6 @@ test "between rivals who have waited alike, every first look counts" with scenar
       == ["alba", "brera", "corso", "brera"]
   })
 }
-
-// ## Categories
 
 // Alba and Brera both carry coats and hats.
 fn open_street_of_equals() -> TestClient {
@@ -162,5 +181,75 @@ test "a boutique has its share of the belts, though it waits for capes in betwee
     counts = post_twenty_rounds(staff, ["capes", "capes", "belts"])
     expect counts["capes como"] == 20 and counts["capes dora"] == 20
     expect counts["belts elba"] == 10 and counts["belts dora"] == 10
+  })
+}
+
+fn waits_of(staff: TestClient, id: Str) -> Text {
+  staff.get("/showroom/boutiques/{id}/standing").json_at("waits_by_category")
+}
+
+test "waits count in their own category, and first looks in all of them" with scenarios {
+  with_server(() => {
+    staff = open_street_of_equals()
+    expect post_each(staff, ["coats", "hats", "coats", "hats"])
+      == ["alba", "brera", "brera", "alba"]
+    expect waits_of(staff, "alba") == `{"coats":1,"hats":0}`
+    expect waits_of(staff, "brera") == `{"coats":0,"hats":1}`
+    expect standing_of(staff, "alba") == (1, 2) and standing_of(staff, "brera") == (1, 2)
+  })
+}
+
+test "waits are all forgotten together, 30 days after the last in any category" with scenarios {
+  with_server(() => {
+    expect post(open_street_of_equals(), "coats") == "alba"
+    wait(24h * 20)
+    expect post_each(log_in("admin"), ["hats", "hats"]) == ["brera", "alba"]
+    wait(24h * 11)
+    expect waits_of(log_in("admin"), "brera") == `{"coats":1,"hats":1}`
+    expect standing_of(log_in("admin"), "brera") == (1, 1)
+    wait(24h * 20)
+    expect waits_of(log_in("admin"), "brera") == `{"coats":0,"hats":0}`
+    expect standing_of(log_in("admin"), "brera") == (0, 1)
+  })
+}
+
+test "a standing shows just the categories that are carried, and keeps the rest" with scenarios {
+  with_server(() => {
+    staff = open_street()
+    expect post(staff, "coats") == "alba"
+    cases: List<(List<Text>, Text, Int)> = [
+      ([], `{}`, 0),
+      (["hats", "hats"], `{"hats":0}`, 0),
+      (["hats", "coats"], `{"hats":0,"coats":1}`, 1),
+    ]
+
+    for (categories, waits, highest) in cases {
+      put_range(staff, "brera", 20, categories)
+      expect waits_of(staff, "brera") == waits and standing_of(staff, "brera") == (highest, 0)
+    }
+
+    expect staff.get("/showroom/boutiques/como/standing").status() == 404
+  })
+}
+
+// ## Older data
+// The server wrote these files in a scene, before waits had categories. Alba and Brera both carried
+// coats and hats, and one coat had gone first to Alba.
+const older_files = embed "../test/before_categories/"
+
+test "a wait in older data counts in every category, and is cleared in each apart" with scenarios {
+  scenarios.run(main.main, autostart: false, settings: scenes.settings, () => {
+    for (name, contents) in older_files { write_file("data/{name}", contents) }
+    move_clock(1h)
+    start([])
+    staff = log_in("admin")
+    expect waits_of(staff, "brera") == `{"coats":1,"hats":1}`
+      and standing_of(staff, "brera") == (1, 0)
+    expect post(staff, "hats") == "brera"
+    expect waits_of(staff, "brera") == `{"coats":1,"hats":0}`
+
+    start([])
+    expect waits_of(staff, "brera") == `{"coats":1,"hats":0}`
+    expect post(staff, "coats") == "brera"
   })
 }

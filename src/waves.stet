@@ -101,7 +101,7 @@ fn Showroom.deal_next_wave(edit self, id: Str, now: Moment) {
       if @holds(a, id) {
         (old self).awaits(a, id) and every b: Text {
           if (old self).awaits(b, id) and compete(@boutiques, b, a) {
-            not (old self).is_ahead(b, a, now)
+            not (old self).is_ahead(b, a, @category_of(id), now)
           }
         }
       }
@@ -113,11 +113,15 @@ fn Showroom.deal_next_wave(edit self, id: Str, now: Moment) {
     any a: Text { @holds(a, id) }
   }
 
-  // Nobody loses a wait, except to a first look that keeps a rival waiting.
+  // Nobody loses a wait, except to a first look in that category that keeps a rival waiting.
   claim if succeeds {
     every a: Text {
-      if @recent_waits(a, now) < (old self).recent_waits(a, now) {
-        not (old self).has_been_dealt(id) and @keeps_rival_waiting(a, id)
+      every category: Text {
+        if @recent_waits(a, category, now) < (old self).recent_waits(a, category, now) {
+          not (old self).has_been_dealt(id)
+            and category == @category_of(id)
+            and @keeps_rival_waiting(a, id)
+        }
       }
     }
   }
@@ -131,11 +135,13 @@ fn Showroom.deal_next_wave(edit self, id: Str, now: Moment) {
     }
   }
 
-  // Whoever has to wait for a first look is then ahead of each rival who got it.
+  // Whoever has to wait for a first look is then ahead of each rival who got it, in that category.
   claim if succeeds and not (old self).has_been_dealt(id) {
     every a: Text {
       every b: Text {
-        if @holds(a, id) and @awaits(b, id) and compete(@boutiques, a, b) { @is_ahead(b, a, now) }
+        if @holds(a, id) and @awaits(b, id) and compete(@boutiques, a, b) {
+          @is_ahead(b, a, @category_of(id), now)
+        }
       }
     }
   }
@@ -148,8 +154,11 @@ fn Showroom.deal_next_wave(edit self, id: Str, now: Moment) {
   if waiting.is_empty() {
     rotation.has_finished = true
   } else {
-    rotation.start_wave(@choose(waiting, now), ends: now + style.preview_hours * 1h)
-    if rotation.wave == 1 { @record_first_wave(waiting, rotation.holders, now) }
+    holders = @choose(waiting, style.category, now)
+    rotation.start_wave(holders, ends: now + style.preview_hours * 1h)
+    if rotation.wave == 1 {
+      @record_first_wave(waiting, rotation.holders, style.category, now)
+    }
   }
 
   @rotations.put(id, rotation)
@@ -220,7 +229,7 @@ pub fn Showroom.give_second_look(edit self, id: Str, boutique: Str, now: Moment)
     @check_room_to_run()
     rotation.start_wave(Set.of([boutique]), ends: now + style.preview_hours * 1h)
   } else {
-    own = @standing(boutique).priority(now)
+    own = @standing(boutique).priority(style.category, now)
     waiting = @waiting_for(style, rotation, now)
     if waiting.any(other => rivals.has(other.id) and other.priority.beats(own)) {
       fail error.conflict("a rival with a better claim is waiting", code: "rival_is_waiting")
@@ -265,7 +274,8 @@ pub fn Showroom.confirm_exclusive(edit self, style: Str, boutique: Str) {
 fn Showroom.waiting_for(self, style: Style, rotation: Rotation, now: Moment) -> List<Candidate> {
   claim have_distinct_ids(result)
   claim every candidate in result {
-    @describes(candidate, now) and is_waiting(@boutiques, style, rotation, candidate.id)
+    @describes(candidate, style.category, now)
+      and is_waiting(@boutiques, style, rotation, candidate.id)
   }
 
   claim every id: Text {
@@ -274,7 +284,7 @@ fn Showroom.waiting_for(self, style: Style, rotation: Rotation, now: Moment) -> 
     }
   }
 
-  everyone = @candidates(now)
+  everyone = @candidates(style.category, now)
   with_exclusives = everyone.filter(candidate => rotation.exclusives.has(candidate.id))
   everyone.filter(candidate => {
     style.suits(candidate.boutique.profile)
@@ -284,9 +294,9 @@ fn Showroom.waiting_for(self, style: Style, rotation: Rotation, now: Moment) -> 
   })
 }
 
-fn Showroom.candidates(self, now: Moment) -> List<Candidate> {
+fn Showroom.candidates(self, category: Str, now: Moment) -> List<Candidate> {
   claim have_distinct_ids(result)
-  claim every candidate in result { @describes(candidate, now) }
+  claim every candidate in result { @describes(candidate, category, now) }
   claim every id: Text {
     if @boutiques.row(id) is not none {
       any candidate in result { candidate.id == id }
@@ -298,15 +308,15 @@ fn Showroom.candidates(self, now: Moment) -> List<Candidate> {
     Candidate {
       id,
       boutique,
-      priority: standing.priority(now),
+      priority: standing.priority(category, now),
       last_first_look: standing.last_first_look,
     }
   })
 }
 
 // The ids of those who go next.
-fn Showroom.choose(self, waiting: [Candidate], now: Moment) -> Set<Text> {
-  proved require every candidate in waiting { @describes(candidate, now) }
+fn Showroom.choose(self, waiting: [Candidate], category: Str, now: Moment) -> Set<Text> {
+  proved require every candidate in waiting { @describes(candidate, category, now) }
   claim result.is_empty() == waiting.is_empty()
   claim every a in result {
     any candidate in waiting { candidate.id == a }
@@ -318,7 +328,7 @@ fn Showroom.choose(self, waiting: [Candidate], now: Moment) -> Set<Text> {
 
   claim every a in result {
     every other in waiting {
-      if compete(@boutiques, other.id, a) { not @is_ahead(other.id, a, now) }
+      if compete(@boutiques, other.id, a) { not @is_ahead(other.id, a, category, now) }
     }
   }
 
@@ -333,7 +343,7 @@ fn Showroom.choose(self, waiting: [Candidate], now: Moment) -> Set<Text> {
 
   prove every a in wave {
     every b in waiting {
-      if compete(@boutiques, b.id, a.id) { not @is_ahead(b.id, a.id, now) }
+      if compete(@boutiques, b.id, a.id) { not @is_ahead(b.id, a.id, category, now) }
     }
   }
 
@@ -347,33 +357,47 @@ fn Showroom.choose(self, waiting: [Candidate], now: Moment) -> Set<Text> {
 
 // A first look is a place in a style's first wave. Only that wave changes standings: if each later
 // one counted as another wait, whoever came last could get two first looks to a rival's none.
-fn Showroom.record_first_wave(edit self, waiting: [Candidate], holders: Set<Text>, now: Moment) {
+fn Showroom.record_first_wave(
+  edit self,
+  waiting: [Candidate],
+  holders: Set<Text>,
+  category: Str,
+  now: Moment,
+) {
   proved require have_distinct_ids(waiting)
   claim identical(self, Showroom { ..old self, standings: @standings })
   claim every own in waiting {
-    is_counted(own, @standing(own.id), (old self).standing(own.id), waiting, holders, now)
+    is_counted(own, @standing(own.id), (old self).standing(own.id), waiting, holders, category, now)
   }
 
   claim every id: Text {
-    @standing(id) == (old self).standing(id) or any own in waiting { own.id == id }
+    identical(@standing(id), (old self).standing(id)) or any own in waiting { own.id == id }
   }
 
   left_waiting = waiting.filter(candidate => not holders.has(candidate.id))
   for at, candidate in waiting {
     invariant every own in waiting[..at] {
-      is_counted(own, @standing(own.id), (old self).standing(own.id), waiting, holders, now)
+      is_counted(
+        own,
+        @standing(own.id),
+        (old self).standing(own.id),
+        waiting,
+        holders,
+        category,
+        now,
+      )
     }
 
     invariant every id: Text {
-      @standing(id) == (old self).standing(id) or any own in waiting[..at] { own.id == id }
+      identical(@standing(id), (old self).standing(id)) or any own in waiting[..at] { own.id == id }
     }
 
     standing = @standing(candidate.id)
     if holders.has(candidate.id) {
       rival_waited = left_waiting.any(other => candidate.competes_with(other))
-      @standings.put(candidate.id, standing.after_first_look(now, rival_waited))
+      @standings.put(candidate.id, standing.after_first_look(category, now, rival_waited))
     } else {
-      @standings.put(candidate.id, standing.after_wait(now))
+      @standings.put(candidate.id, standing.after_wait(category, now))
     }
   }
 }

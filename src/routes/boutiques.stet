@@ -1,5 +1,4 @@
 // The routes by which staff keep the list of boutiques, and see who competes with whom.
-import error
 import json { Json }
 import server/http { Request, Response, Staff }
 import server/verbs { Verbs }
@@ -84,17 +83,26 @@ fn list_rivals(staff: Staff<Text>, request: Request, boutique: Code) -> Rivals {
   })
 }
 
-data StandingView is Json { recent_waits: Int, first_looks_this_season: Int }
+// `waits_by_category` has each category that the boutique carries, and `recent_waits` the highest.
+data StandingView is Json {
+  recent_waits: Int,
+  waits_by_category: Map<Text, Int>,
+  first_looks_this_season: Int,
+}
 
 fn show_standing(staff: Staff<Text>, request: Request, boutique: Code) -> StandingView {
   now = Clock.now()
   database.read(request, state => {
     showroom = state.showroom_for(staff)
-    if not showroom.boutiques.has(boutique) { fail error.not_found() }
-    priority = showroom.standing(boutique).priority(now)
+    (profile, standing) = (showroom.boutique(boutique).profile, showroom.standing(boutique))
+    waits_by_category = Map.of(profile.categories, category => {
+      (Text(category), Int(standing.recent_waits(category, now)))
+    })
+
     StandingView {
-      recent_waits: priority.recent_waits,
-      first_looks_this_season: priority.first_looks,
+      recent_waits: waits_by_category.values().max() else 0,
+      waits_by_category,
+      first_looks_this_season: standing.first_looks_this_season(now),
     }
   })
 }
