@@ -246,6 +246,16 @@ test "staff can't decide on an order that's missing or cancelled, or without its
   })
 }
 
+test "a decline from a stale list doesn't undo a colleague's confirmation" with scenarios {
+  with_loden(street => {
+    Street { staff, alba, loden, .. } = street
+    expect summary(place(alba, loden, `{"38":10}`)) == ("requested", 1, 420_000)
+    confirmed = confirm_order(add_person(staff, "/showroom/staff", "sam"), "alba", loden)
+    expect is_conflict(decline(staff, "alba", loden), "wrong_status")
+    expect alba.get("/orders/{loden}").body == confirmed.body
+  })
+}
+
 test "staff's list begins with the latest placing, and can be filtered" with scenarios {
   with_loden(street => {
     Street { staff, alba, como, loden, .. } = street
