@@ -32,6 +32,7 @@
 17. A withdrawn style never returns to a feed.
 18. If I have more recent waits in a category than my rival, I go first there, whatever was posted in
     the others.
+19. A confirmed order is only declined by staff who say that it's confirmed.
 
 ## Other rules
 - A season is a calendar half-year in UTC, from January or from July.

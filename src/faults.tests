@@ -187,6 +187,22 @@ test "an order that's replaced or cancelled as it's confirmed is confirmed as st
   })
 }
 
+test "of a confirmation and a decline that are sent at once, only one stands" with scenarios {
+  with_server(() => {
+    staff = log_in("admin")
+    ann = open_boutique(staff, "ann", 0)
+    coat = post_coat(staff)
+    expect place(ann, coat, `{"one":2}`).status() == 200
+    (yes, no) = simulate(only: [], () => {
+      tasks.all(() => confirm_order(staff, "ann", coat), () => decline(staff, "ann", coat))
+    })
+
+    (winner, loser) = if yes.status() == 200 { (yes, no) } else { (no, yes) }
+    expect ann.get("/orders/{coat}").body == winner.body
+    expect loser.status() == 409 and loser.text_at("error") == "wrong_status"
+  })
+}
+
 test "whatever fails, the run is never oversold and none of it goes missing" with scenarios {
   with_server(() => {
     staff = log_in("admin")
@@ -197,7 +213,7 @@ test "whatever fails, the run is never oversold and none of it goes missing" wit
     expect confirm_order(staff, "ann", coat).status() == 200
     replies = simulate(() => {
       tasks.map_index(3, task => match task {
-        0 => decline(staff, "ann", coat)
+        0 => decline(staff, "ann", coat, status: "confirmed")
         1 => confirm_order(staff, "bo", coat)
         else => set_run(staff, coat, 6)
       })

@@ -28,6 +28,14 @@ pub fn Placing.check_against(self, style: Style) {
 pub type Status = requested | confirmed | cancelled | declined
 pub Status is Json
 
+// What staff may say that they're declining.
+pub table Declinable | status: Status {
+  requested          | :requested
+  confirmed          | :confirmed
+}
+
+pub Declinable is Json
+
 pub data Order {
   boutique: Text,
   style: Text,
@@ -82,9 +90,10 @@ pub fn Order.confirmed(self, revision: Int, part: Quantities?) -> Order {
   Order { ..self, status: :confirmed, confirmed_quantities: quantities }
 }
 
-pub fn Order.declined(self, revision: Int) -> Order {
+// A confirmation keeps the revision, so staff also say which status they saw.
+pub fn Order.declined(self, revision: Int, seen: Declinable) -> Order {
   @check_revision(revision)
-  if @status is not (:requested | :confirmed) { fail wrong_status() }
+  if @status != seen.status { fail wrong_status() }
   Order { ..self, status: :declined, confirmed_quantities: none }
 }
 

@@ -1,7 +1,7 @@
 // Taking boutiques' orders, against a limited run.
 part of showroom
 
-import ./order { OrderView, Placing, Quantities, Status, wrong_status }
+import ./order { Declinable, OrderView, Placing, Quantities, Status, wrong_status }
 import ./run { RunUnits, Sum, Totals }
 
 pub fn Showroom.order(self, boutique: Str, style: Str) -> Order {
@@ -107,9 +107,24 @@ pub fn Showroom.confirm_order(
   @orders.put((boutique, style), order)
 }
 
-pub fn Showroom.decline_order(edit self, boutique: Str, style: Str, revision: Int) {
+pub fn Showroom.decline_order(
+  edit self,
+  boutique: Str,
+  style: Str,
+  revision: Int,
+  seen: Declinable,
+) {
+  // It declines that order alone, and only if it's as staff saw it.
+  claim @orders.differs_only_at(old @orders, (boutique, style))
+  claim if succeeds {
+    (old @orders).row((boutique, style)) is some(was)
+      and was.revision == revision
+      and was.status == seen.status
+      and @orders.row((boutique, style))?.status == some(:declined)
+  }
+
   earlier = @order(boutique, style)
-  order = earlier.declined(revision)
+  order = earlier.declined(revision, seen)
   @add_confirmed(style, -earlier.confirmed_units())
   @orders.put((boutique, style), order)
 }

@@ -215,9 +215,10 @@ test "staff may confirm any part of what was asked, and then decline it" with sc
       == ("confirmed", 1, 210_000)
 
     expect is_conflict(decline(staff, "como", loden, revision: 0), "order_changed")
-    expect summary(decline(staff, "como", loden)) == ("declined", 1, 840_000)
+    expect summary(decline(staff, "como", loden, status: "confirmed")) == ("declined", 1, 840_000)
     for refusal in [
       decline(staff, "como", loden),
+      decline(staff, "como", loden, status: "confirmed"),
       confirm_order(staff, "como", loden),
       cancel(como, loden),
     ] {
@@ -253,6 +254,23 @@ test "a decline from a stale list doesn't undo a colleague's confirmation" with 
     confirmed = confirm_order(add_person(staff, "/showroom/staff", "sam"), "alba", loden)
     expect is_conflict(decline(staff, "alba", loden), "wrong_status")
     expect alba.get("/orders/{loden}").body == confirmed.body
+
+    expect is_conflict(decline(staff, "alba", loden, 2, "confirmed"), "order_changed")
+    expect is_conflict(decline(staff, "alba", loden, 2, "requested"), "order_changed")
+    for status in ["cancelled", "declined", "Confirmed", ""] {
+      for id in ["alba", "nobody"] { expect decline(staff, id, loden, 1, status).status() == 400 }
+    }
+
+    expect summary(decline(staff, "alba", loden, 1, "confirmed")) == ("declined", 1, 420_000)
+  })
+}
+
+test "an order that's only requested isn't declined as a confirmed one" with scenarios {
+  with_loden(street => {
+    Street { staff, como, loden, .. } = street
+    expect place(como, loden, `{"38":10}`).status() == 200
+    expect is_conflict(decline(staff, "como", loden, status: "confirmed"), "wrong_status")
+    expect summary(decline(staff, "como", loden)) == ("declined", 1, 420_000)
   })
 }
 
@@ -319,7 +337,7 @@ test "no more is confirmed than the run, but a sold-out style is still dealt and
     wait(61m)
     expect place(brera, loden, `{"38":2}`).status() == 200
     expect is_conflict(confirm_order(staff, "brera", loden), "over_run")
-    declined = decline(staff, "como", loden)
+    declined = decline(staff, "como", loden, status: "confirmed")
     expect declined.json_at("confirmed_quantities") == "null"
       and declined.int_at("total") == 840_000
     expect confirm_order(staff, "brera", loden).status() == 200
@@ -417,7 +435,7 @@ test "a rival's confirmed order bars an exclusive, until it's declined" with sce
     expect is_conflict(confirm(staff, "brera", loden), "rival_has_order")
     expect feed_of(brera) == [loden]
 
-    expect decline(staff, "alba", loden).status() == 200
+    expect decline(staff, "alba", loden, status: "confirmed").status() == 200
     expect confirm(staff, "brera", loden).status() == 200
   })
 }

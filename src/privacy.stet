@@ -2,7 +2,7 @@
 // code. Each proof makes the calls that its route does, so give a new buyer's route one here.
 part of state
 
-import ./order { Order, Quantities }
+import ./order { Declinable, Order, Quantities }
 import ./run { RunUnits }
 
 // The two states agree on all that the boutique may know at `now`: its previews, orders,
@@ -262,7 +262,11 @@ pub fn others_second_looks_leave_no_trace(
   proof_only(other == boutique or is_overdue or look_alike(before, state, boutique, now))
 }
 
-pub type OrderChange = place(Placing, Moment) | cancel | confirm(Int, Quantities?) | decline(Int)
+pub type OrderChange =
+  | place(Placing, Moment)
+  | cancel
+  | confirm(Int, Quantities?)
+  | decline(Int, Declinable)
 
 // Nor does any change to another's order.
 pub fn others_orders_leave_no_trace(
@@ -282,7 +286,9 @@ pub fn others_orders_leave_no_trace(
     :confirm(revision, part) => state.showroom.confirm_order(
       other, style, revision, part,
     ) catch _ {}
-    :decline(revision) => state.showroom.decline_order(other, style, revision) catch _ {}
+    :decline(revision, seen) => state.showroom.decline_order(
+      other, style, revision, seen,
+    ) catch _ {}
   }
 
   proof_only(other == boutique or look_alike(before, state, boutique, now))

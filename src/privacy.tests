@@ -34,7 +34,7 @@ fn set_up_customer(name: Str) -> Customer {
   expect place(buyer, coat, `{"38":2,"40":1}`, price: 100).status() == 200
   expect scenes.set_run(staff, coat, 2).status() == 200
   expect scenes.confirm_order(staff, name, coat, part: `{"38":1,"40":1}`).status() == 200
-  expect scenes.decline(staff, name, coat).status() == 200
+  expect scenes.decline(staff, name, coat, status: "confirmed").status() == 200
   expect place(buyer, coat, `{"38":1}`, price: 100).status() == 200
   expect scenes.second_look(staff, name, coat).status() == 200
 

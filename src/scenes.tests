@@ -115,9 +115,16 @@ pub fn confirm_order(
   )
 }
 
-pub fn decline(staff: TestClient, boutique: Str, style: Str, revision: Int = 1) -> Reply {
-  body = json.object().put("revision", revision).finish()
-  staff.post("/showroom/orders/{boutique}/{style}/decline", body)
+pub fn decline(
+  staff: TestClient,
+  boutique: Str,
+  style: Str,
+  revision: Int = 1,
+  status: Str? = none,
+) -> Reply {
+  var body = json.object().put("revision", revision)
+  if status is some(seen) { body = body.put("status", seen) }
+  staff.post("/showroom/orders/{boutique}/{style}/decline", body.finish())
 }
 
 pub fn set_run(staff: TestClient, style: Str, units: Int) -> Reply {

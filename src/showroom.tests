@@ -472,7 +472,7 @@ type Trade =
   | place(style: u8, Shop, [Count; 2], seen: Tier)
   | cancel(order: u8)
   | accept(order: u8, part: [Count; 2]?, seen: Tier)
-  | decline(order: u8, seen: Tier)
+  | decline(order: u8, seen: Tier, Declinable)
   | set_run(style: u8, Made?)
   | give_exclusive(order: u8, Shop)
 
@@ -557,13 +557,16 @@ fn trade(edit showroom: Showroom, edit model: Model, step: Trade) {
       expect answer_to(() => showroom.confirm_order("{shop}", "{style}", revision - seen / 2, part))
         == model.accept(at, revision - seen / 2, given)
     }
-    :decline(pick, seen) => {
+    :decline(pick, seen, status) => {
       edit order = model.orders[model.pick_order(pick) else return]
       revision = order.revision - seen / 2
-      answer = answer_to(() => showroom.decline_order("{order.shop}", "{order.style}", revision))
-      is_open = order.status == "requested" or order.status == "confirmed"
+      answer = answer_to(() => {
+        showroom.decline_order("{order.shop}", "{order.style}", revision, status)
+      })
+
+      is_as_seen = order.status == status.name
       expect answer
-        == if seen == 2 { "order_changed" } else if is_open { "ok" } else { "wrong_status" }
+        == if seen == 2 { "order_changed" } else if is_as_seen { "ok" } else { "wrong_status" }
       if answer == "ok" { (order.status, order.given) = ("declined", [0, 0]) }
     }
     :set_run(pick, units) => {

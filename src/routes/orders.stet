@@ -4,7 +4,7 @@ import json { Json }
 import server/http { Request, Response, SignedIn, Staff }
 import server/verbs { Verbs }
 import ../boutique { Code }
-import ../order { OrderView, Placing, Quantities, Status }
+import ../order { Declinable, OrderView, Placing, Quantities, Status }
 import ../run { RunUnits, Totals }
 import ../state { database }
 import ./paging { Page, Paging }
@@ -63,9 +63,9 @@ fn list_all(
   })
 }
 
-// `revision` is the one that staff saw.
+// `revision` and `status` are those that staff saw.
 data Confirmation is Json { revision: Int, quantities: Quantities? }
-data Refusal is Json { revision: Int }
+data Refusal is Json { revision: Int, status: Declinable = :requested }
 
 fn confirm(
   staff: Staff<Text>,
@@ -88,7 +88,7 @@ fn decline(
   sent: Refusal,
 ) -> Response {
   database.write(request, staff, (state, _) => {
-    state.showroom_for(staff).decline_order(boutique, style, sent.revision)
+    state.showroom_for(staff).decline_order(boutique, style, sent.revision, sent.status)
     http.json_of(200, state.showroom_for(staff).order(boutique, style).view())
   })
 }
