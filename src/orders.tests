@@ -389,6 +389,20 @@ test "an order keeps its price through a correction, and can be confirmed after 
   })
 }
 
+test "an order at a mistyped price is only confirmed by naming that price" with scenarios {
+  scenarios.run(main.main, settings: scenes.settings, () => {
+    staff = log_in("admin")
+    alba = open_boutique(staff, "alba", 0)
+    mistyped = `{"name":"Loden","category":"coats","price":420}`
+    loden = staff.post("/showroom/styles", mistyped).text_at("id")
+    placed = place(alba, loden, `{"one":10}`, price: 420)
+    expect summary(placed) == ("requested", 1, 4200)
+    expect correct(staff, loden, `{"name":"Loden","price":42000}`).status() == 200
+    expect is_conflict(confirm_order(staff, "alba", loden), "price_changed")
+    expect alba.get("/orders/{loden}").body == placed.body
+  })
+}
+
 test "of two orders that are confirmed at once, only one gets the last of the run" with scenarios {
   with_loden(street => {
     Street { staff, alba, como, loden, .. } = street
