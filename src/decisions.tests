@@ -1,18 +1,34 @@
 // These run the real server, where staff decide on an order from a list that may be out of date.
 // They say what staff must never be surprised by, and know nothing of how that's prevented.
 import json
+import random
 import server/scenarios { Reply }
 import ./main
-import ./scenes { cancel, log_in, open_boutique, place, post_coat }
-
-type Pick = Int where 0 <= it <= 3
+import ./scenes { cancel, correct, log_in, open_boutique, place, post_coat }
 
 // Staff go by the order as it was `age` changes ago, and may leave out what has a default.
-type Step = place | cancel | confirm(age: Pick) | decline(age: Pick, names_status: Bool)
+type Step =
+  | place
+  | cancel
+  | correct(is_mistyped: Bool)
+  | confirm(age: Int, names_price: Bool)
+  | decline(age: Int, names_status: Bool)
+
+// Generated lists seldom get far enough, so these are drawn evenly. Most go by a fresh list.
+fn draw_step(edit rng: random.Rng) -> Step {
+  (age, flag) = (rng.below(2) * rng.below(4), rng.below(2) == 0)
+  match rng.below(5) {
+    0 => :place
+    1 => :cancel
+    2 => :correct(flag)
+    3 => :confirm(age, flag)
+    else => :decline(age, flag)
+  }
+}
 
 fn as_it_was(versions: [Reply], age: Int) -> Reply { versions[max(versions.size - 1 - age, 0)] }
 
-test "an order is only declined in the status that staff say it has" (steps: [Step; 40])
+test "an order is only decided at the status and the price that staff mean" (seed: u64)
     with scenarios {
   set_time_limit(2m)
   scenarios.run(main.main, settings: scenes.settings, () => {
@@ -20,14 +36,23 @@ test "an order is only declined in the status that staff say it has" (steps: [St
     ann = open_boutique(staff, "ann", 0)
     coat = post_coat(staff)
     path = "/showroom/orders/ann/{coat}"
-    var versions: List<Reply> = [place(ann, coat, `{"one":1}`)]
-    for step in steps {
-      var declined_as: Text? = none
-      match step {
-        :place => _ = place(ann, coat, `{"one":1}`)
+    var versions: List<Reply> = [place(ann, coat, `{"one":1}`)], price = 42_000
+    var rng = random.new(seed)
+    for _ in 0..400 {
+      var declined_as: Text? = none, accepted_price: Int? = none
+      match draw_step(edit rng) {
+        :place => _ = place(ann, coat, `{"one":1}`, price)
         :cancel => _ = cancel(ann, coat)
-        :confirm(age) => {
-          body = json.object().put("revision", as_it_was(versions, age).int_at("revision"))
+        :correct(is_mistyped) => {
+          price = if is_mistyped { 420 } else { 42_000 }
+          body = json.object().put("name", "Coat").put("price", price)
+          expect correct(staff, coat, body.finish()).status() == 200
+        }
+        :confirm(age, names_price) => {
+          seen = as_it_was(versions, age)
+          var body = json.object().put("revision", seen.int_at("revision"))
+          if names_price { body = body.put("price", seen.int_at("details.price")) }
+          accepted_price = if names_price { seen.int_at("details.price") } else { price }
           _ = staff.post("{path}/confirm", body.finish())
         }
         :decline(age, names_status) => {
@@ -45,6 +70,7 @@ test "an order is only declined in the status that staff say it has" (steps: [St
         expect declined_as == was.text_at("status")
       }
 
+      if order.text_at("status") == "confirmed" { expect accepted_price == order.int_at("total") }
       versions.push(order)
     }
   })
