@@ -33,6 +33,7 @@
 18. If I have more recent waits in a category than my rival, I go first there, whatever was posted in
     the others.
 19. A confirmed order is only declined by staff who say that it's confirmed.
+20. No order is confirmed at a price other than the style's current one, unless staff name that price.
 
 ## Other rules
 - A season is a calendar half-year in UTC, from January or from July.
@@ -76,6 +77,7 @@
 - An exclusive needs a conversation, and is refused with 409 if a rival already has one on the style,
   or else has a confirmed order for it. It may be confirmed on a withdrawn style, and so may an order.
 - A run with no `units` at all gets 400. Only an explicit null lifts the limit.
+- A confirmation whose `price` is null names no price. A decline whose `status` is null gets 400.
 - The limit on a buyer's total goes by the price that they name.
 - A style's sizes are matched exactly, and can't be corrected.
 - An order keeps the style's details and price from its latest placing. Corrections, withdrawals,

@@ -119,10 +119,13 @@ confirmed units, or else the requested ones. Each change answers with the order.
 |-|-|-|-|
 | Place | No order, or any but `confirmed` | `requested`, with the next revision | 404 without a preview, 400 for its sizes or total, `wrong_status`, `price_changed` |
 | Cancel | `requested` | `cancelled` | 404, `wrong_status` |
-| Confirm | `requested` | `confirmed` | 404, `order_changed`, 400 for more than was asked, `wrong_status`, `rival_has_exclusive`, `over_run` |
+| Confirm | `requested` | `confirmed` | 404, `order_changed`, 400 for more than was asked, `wrong_status`, `price_changed`, `rival_has_exclusive`, `over_run` |
 | Decline | The `status` that staff saw | `declined` | 404, `order_changed`, `wrong_status` |
 
 The named refusals are 409s. A malformed body gets 400 before any of these.
+
+A confirmation gets `price_changed` unless the order is at the `price` that staff accept, which by
+default is the style's current one. So after a correction, staff honor an old price by naming it.
 
 ## Routes
 
@@ -166,7 +169,7 @@ retry a write safely, send it with an `Idempotency-Key` header.
 | `GET`, `POST /conversations/:boutique/:style/messages` | Reads one (paged), or adds a `text` |
 | `PUT /conversations/:boutique/:style/exclusive` | Confirms an exclusive. A new one gets 409 `rival_has_exclusive`, or else `rival_has_order` if a rival's order is confirmed |
 | `GET /orders` | All of them, latest placing first, or those of one `?style=` or `?status=`. Paged |
-| `POST /orders/:boutique/:style/confirm` | Confirms the `revision` that staff saw, or just some `quantities` of it |
+| `POST /orders/:boutique/:style/confirm` | Confirms the `revision` that staff saw, or just some `quantities` of it, optionally naming its `price` |
 | `POST /orders/:boutique/:style/decline` | Declines that `revision`, and frees its units. `status` is the one that staff saw: `requested` (the default) or `confirmed` |
 | `PUT /styles/:style/run` | Sets how many `units` will be made, or null for no limit, and returns the totals. Fewer than are confirmed gets 409 `over_run` |
 | `GET /styles/:style/totals` | Its `run`, and the `quantities`, `units` and `total` of its `requested` and its `confirmed` orders |
@@ -243,7 +246,8 @@ real caller and time, and sends what it returns, is only tested.
   staff just when there's an order. A buyer's message is then saved, unless the conversation is full or
   their boutique has sent 2,000 that day.
 - An order is stored with the price and quantities that the buyer sent. A confirmation is of the
-  revision and quantities that staff sent, and for no more of any size than was asked.
+  revision and quantities that staff sent, and for no more of any size than was asked. It's of that
+  order alone, and at the price that staff named, or else at the style's current one.
 - A decline is of that order alone, and only if it has the revision and the status that staff gave.
 - A run is stored as it was sent. For a stored style, it's only refused if more has been confirmed.
 - Rivalry is mutual.
@@ -274,7 +278,7 @@ real caller and time, and sends what it returns, is only tested.
 - That a valid order, cancellation, confirmation or decline is accepted, and which refusal any other
   gets. The proofs would let staff confirm a cancelled order, or a buyer order a size that isn't made.
 - That a decline with no `status` is one of a requested order. Besides examples, generated histories
-  have staff decide from lists that are out of date.
+  have staff decide from lists that are out of date, while the price is corrected.
 - An order's total, a style's totals, and what each list of orders has and in what order. Besides
   examples, that model runs generated orders and runs among its waves and exclusives.
 - That a correction keeps a style's sizes.

@@ -79,14 +79,18 @@ pub fn Order.cancelled(self) -> Order {
   Order { ..self, status: :cancelled }
 }
 
-// Confirms all that was asked for, or just `part` of it.
-pub fn Order.confirmed(self, revision: Int, part: Quantities?) -> Order {
+// Confirms all that was asked for, or just `part` of it, if it's at the `price` that staff accept.
+pub fn Order.confirmed(self, revision: Int, part: Quantities?, price: Price) -> Order {
   @check_revision(revision)
   quantities = part else @quantities
   was_asked =
     quantities.all((size, units) => @quantities.get(size) is some(asked) and units <= asked)
   error.check(was_asked, "only what was asked for can be confirmed")
   if @status is not :requested { fail wrong_status() }
+  if price != @details.price {
+    fail error.conflict("the order was placed at another price", code: "price_changed")
+  }
+
   Order { ..self, status: :confirmed, confirmed_quantities: quantities }
 }
 

@@ -1,6 +1,7 @@
 // Taking boutiques' orders, against a limited run.
 part of showroom
 
+import ./boutique { Price }
 import ./order { Declinable, OrderView, Placing, Quantities, Status, wrong_status }
 import ./run { RunUnits, Sum, Totals }
 
@@ -91,6 +92,7 @@ pub fn Showroom.confirm_order(
   style: Str,
   revision: Int,
   part: Quantities?,
+  price: Price?,
 ) {
   // It confirms what staff chose, from the revision that they saw, and no more than was asked.
   claim if succeeds {
@@ -101,7 +103,14 @@ pub fn Showroom.confirm_order(
       and every size, units in given { units <= (order.quantities.get(size) else 0) }
   }
 
-  order = @order(boutique, style).confirmed(revision, part)
+  // It confirms that order alone, at the price that staff named, or else at the style's.
+  claim @orders.differs_only_at(old @orders, (boutique, style))
+  claim if succeeds {
+    @orders.row((boutique, style)) is some(order)
+      and some(order.details.price) == (price else @styles.row(style)?.price)
+  }
+
+  order = @order(boutique, style).confirmed(revision, part, price else @style(style).price)
   @rotation(style).check_no_exclusive(@rivals_of(boutique))
   @add_confirmed(style, order.confirmed_units())
   @orders.put((boutique, style), order)

@@ -384,7 +384,7 @@ test "an order keeps its price through a correction, and can be confirmed after 
     expect place(como, loden, `{"38":2}`, price: 52_000).status() == 404
     expect alba.get("/orders/{loden}").body == albas.body
     expect como.get("/orders/{loden}").body == comos.body
-    expect summary(confirm_order(staff, "alba", loden)) == ("confirmed", 1, 420_000)
+    expect summary(confirm_order(staff, "alba", loden, price: 42_000)) == ("confirmed", 1, 420_000)
     expect summary(confirm_order(staff, "como", loden)) == ("confirmed", 1, 52_000)
   })
 }
@@ -398,8 +398,22 @@ test "an order at a mistyped price is only confirmed by naming that price" with 
     placed = place(alba, loden, `{"one":10}`, price: 420)
     expect summary(placed) == ("requested", 1, 4200)
     expect correct(staff, loden, `{"name":"Loden","price":42000}`).status() == 200
+    expect set_run(staff, loden, 5).status() == 200
     expect is_conflict(confirm_order(staff, "alba", loden), "price_changed")
+    for price in [42_000, 0, Int.max_value()] {
+      expect is_conflict(confirm_order(staff, "alba", loden, price: price), "price_changed")
+    }
+
+    for price in ["-1", "420.5", `"420"`, "9223372036854775808"] {
+      body = "\{\"revision\":1,\"price\":{price}}"
+      expect staff.post("/showroom/orders/alba/{loden}/confirm", body).status() == 400
+    }
+
+    expect is_conflict(confirm_order(staff, "alba", loden, price: 420), "over_run")
     expect alba.get("/orders/{loden}").body == placed.body
+    expect summary(confirm_order(staff, "alba", loden, 1, `{"one":5}`, 420))
+      == ("confirmed", 1, 2100)
+    expect is_conflict(confirm_order(staff, "alba", loden), "wrong_status")
   })
 }
 
@@ -478,6 +492,7 @@ test "a rival's exclusive bars a confirmation, but later rivals keep what they h
     expect staff.put("/showroom/boutiques/alba/agreements/como", "").status() == 204
     expect is_conflict(confirm_order(staff, "alba", loden), "rival_has_exclusive")
     expect is_conflict(confirm_order(staff, "como", loden), "wrong_status")
+    expect is_conflict(confirm_order(staff, "alba", loden, price: 1), "price_changed")
     expect is_conflict(confirm(staff, "alba", loden), "rival_has_exclusive")
   })
 }

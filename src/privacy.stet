@@ -2,6 +2,7 @@
 // code. Each proof makes the calls that its route does, so give a new buyer's route one here.
 part of state
 
+import ./boutique { Price }
 import ./order { Declinable, Order, Quantities }
 import ./run { RunUnits }
 
@@ -265,7 +266,7 @@ pub fn others_second_looks_leave_no_trace(
 pub type OrderChange =
   | place(Placing, Moment)
   | cancel
-  | confirm(Int, Quantities?)
+  | confirm(Int, Quantities?, Price?)
   | decline(Int, Declinable)
 
 // Nor does any change to another's order.
@@ -283,8 +284,8 @@ pub fn others_orders_leave_no_trace(
   match change {
     :place(placing, at) => state.showroom.place_order(other, style, placing, at) catch _ {}
     :cancel => state.showroom.cancel_order(other, style) catch _ {}
-    :confirm(revision, part) => state.showroom.confirm_order(
-      other, style, revision, part,
+    :confirm(revision, part, price) => state.showroom.confirm_order(
+      other, style, revision, part, price,
     ) catch _ {}
     :decline(revision, seen) => state.showroom.decline_order(
       other, style, revision, seen,

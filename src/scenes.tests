@@ -107,11 +107,13 @@ pub fn confirm_order(
   style: Str,
   revision: Int = 1,
   part: Str = "",
+  price: Int? = none,
 ) -> Reply {
   quantities = if part.is_empty() { "" } else { ",\"quantities\":{part}" }
+  named = if price is some(accepted) { ",\"price\":{accepted}" } else { "" }
   staff.post(
     "/showroom/orders/{boutique}/{style}/confirm",
-    "\{\"revision\":{revision}{quantities}}",
+    "\{\"revision\":{revision}{quantities}{named}}",
   )
 }
 

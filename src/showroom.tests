@@ -471,7 +471,7 @@ type Trade =
   | deal(Step)
   | place(style: u8, Shop, [Count; 2], seen: Tier)
   | cancel(order: u8)
-  | accept(order: u8, part: [Count; 2]?, seen: Tier)
+  | accept(order: u8, part: [Count; 2]?, seen: Tier, price: Tier?)
   | decline(order: u8, seen: Tier, Declinable)
   | set_run(style: u8, Made?)
   | give_exclusive(order: u8, Shop)
@@ -501,12 +501,13 @@ fn Model.place(edit self, shop: Int, style: Int, price: Int, asked: [Int; 2]) ->
   "ok"
 }
 
-fn Model.accept(edit self, at: Int, revision: Int, given: [Int; 2]) -> Str {
+fn Model.accept(edit self, at: Int, revision: Int, given: [Int; 2], named: Int?) -> Str {
   order = copy @orders[at]
-  ModelStyle { exclusives, run, .. } = copy @styles[order.style]
+  ModelStyle { exclusives, run, price, .. } = copy @styles[order.style]
   if revision != order.revision { return "order_changed" }
   if given[0] > order.asked[0] or given[1] > order.asked[1] { return "400" }
   if order.status != "requested" { return "wrong_status" }
+  if (named else price) != order.price { return "price_changed" }
   if exclusives.any(other => @compete(order.shop, other)) { return "rival_has_exclusive" }
   if @is_over_run(order.style, run, given.sum()) { return "over_run" }
   @orders[at] = ModelOrder { ..order, status: "confirmed", given }
@@ -548,14 +549,15 @@ fn trade(edit showroom: Showroom, edit model: Model, step: Trade) {
       expect answer == if order.status == "requested" { "ok" } else { "wrong_status" }
       if answer == "ok" { order.status = "cancelled" }
     }
-    :accept(pick, counts, seen) => {
+    :accept(pick, counts, seen, price) => {
       at = model.pick_order(pick) else return
       ModelOrder { shop, style, revision, asked, .. } = copy model.orders[at]
       given = if counts is some(part) { [Int(part[0]), Int(part[1])] } else { asked }
       quantities = by_size(given) else return
       part = if counts is none { none } else { some(quantities) }
-      expect answer_to(() => showroom.confirm_order("{shop}", "{style}", revision - seen / 2, part))
-        == model.accept(at, revision - seen / 2, given)
+      sent = revision - seen / 2
+      expect answer_to(() => showroom.confirm_order("{shop}", "{style}", sent, part, price))
+        == model.accept(at, sent, given, price)
     }
     :decline(pick, seen, status) => {
       edit order = model.orders[model.pick_order(pick) else return]
@@ -631,7 +633,7 @@ test "the showroom takes orders as the model does" (blocks: [Block; 6], steps: L
   everyone = List.filled_by(6, shop => Trade.place(0, shop, [1, 2], seen: 0))
   opening = [Trade.deal(:post(:coats, price: 1))] + everyone + [Trade.deal(:end_wave(0))] + everyone
   for step in opening { trade(edit showroom, edit model, step) }
-  trade(edit showroom, edit model, :accept(0, none, seen: 0))
+  trade(edit showroom, edit model, :accept(0, none, seen: 0, price: none))
   for step in steps {
     trade(edit showroom, edit model, step)
     expect_same(showroom, model)

@@ -143,20 +143,21 @@ test "only its buyers place or cancel an order, and only staff decide" {
   before = with_order()
   expect who_may(before, state => place_order(edit state)) == ["ann"]
   expect who_may(before, state => state.showroom.cancel_order("ann", "coat")) == ["ann"]
-  expect who_may(before, state => state.showroom.confirm_order("ann", "coat", 1, none)) == ["sam"]
+  expect who_may(before, state => state.showroom.confirm_order("ann", "coat", 1, none, none))
+    == ["sam"]
   expect who_may(before, state => state.showroom.decline_order("ann", "coat", 1, :requested))
     == ["sam"]
 }
 
 test "a confirmed order can only be declined" {
   var before = with_order()
-  before.showroom.confirm_order("ann", "coat", 1, none)
+  before.showroom.confirm_order("ann", "coat", 1, none, none)
   expect who_may(before, state => state.showroom.decline_order("ann", "coat", 1, :confirmed))
     == ["sam"]
   expect who_may(before, state => {
     state.showroom.decline_order("ann", "coat", 1, :confirmed)
     place_order(edit state)
-    state.showroom.confirm_order("ann", "coat", 2, none)
+    state.showroom.confirm_order("ann", "coat", 2, none, none)
   }).is_empty()
 }
 

@@ -3,7 +3,7 @@ import error
 import json { Json }
 import server/http { Request, Response, SignedIn, Staff }
 import server/verbs { Verbs }
-import ../boutique { Code }
+import ../boutique { Code, Price }
 import ../order { Declinable, OrderView, Placing, Quantities, Status }
 import ../run { RunUnits, Totals }
 import ../state { database }
@@ -63,8 +63,9 @@ fn list_all(
   })
 }
 
-// `revision` and `status` are those that staff saw.
-data Confirmation is Json { revision: Int, quantities: Quantities? }
+// `revision` and `status` are those that staff saw. `price` is the one that they accept, and by
+// default is the style's.
+data Confirmation is Json { revision: Int, quantities: Quantities?, price: Price? }
 data Refusal is Json { revision: Int, status: Declinable = :requested }
 
 fn confirm(
@@ -75,7 +76,8 @@ fn confirm(
   sent: Confirmation,
 ) -> Response {
   database.write(request, staff, (state, _) => {
-    state.showroom_for(staff).confirm_order(boutique, style, sent.revision, sent.quantities)
+    state.showroom_for(staff)
+      .confirm_order(boutique, style, sent.revision, sent.quantities, sent.price)
     http.json_of(200, state.showroom_for(staff).order(boutique, style).view())
   })
 }
