@@ -213,6 +213,49 @@ test "whoever came after the last wave is dealt to when a second look's wave end
   })
 }
 
+// ## Boutiques that missed every wave
+
+// Brera's category is mistyped as wave 1 ends, so the waves end without it, and is then mended.
+fn end_waves_without_brera(staff: TestClient, loden: Str) {
+  expect refusal(staff, "brera", loden) == "not_had_yet"
+  mistyped = profile_at("brera", 20).replace("coats", "coat")
+  expect staff.put("/showroom/boutiques/brera", mistyped).status() == 200
+  wait(49h)
+  expect show(staff, loden).json_at("wave_ends") == "null"
+  expect refusal(staff, "brera", loden) == "not_suited"
+  put_boutique(staff, "brera", 20)
+}
+
+test "a second look gives a boutique that missed every wave its first preview" with scenarios {
+  with_loden(street => {
+    Street { staff, brera, loden, .. } = street
+    end_waves_without_brera(staff, loden)
+    given = second_look(staff, "brera", loden)
+    expect given.status() == 200 and given.json_at("holders") == `["brera"]`
+    expect given.int_at("wave") == 2 and given.is_time_near("wave_ends", 48h)
+    expect place(brera, loden, `{"one":10}`).status() == 200
+
+    wait(49h)
+    ended = show(staff, loden)
+    expect ended.json_at("served.2") == `{"boutique":"brera","wave":2}`
+    expect ended.json_at("wave_ends") == "null" and standing_of(staff, "brera") == (1, 0)
+  })
+}
+
+test "of two rivals who missed every wave, the one with the better claim goes first"
+    with scenarios {
+  with_loden(street => {
+    Street { staff, loden, .. } = street
+    end_waves_without_brera(staff, loden)
+    put_boutique(staff, "dora", 40)
+    expect refusal(staff, "dora", loden) == "rival_is_waiting"
+    expect second_look(staff, "brera", loden).status() == 200
+    expect refusal(staff, "dora", loden) == "not_had_yet"
+    wait(49h)
+    expect holders(staff, loden) == ["dora"] and show(staff, loden).int_at("wave") == 3
+  })
+}
+
 // ## Older data
 // The server wrote these files in a scene, before it recorded why a style is over. Alba had three
 // coats. The first one's waves ended, the second was withdrawn, and the third has 48 hours to run.
