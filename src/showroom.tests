@@ -354,9 +354,16 @@ fn expect_same_history(listings: [Listing], steps: List<Step>) {
     expect_same(showroom, model)
   }
 
-  // Whatever came before, seven more waves take a style to everyone who may have it.
+  // Whatever came before, seven more waves take a style to everyone who may have it. If its waves
+  // have ended, staff only have to ask for those who missed it.
   for style in 0..model.styles.size {
-    if model.styles[style].ends is none { continue }
+    if model.styles[style].is_withdrawn { continue }
+    if model.styles[style].ends is none {
+      for shop in model.waiting(style) {
+        _ = answer_to(() => showroom.give_second_look("{style}", "{shop}", model.now))
+      }
+    }
+
     for _ in 0..7 { showroom.advance("{style}", model.now) }
     rotation = showroom.rotation("{style}")
     expect rotation.ends is none
@@ -392,6 +399,19 @@ test "the showroom counts waits by category as the model does" (
 test "the showroom gives second looks as the model does" (blocks: [Block; 6], steps: List<Step>) {
   everyone = List.filled_by(6, shop => Step.look_again(0, shop))
   history = ([Step.end_wave(0)] + steps).flat_map(step => [step] + everyone)
+  expect_same_history(blocks.map(block => Listing { block }), history)
+}
+
+// In few of those does a shop miss every wave, so here all but one are away as the first wave ends.
+test "a style reaches the shops that missed its waves" (
+  blocks: [Block; 6],
+  steps: List<Step>,
+  asking: List<Shop>,
+) {
+  leaving = List.filled_by(5, shop => Step.relist(shop, Listing { block: 0, lines: [] }))
+  returning = List.filled_by(5, shop => Step.move(shop, blocks[shop], carries_hats: true))
+  looks = asking.map(shop => Step.look_again(0, shop))
+  history = leaving + [Step.end_wave(0), Step.end_wave(0)] + returning + steps + looks
   expect_same_history(blocks.map(block => Listing { block }), history)
 }
 
