@@ -1,10 +1,7 @@
 # Notes
 
 ## Open questions about the spec
-- **May a second look go ahead of a rival who is still waiting for their first?** Not while the waves
-  are running, if that rival has the better claim (rules 3 and 4). It gets 409 `rival_is_waiting`
-  until they've had their turn. Once the waves have ended nobody has a turn to lose, so it's given,
-  and a rival who has come since is dealt the wave after it.
+None.
 
 ## Rules that must always hold
 1. The shop across the street never has a preview of a style while I have it.
@@ -53,13 +50,17 @@
 - If two boutiques with exclusives on one style become rivals later, both keep them, and neither has
   a preview or can have another order of it confirmed.
 - A boutique that leaves a wave early waits for a later one, and hasn't had its preview until then. Its
-  first look still counts. A second look that's cut short is just lost, and staff may give another.
+  first look still counts. A second look that's cut short is just lost, and staff may give another,
+  unless it was the boutique's first preview.
 - A wave runs its full time, even if everyone has left it. After an outage, the next wave starts
   when the server is back, and also gets its full time.
 - Each wave is dealt from the boutiques as they are then, so a newcomer joins a style's later waves.
   A style whose waves have ended isn't dealt again, unless a second look starts one more.
 - A second look is refused while a rival is previewing the style (rule 1) or has it exclusively (rule 5).
   One that starts a wave counts toward the limit on styles in preview.
+- A second look doesn't go ahead of a waiting rival with a better claim (rules 3, 4 and 18). The one
+  exception is for a boutique that has had the style, once its waves have ended. The rival is then dealt
+  the wave after it. Between rivals with equal claims who both missed the waves, staff choose.
 - A second look never moves the end of a wave. If the wave's time is up but the next hasn't been dealt,
   that's dealt first.
 - A boutique keeps a preview that stops suiting it. To retire a boutique, empty its categories.

@@ -92,17 +92,20 @@ the running wave, and its preview ends with that. If the waves have ended, it st
 boutique alone, after which anyone who is waiting is dealt to as usual. To the buyer it's an ordinary
 preview. It changes no standing, order or run, and `served` keeps the wave of the first preview.
 
+Once the waves have ended, a boutique that missed them all can be given one too. That's its first
+preview, so `served` gets that wave, but it still changes no standing.
+
 An unknown style or boutique gets 404, and a boutique that's previewing the style now gets 200 with
 nothing changed. Otherwise, the first of these that applies is a 409:
 
 | Code | Why |
 |-|-|
 | `withdrawn` | The style was withdrawn, even after its waves had ended |
-| `not_had_yet` | The boutique hasn't had its preview, or had it cut short |
-| `not_suited` | The style no longer suits it |
+| `not_had_yet` | The waves are running, and the boutique hasn't had its preview, or had it cut short |
+| `not_suited` | The style doesn't suit it now |
 | `rival_has_exclusive` | A rival has the style exclusively |
 | `rival_has_preview` | A rival is previewing it now |
-| `rival_is_waiting` | The waves are running, and a rival who is still waiting goes first by 1 or 2 above |
+| `rival_is_waiting` | A rival who is still waiting goes first by 1 or 2 above. Once the waves have ended, this only applies to a boutique that missed them |
 | `too_many_styles` | The waves have ended, and 1,000 other styles are in preview |
 
 Data from before second looks doesn't say why a style is over. So **a style that's already over in
@@ -192,11 +195,11 @@ a boutique, and the time that they're told, so those are only tested.
   exclusive.
 - A preview only starts for a boutique that the style suits. It never starts ahead of a waiting rival
   with more recent waits in its category, or with as many and fewer first looks this season, unless
-  it's a second look at a style whose waves had ended.
+  the boutique has had the style already and its waves had ended.
 - A preview is set to end after the style's hours, or with the running wave if it's a second look that
   joins one. That time can't be moved while the preview lasts.
 - Only staff give a second look, which is any preview for a boutique that's marked as having had the
-  style. It changes no standing, order or run.
+  style, or of a style whose waves had ended. It changes no standing, order or run.
 - Only a boutique that held a style is marked as having had it, and the mark stays.
 - A style has one first wave. It adds one first look for each boutique in it, and one wait in its
   category for each that's left waiting. It clears the waits of just those who kept a rival waiting,
@@ -271,7 +274,7 @@ real caller and time, and sends what it returns, is only tested.
 - Who is a rival, which styles suit a boutique, how a tie is broken, that a wave has everyone who needn't
   wait, and who leaves a wave after an edit. Besides examples, a slow model runs generated histories,
   with different radii and price ranges, corrections, exclusives and withdrawals, and checks that a
-  style reaches everyone who may have it.
+  style reaches everyone who may have it, by a second look if they missed its waves.
 - That a valid second look is given, which refusal any other gets, that a refusal changes nothing, and
   the waves' numbers, also in `served`. Besides examples, that model runs generated second looks. They're
   raced against a rival's, a withdrawal and the end of a wave.

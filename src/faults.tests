@@ -235,11 +235,14 @@ test "whatever fails, the run is never oversold and none of it goes missing" wit
 }
 
 test "of two rivals' second looks that are given at once, only one stands" with scenarios {
+  // so they've both had the style, or both missed it
+  were_there = each(["ann", "bo"], ["cy", "di"])
   with_server(() => {
     staff = log_in("admin")
-    for id in ["ann", "bo"] { put_boutique(staff, id, 0) }
+    for id in were_there { put_boutique(staff, id, 0) }
     coat = post_coat(staff)
     wait(3h)
+    for id in ["ann", "bo"] { put_boutique(staff, id, 0) }
     replies = simulate(only: [], () => tasks.map(["ann", "bo"], id => second_look(staff, id, coat)))
     expect replies.map(reply => reply.status()).sorted() == [200, 409]
     expect holders(staff, coat) == [if replies[0].status() == 200 { "ann" } else { "bo" }]

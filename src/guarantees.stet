@@ -233,10 +233,11 @@ spec fn Showroom.passes_no_rival(
   }
 }
 
-// The boutique has had the style, and holds it by a preview that it didn't have in `before`.
+// The boutique holds the style by a preview that it didn't have in `before`, though it has had the
+// style already, or the waves had ended.
 spec fn Showroom.looks_again(self, before: Showroom, boutique: Str, style: Str) -> Bool {
   @holds(boutique, style)
-    and @has_served(boutique, style)
+    and (@has_served(boutique, style) or before.is_over(style))
     and not (before.holds(boutique, style)
       and @rotations.row(style)?.ends == before.rotations.row(style)?.ends)
 }
@@ -248,7 +249,8 @@ pub spec fn Showroom.has_given_second_look(self, before: Showroom) -> Bool {
 }
 
 // The boutique may start a second look at `now`. It ends with the running wave, or if there's none,
-// after the style's hours. Nobody is in line for a style that's over.
+// after the style's hours. Once a style is over, only a boutique that missed it has to take its
+// turn.
 spec fn Showroom.restarts_fairly(
   self,
   before: Showroom,
@@ -262,7 +264,8 @@ spec fn Showroom.restarts_fairly(
     and before.preview_until(boutique, id, now) is none
     and @rotations.row(id)?.ends
       == some(before.running_until(id, now) else (now + style.preview_hours * 1h))
-    and (before.is_over(id) or @passes_no_rival(before, boutique, id, now))
+    and ((before.is_over(id) and before.has_served(boutique, id))
+      or @passes_no_rival(before, boutique, id, now))
 }
 
 // When the style's wave ends, or none if it has none or its time is up.

@@ -47,11 +47,18 @@ test "a second look is given among 1,000 boutiques, in a wave of 500 and after i
   scenarios.run(small_server, settings: scenes.settings, () => {
     // They stand in pairs, apart from the first and the last, who are nobody's rivals.
     staff = log_in("admin")
-    for number in 0..1000 {
+    expect put_shop(staff, 0, 0, radius: 10).status() == 200
+    missed = post_coat(staff)
+    wait(61m)
+    for number in 1..1000 {
       expect put_shop(staff, number, (number + 1) / 2 * 100, radius: 10).status() == 200
     }
 
     coat = post_coat(staff)
+
+    // All but the first missed that style, and the second of each pair has just had to wait.
+    expect second_look(staff, id_of(997), missed).text_at("error") == "rival_is_waiting"
+    expect second_look(staff, id_of(998), missed).int_at("holders.size") == 1
     wait(61m)
     expect second_look(staff, id_of(0), coat).int_at("holders.size") == 500
     expect second_look(staff, id_of(1), coat).text_at("error") == "rival_has_preview"

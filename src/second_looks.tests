@@ -256,6 +256,26 @@ test "of two rivals who missed every wave, the one with the better claim goes fi
   })
 }
 
+test "a boutique that's added after the waves gets the style, unless it's barred" with scenarios {
+  with_loden(street => {
+    Street { staff, como, loden, .. } = street
+    expect say(como, loden, "Ours, please.").status() == 201
+    expect confirm(staff, "como", loden).status() == 200
+    wait(97h)
+    for (id, meters) in [("dora", 50_020), ("elba", 40), ("fano", 60)] {
+      put_boutique(staff, id, meters)
+    }
+
+    expect refusal(staff, "dora", loden) == "rival_has_exclusive"
+
+    // Elba's claim is as good as Fano's, but no better.
+    expect second_look(staff, "fano", loden).json_at("holders") == `["fano"]`
+    expect standing_of(staff, "fano") == (0, 0) and standing_of(staff, "elba") == (0, 0)
+    withdraw(staff, loden)
+    expect refusal(staff, "elba", loden) == "withdrawn"
+  })
+}
+
 // ## Older data
 // The server wrote these files in a scene, before it recorded why a style is over. Alba had three
 // coats. The first one's waves ended, the second was withdrawn, and the third has 48 hours to run.

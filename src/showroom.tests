@@ -179,11 +179,12 @@ fn Model.look_again(edit self, style: Int, shop: Int) -> Str {
   if @styles[style].ends is some(ends) and @now >= ends { @deal(style, is_first: false) }
   ModelStyle { line, price, holders, exclusives, .. } = copy @styles[style]
   if holders.has(shop) { return "ok" }
-  if @styles[style].first_wave_of(shop) is none { return "not_had_yet" }
+  (has_ended, is_first) = (@styles[style].ends is none, @styles[style].first_wave_of(shop) is none)
+  if is_first and not has_ended { return "not_had_yet" }
   if not @shops[shop].listing.carries(line, price) { return "not_suited" }
   if exclusives.any(other => @compete(shop, other)) { return "rival_has_exclusive" }
   if holders.any(other => @compete(shop, other)) { return "rival_has_preview" }
-  if @styles[style].ends is none {
+  if has_ended and not is_first {
     @open_wave(style, [shop])
     return "ok"
   }
@@ -193,7 +194,7 @@ fn Model.look_again(edit self, style: Int, shop: Int) -> Str {
     return "rival_is_waiting"
   }
 
-  @styles[style].holders.push(shop)
+  if has_ended { @open_wave(style, [shop]) } else { @styles[style].holders.push(shop) }
   "ok"
 }
 
@@ -695,6 +696,7 @@ test "a second look can't start a wave while 1,000 styles are in preview, but ca
   expect answer_to(() => showroom.give_second_look("ended", "0", model.now)) == "too_many_styles"
 
   showroom.set_profile("1", Listing { block: 7 }.profile())
+  expect answer_to(() => showroom.give_second_look("ended", "1", model.now)) == "too_many_styles"
   showroom.advance("0", model.now)
   showroom.give_second_look("0", "0", model.now)
   expect showroom.rotation("0").holders == Set.of(["0", "1"])

@@ -177,7 +177,8 @@ pub fn Showroom.withdraw_style(edit self, id: Str) {
   @rotations.put(id, rotation)
 }
 
-// Lets a boutique that has had its preview join the running wave, or else starts one for it alone.
+// Lets a boutique that has had its preview join the running wave. If the waves have ended, it
+// starts one for the boutique alone, even if it missed them all.
 pub fn Showroom.give_second_look(edit self, id: Str, boutique: Str, now: Moment) {
   claim if succeeds { @holds(boutique, id) and not @is_over(id) }
   claim if (old self).preview_until(boutique, id, now) is not none { identical(self, old self) }
@@ -211,7 +212,8 @@ pub fn Showroom.give_second_look(edit self, id: Str, boutique: Str, now: Moment)
   }
 
   if rotation.preview_end(boutique, now) is not none { return }
-  if not rotation.served.has(boutique) {
+  (is_running, has_had_it) = (rotation.ends is not none, rotation.served.has(boutique))
+  if is_running and not has_had_it {
     fail error.conflict("the boutique hasn't had its preview", code: "not_had_yet")
   }
 
@@ -225,17 +227,20 @@ pub fn Showroom.give_second_look(edit self, id: Str, boutique: Str, now: Moment)
     fail error.conflict("a rival is previewing this style", code: "rival_has_preview")
   }
 
-  if rotation.ends is none {
-    @check_room_to_run()
-    rotation.start_wave(Set.of([boutique]), ends: now + style.preview_hours * 1h)
-  } else {
+  // Once the waves have ended, only those who missed them take turns.
+  if is_running or not has_had_it {
     own = @standing(boutique).priority(style.category, now)
     waiting = @waiting_for(style, rotation, now)
     if waiting.any(other => rivals.has(other.id) and other.priority.beats(own)) {
       fail error.conflict("a rival with a better claim is waiting", code: "rival_is_waiting")
     }
+  }
 
+  if is_running {
     rotation.holders.add(boutique)
+  } else {
+    @check_room_to_run()
+    rotation.start_wave(Set.of([boutique]), ends: now + style.preview_hours * 1h)
   }
 
   @rotations.put(id, rotation)
