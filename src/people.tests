@@ -1,7 +1,7 @@
 // These run the real server, where people are invited, join and are removed.
 import json
 import tasks
-import server/scenarios { Reply, TestClient, anonymous, move_clock, start, write_file }
+import server/scenarios { Reply, TestClient, anonymous, checkpoint, move_clock, start, write_file }
 import ./main
 import ./scenes { add_person, invite, join, join_by_code, log_in, put_boutique }
 
@@ -12,6 +12,13 @@ fn admin_settings(name: Str) -> List<Text> {
 }
 
 fn restart_with_admin(name: Str) { start(admin_settings(name)) }
+
+// Restarts, and says whether the log warns about the admin's name.
+fn warns_on_restart(name: Str) -> Bool {
+  since = checkpoint()
+  restart_with_admin(name)
+  since.was_logged("no working admin has the admin's name")
+}
 
 fn try_login(name: Str) -> Reply {
   login = json.object().put("name", name).put("password", "{name} password").finish()
@@ -59,6 +66,21 @@ test "admins rank by when they were first added" with scenarios {
 
     expect remove(second, id_of("first")).status() == 204
     expect remove(third, id_of("second")).status() == 204
+  })
+}
+
+test "a restart only warns of a name that belongs to no working admin" with scenarios {
+  with_server(() => {
+    for name in ["admin", "boss", "admin"] { expect not warns_on_restart(name) }
+    boss = log_in("boss")
+    expect is_outranked(remove(log_in("admin"), id_of("boss")))
+    expect remove(boss, id_of("admin")).status() == 204
+
+    put_boutique(boss, "alba", 0)
+    anna = add_person(boss, "/showroom/boutiques/alba/buyers", "anna")
+    for name in ["admin", "anna"] { expect warns_on_restart(name) }
+    expect inviters(boss).keys() == ["boss", "anna"]
+    expect anna.get("/showroom/people").status() == 403
   })
 }
 
