@@ -84,6 +84,20 @@ test "a restart only warns of a name that belongs to no working admin" with scen
   })
 }
 
+test "nor does it warn of an admin's name in any form that they can log in with" with scenarios {
+  (first, again) = each(
+    ("admin", "ADMIN"),
+    (" admin ", " admin "),
+    ("admin", "admin "),
+    ("ann@example.com", "ann@example.com"),
+    ("zoe\u{301}", "zoe\u{301}"),
+  )
+
+  scenarios.run(main.main, settings: admin_settings(first), () => {
+    expect not warns_on_restart(again)
+  })
+}
+
 // Each name in the list of people, with its `invited_by` and `inviter_removed`.
 fn inviters(staff: TestClient) -> Map<Text, (Text?, Bool)> {
   page = staff.get("/showroom/people")
@@ -253,6 +267,7 @@ type Pick = Int where 0 <= it <= 5
 
 type Step =
   | restart(AdminName)
+  | restart_as(Pick)
   | invite(by: Pick, InviteeName, as_staff: Bool, joins_at_once: Bool)
   | join(Pick)
   | remove(by: Pick, Pick)
@@ -291,8 +306,10 @@ fn Model.outranks(self, a: Int, b: Int) -> Bool {
 }
 
 fn Model.restart(edit self, name: Str) {
-  restart_with_admin(name)
-  if not @accounts.any(account => account.name == name) { @add_admin(name) }
+  known = @accounts.filter(account => account.name == name)
+  is_working_admin = known.any(account => account.job is :admin and account.is_in())
+  expect warns_on_restart(name) == not (known.is_empty() or is_working_admin)
+  if known.is_empty() { @add_admin(name) }
 }
 
 fn Model.invite(edit self, by: Int, name: Str, job: Job, joins_at_once: Bool) {
@@ -358,6 +375,10 @@ fn Model.take_step(edit self, step: Step) {
   count = @accounts.size
   match step {
     :restart(name) => @restart(name.name)
+    :restart_as(at) => {
+      account = copy @accounts[at % count]
+      if not account.is_removed { @restart(account.name) }
+    }
     :invite(by, name, as_staff, joins_at_once) =>
       @invite(by % count, name.name, if as_staff { :staff } else { :buyer }, joins_at_once)
     :join(at) => @join(at % count)
@@ -391,6 +412,7 @@ test "whatever came before, the latest admin can shut out everyone else" (steps:
     }
 
     model.restart("boss")
+    model.restart("admin")
     boss = model.accounts.size - 1
     for leaver in 0..=boss {
       model.remove(boss, leaver)
