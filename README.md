@@ -47,7 +47,8 @@ An admin outranks staff, buyers and every admin who was added before them. To re
 left, or whose password is lost:
 
 1. Restart the server with a new `ADMIN_NAME` and `ADMIN_PASSWORD`. A name that was set there before,
-   or that an account has, adds nobody and changes no rank or password.
+   or that an account has, adds nobody and changes no rank or password. The log warns of that, unless
+   the name belongs to a working admin.
 2. Log in as the new admin, find the old one in `GET /showroom/people`, and send
    `DELETE /showroom/people/:id`. Their tokens, password and unused invitations stop working at once.
 3. Look in that list for accounts with `inviter_removed`, as after removing any of the staff. People
@@ -229,7 +230,8 @@ a boutique, and the time that they're told, so those are only tested.
 real caller and time, and sends what it returns, is only tested.
 - A style is stored as it was posted. A correction stores its four fields in that style alone, and is
   only refused if there's no such style.
-- A new admin outranks the existing accounts. Looking those up is only tested.
+- A new admin outranks the existing accounts. Looking those up, and whether the name is new, is only
+  tested.
 - An invitation records who sent it, and can't be used once that account is gone. That the record is
   kept until then is only tested.
 - A feed has exactly the previews that its boutique holds and that haven't ended, once each, with the
@@ -285,8 +287,9 @@ real caller and time, and sends what it returns, is only tested.
 - An order's total, a style's totals, and what each list of orders has and in what order. Besides
   examples, that model runs generated orders and runs among its waves and exclusives.
 - That a correction keeps a style's sizes.
-- Who may remove whom, that a removed person's tokens, password and codes stop working, and what the
-  list of people says of each inviter. Another model runs generated restarts, invitations and removals.
+- Who may remove whom, that a removed person's tokens, password and codes stop working, what the list
+  of people says of each inviter, and when a restart warns about the admin's name. Another model runs
+  generated restarts, invitations and removals.
 - That older data opens, that its styles have one size and can be ordered, that those which are over
   count as withdrawn, that its admins are equal, and that its invitations to staff end when one of
   those admins is removed.

@@ -17,11 +17,18 @@ const admin_role = 2
 
 // A member can only remove those of a lower role. So the latest admin is never removed, and no role
 // is given twice.
-pub fn next_admin_role(everyone: [members.Member]) -> Int {
+fn next_admin_role(everyone: [members.Member]) -> Int {
   claim result >= admin_role and every member in everyone { member.role < result }
 
   highest = everyone.map(member => member.role).max() else 0
   max(highest + 1, admin_role)
+}
+
+// The role to ask server/members for at startup. It warns unless the name is new or its member has
+// that role, so an admin who's already here is asked for with their own.
+pub fn admin_role_for(name: Str, everyone: members.Members) -> Int {
+  if everyone.by_name(name) is some(known) and known.role >= admin_role { return known.role }
+  next_admin_role(everyone.list().items)
 }
 
 // The only way for a route to reach the showroom's records, so a buyer's route can't show them.

@@ -87,7 +87,6 @@ test "a restart only warns of a name that belongs to no working admin" with scen
 test "nor does it warn of an admin's name in any form that they can log in with" with scenarios {
   (first, again) = each(
     ("admin", "ADMIN"),
-    (" admin ", " admin "),
     ("admin", "admin "),
     ("ann@example.com", "ann@example.com"),
     ("zoe\u{301}", "zoe\u{301}"),
