@@ -12,6 +12,7 @@ data Invitation is Json { code: Text }
 data Posted is Json { id: Text, holders: List<Text> }
 data Preview is Json { id: Text }
 data Feed is Json { previews: List<Preview> }
+data Standing is Json { waits_by_category: Map<Text, Int> }
 data Sum is Json { units: Int }
 data Totals is Json { requested: Sum, confirmed: Sum }
 
@@ -72,18 +73,18 @@ fn put_customers(staff: web.Client, number: Int) {
 
 fn size_label(number: Int) -> Text { "🧥".repeat(18) + number.zero_pad(2) }
 
-fn longest_style() -> Text {
+fn longest_style(category: Int = 49) -> Text {
   json.object()
     .put("name", "Coat")
     .put("description", "🧥".repeat(2000))
-    .put("category", code(49))
+    .put("category", code(category))
     .put("price", 42_000)
     .put("sizes", List.filled_by(30, i => size_label(i)))
     .finish()
 }
 
-fn post_style(staff: web.Client) -> Posted {
-  staff.post_json<Posted>("/showroom/styles", longest_style())
+fn post_style(staff: web.Client, category: Int = 49) -> Posted {
+  staff.post_json<Posted>("/showroom/styles", longest_style(category))
 }
 
 fn correct_style(staff: web.Client, id: Str) {
@@ -120,15 +121,24 @@ fn expect_conflict(sent: web.SendResult) {
 }
 
 // With the boutiques in pairs, each one in a first wave looks for its rival among 500 who wait.
+// Three styles are posted in each of 50 categories, which fills every standing.
 fn deal_to_pairs(staff: web.Client) {
   for number in 0..boutiques { put_boutique(staff, number, town: number / 2) }
   for turn in 0..3 {
-    posted = post_style(staff)
-    if posted.holders != List.filled_by(boutiques / 2, town => code(town * 2 + turn % 2)) {
-      panic("rivals didn't take turns")
-    }
+    for category in 0..50 {
+      posted = post_style(staff, category)
+      first = (turn + category) % 2
+      if posted.holders != List.filled_by(boutiques / 2, town => code(town * 2 + first)) {
+        panic("rivals didn't take turns")
+      }
 
-    _ = staff.post("/showroom/styles/{posted.id}/withdraw", :json("\{}"))
+      _ = staff.post("/showroom/styles/{posted.id}/withdraw", :json("\{}"))
+    }
+  }
+
+  waits = staff.get_json<Standing>("/showroom/boutiques/{code(0)}/standing").waits_by_category
+  if waits != Map.of(List.filled_by(50, i => i), i => (code(i), i % 2)) {
+    panic("a standing is wrong")
   }
 }
 
@@ -201,6 +211,19 @@ fn main() {
 
   put_json(staff, "/showroom/styles/{ordered[0]}/run", `{"units":300000}`)
   _ = staff.request("/showroom/orders/{code(0)}/{ordered[0]}/confirm", confirmation())
+
+  // Another is confirmed at its old price after a correction, and then declined.
+  correct_style(staff, ordered[1])
+  expect_conflict(staff.send("/showroom/orders/{code(0)}/{ordered[1]}/confirm", confirmation()))
+  _ = staff.post(
+    "/showroom/orders/{code(0)}/{ordered[1]}/confirm",
+    :json(`{"revision":1,"price":42000}`),
+  )
+  _ = staff.post(
+    "/showroom/orders/{code(0)}/{ordered[1]}/decline",
+    :json(`{"revision":1,"status":"confirmed"}`),
+  )
+
   _ = ann.get("/orders?limit=200")
   _ = staff.get("/showroom/orders?limit=200&status=requested")
 
