@@ -40,6 +40,9 @@ pub fn Standing.first_looks_this_season(self, now: Moment) -> Size {
 pub data Priority { recent_waits: Size, first_looks: Size }
 
 pub fn Standing.priority(self, category: Str, now: Moment) -> Priority {
+  claim result.recent_waits == @recent_waits(category, now)
+  claim result.first_looks == @first_looks_this_season(now)
+
   Priority {
     recent_waits: @recent_waits(category, now),
     first_looks: @first_looks_this_season(now),
