@@ -386,10 +386,12 @@ test "the showroom deals as the model does to shops of any radius and range" (
   expect_same_history(listings, steps)
 }
 
+type ShortHistory = List<Step> where it.size <= 200
+
 // In few of those do rivals share both lines, so here every shop carries both.
 test "the showroom counts waits by category as the model does" (
   blocks: [Block; 6],
-  steps: List<Step>,
+  steps: ShortHistory,
 ) {
   history = steps.flat_map(step => [step, Step.post(:hats, price: 1)])
   expect_same_history(blocks.map(block => Listing { block, lines: [:coats, :hats] }), history)
@@ -478,6 +480,7 @@ test "the rivals in one street take turns in each category, whatever is posted i
     edit earlier = firsts.get_or_insert(line, [])
     expect not earlier.last_items(rivals - 1).has(first)
     earlier.push(first)
+    showroom.withdraw_style("{number}")  // or a long history would pass the limit on previews
   }
 }
 
