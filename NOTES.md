@@ -50,8 +50,8 @@ None.
 - If two boutiques with exclusives on one style become rivals later, both keep them, and neither has
   a preview or can have another order of it confirmed.
 - A boutique that leaves a wave early waits for a later one, and hasn't had its preview until then. Its
-  first look still counts. A second look that's cut short is just lost, and staff may give another,
-  unless it was the boutique's first preview.
+  first look still counts. A second look that's cut short is just lost, and staff may give another.
+  But if it was the boutique's first preview, it waits for a later wave like any other.
 - A wave runs its full time, even if everyone has left it. After an outage, the next wave starts
   when the server is back, and also gets its full time.
 - Each wave is dealt from the boutiques as they are then, so a newcomer joins a style's later waves.
