@@ -1,13 +1,10 @@
 // These run the real server, where staff correct a style that they've posted.
 import json
 import server/scenarios { TestClient, anonymous, kill, start, wait }
-import ./main
 import ./scenes {
-  add_person, confirm, correct, feed_of, holders, log_in, open_boutique, post_coat, profile_at, say,
-  standing_of,
+  add_person, confirm_exclusive, correct, feed_of, holders, log_in, open_boutique, post_coat,
+  profile_at, say, standing_of, with_server,
 }
-
-fn with_server(scene: fn()) { scenarios.run(main.main, settings: scenes.settings, scene) }
 
 const loden = `{"name": "Loden", "price": 42000}`
 
@@ -92,7 +89,7 @@ test "a price that suits nobody is accepted, and leaves an exclusive as it was" 
     alba = open_with_price(staff, "alba", 0, "max_price", 5000)
     coat = post_slip(staff)
     expect say(alba, coat, "Ours, please").status() == 201
-    expect confirm(staff, "alba", coat).status() == 200
+    expect confirm_exclusive(staff, "alba", coat).status() == 200
 
     full = `{"name":"Loden","price":42000,"description":"Felt","image_url":"https://example.com/b"}`
     reply = correct(staff, coat, full)

@@ -3,15 +3,16 @@
 import json
 import random
 import server/scenarios { Reply }
-import ./main
-import ./scenes { cancel, correct, log_in, open_boutique, place, post_coat }
+import ./scenes {
+  cancel, confirm_order, correct, decline, log_in, open_boutique, place, post_coat, with_server,
+}
 
 // Staff go by the order as it was `age` changes ago, and may leave out what has a default.
 type Step =
   | place
   | cancel
   | correct(is_mistyped: Bool)
-  | confirm(age: Int, names_price: Bool)
+  | confirm_order(age: Int, names_price: Bool)
   | decline(age: Int, names_status: Bool)
 
 // Generated lists seldom get far enough, so these are drawn evenly. Most go by a fresh list.
@@ -21,7 +22,7 @@ fn draw_step(edit rng: random.Rng) -> Step {
     0 => :place
     1 => :cancel
     2 => :correct(flag)
-    3 => :confirm(age, flag)
+    3 => :confirm_order(age, flag)
     else => :decline(age, flag)
   }
 }
@@ -31,7 +32,7 @@ fn as_it_was(versions: [Reply], age: Int) -> Reply { versions[max(versions.size 
 test "an order is only decided at the status and the price that staff mean" (seed: u64)
     with scenarios {
   set_time_limit(2m)
-  scenarios.run(main.main, settings: scenes.settings, () => {
+  with_server(() => {
     staff = log_in("admin")
     ann = open_boutique(staff, "ann", 0)
     coat = post_coat(staff)
@@ -48,7 +49,7 @@ test "an order is only decided at the status and the price that staff mean" (see
           body = json.object().put("name", "Coat").put("price", price)
           expect correct(staff, coat, body.finish()).status() == 200
         }
-        :confirm(age, names_price) => {
+        :confirm_order(age, names_price) => {
           seen = as_it_was(versions, age)
           var body = json.object().put("revision", seen.int_at("revision"))
           if names_price { body = body.put("price", seen.int_at("details.price")) }

@@ -3,13 +3,11 @@ import tasks
 import server/scenarios {
   Reply, TestClient, becomes_true, kill, move_clock, power_loss, start, wait,
 }
-import ./main
 import ./scenes {
-  add_person, cancel, confirm, confirm_order, decline, place, set_run, totals, correct, feed_of,
-  holders, log_in, open_boutique, post_coat, profile_at, put_boutique, say, second_look,
+  add_person, cancel, confirm_exclusive, confirm_order, correct, decline, feed_of, holders, log_in,
+  open_boutique, place, post_coat, profile_at, put_boutique, say, second_look, set_run, totals,
+  with_server,
 }
-
-fn with_server(scene: fn()) { scenarios.run(main.main, settings: scenes.settings, scene) }
 
 test "of two rivals' exclusives that are confirmed at once, only one stands" with scenarios {
   with_server(() => {
@@ -19,7 +17,8 @@ test "of two rivals' exclusives that are confirmed at once, only one stands" wit
     for buyer in [ann, bo] { expect say(buyer, coat, "Ours, please.").status() == 201 }
     put_boutique(staff, "bo", 20)
 
-    replies = simulate(only: [], () => tasks.map(["ann", "bo"], id => confirm(staff, id, coat)))
+    replies =
+      simulate(only: [], () => tasks.map(["ann", "bo"], id => confirm_exclusive(staff, id, coat)))
     expect replies.map(reply => reply.status()).sorted() == [200, 409]
     expect staff.get("/showroom/styles/{coat}").int_at("exclusives.size") == 1
   })

@@ -3,14 +3,17 @@
 import server/saved_state
 import server/scenarios { Reply, TestClient, wait }
 import ./main
-import ./scenes { add_person, confirm, holders, log_in, post_coat, profile_at, say, second_look }
+import ./scenes {
+  add_person, admin_settings, confirm_exclusive, holders, log_in, post_coat, profile_at, say,
+  second_look,
+}
 import ./state { store_options }
 
-fn id_of(number: Int) -> Text { number.zero_pad(40) }
+fn shop_id(number: Int) -> Text { number.zero_pad(40) }
 
 fn put_shop(staff: TestClient, number: Int, meters: Int, radius: Int = 0) -> Reply {
   profile = profile_at("shop", meters).replace(`"name"`, "\"radius_m\":{radius},\"name\"")
-  staff.put("/showroom/boutiques/{id_of(number)}", profile)
+  staff.put("/showroom/boutiques/{shop_id(number)}", profile)
 }
 
 // It has room for a hundredth of the largest change, so that ten styles stand for 1,000.
@@ -22,14 +25,14 @@ fn small_server() -> u8 {
 
 test "new rivals are parted in every wave, after 999 boutiques have been cut short" with scenarios {
   set_time_limit(5m)
-  scenarios.run(small_server, settings: scenes.settings, () => {
+  scenarios.run(small_server, settings: admin_settings("admin"), () => {
     staff = log_in("admin")
     for number in 0..1000 { expect put_shop(staff, number, number * 100).status() == 200 }
-    ann = add_person(staff, "/showroom/boutiques/{id_of(0)}/buyers", "ann")
+    ann = add_person(staff, "/showroom/boutiques/{shop_id(0)}/buyers", "ann")
     coats = List.filled_by(10, _ => post_coat(staff))
     for coat in coats {
       expect say(ann, coat, "Ours").status() == 201
-      expect confirm(staff, id_of(0), coat).status() == 200
+      expect confirm_exclusive(staff, shop_id(0), coat).status() == 200
     }
 
     // Ann's radius takes in everyone for a moment, so they all have to wait for the second wave.
@@ -38,13 +41,13 @@ test "new rivals are parted in every wave, after 999 boutiques have been cut sho
     expect coats.all(coat => holders(staff, coat).size == 999)
 
     expect put_shop(staff, 2, meters: 100).status() == 200
-    expect coats.all(coat => not holders(staff, coat).has(id_of(2)))
+    expect coats.all(coat => not holders(staff, coat).has(shop_id(2)))
   })
 }
 
 test "a second look is given among 1,000 boutiques, in a wave of 500 and after it" with scenarios {
   set_time_limit(5m)
-  scenarios.run(small_server, settings: scenes.settings, () => {
+  scenarios.run(small_server, settings: admin_settings("admin"), () => {
     // They stand in pairs, apart from the first and the last, who are nobody's rivals.
     staff = log_in("admin")
     expect put_shop(staff, 0, 0, radius: 10).status() == 200
@@ -57,13 +60,13 @@ test "a second look is given among 1,000 boutiques, in a wave of 500 and after i
     coat = post_coat(staff)
 
     // All but the first missed that style, and the second of each pair has just had to wait.
-    expect second_look(staff, id_of(997), missed).text_at("error") == "rival_is_waiting"
-    expect second_look(staff, id_of(998), missed).int_at("holders.size") == 1
+    expect second_look(staff, shop_id(997), missed).text_at("error") == "rival_is_waiting"
+    expect second_look(staff, shop_id(998), missed).int_at("holders.size") == 1
     wait(61m)
-    expect second_look(staff, id_of(0), coat).int_at("holders.size") == 500
-    expect second_look(staff, id_of(1), coat).text_at("error") == "rival_has_preview"
+    expect second_look(staff, shop_id(0), coat).int_at("holders.size") == 500
+    expect second_look(staff, shop_id(1), coat).text_at("error") == "rival_has_preview"
     wait(1h)
-    given = second_look(staff, id_of(1), coat)
+    given = second_look(staff, shop_id(1), coat)
     expect given.int_at("holders.size") == 1 and given.int_at("served.size") == 1000
   })
 }

@@ -4,11 +4,9 @@ import server/scenarios {
   TestClient, anonymous, becomes_true, count_writes_containing, set_disk_fault, stored_rows, wait,
 }
 import ./scenes {
-  add_person, confirm, feed_of, open_boutique, invite, join, log_in, holders, post_coat, profile_at,
-  put_boutique, put_customers, say,
+  add_person, confirm_exclusive, feed_of, holders, invite, join, log_in, open_boutique, post_coat,
+  profile_at, put_boutique, put_customers, say, with_server,
 }
-
-fn with_server(scene: fn()) { scenarios.run(main, settings: scenes.settings, scene) }
 
 test "only staff can save a boutique" with scenarios {
   with_server(() => {
@@ -379,11 +377,11 @@ test "a confirmed exclusive keeps the style out of rivals' later waves, and nobo
     ann = open_boutique(staff, "ann", 0)
     for (id, meters) in [("bo", 20), ("cy", 9000), ("di", 9020)] { put_boutique(staff, id, meters) }
     coat = post_coat(staff)
-    expect confirm(staff, "ann", coat).status() == 404
+    expect confirm_exclusive(staff, "ann", coat).status() == 404
 
     expect say(ann, coat, "Can we have it to ourselves?").status() == 201
     expect ann.get("/conversations").json_at("items.0.is_exclusive") == "false"
-    for _ in 0..2 { expect confirm(staff, "ann", coat).status() == 200 }
+    for _ in 0..2 { expect confirm_exclusive(staff, "ann", coat).status() == 200 }
     expect ann.get("/conversations").json_at("items.0.is_exclusive") == "true"
     expect feed_of(ann) == [coat]
 
@@ -404,9 +402,9 @@ test "an exclusive that's confirmed late ends the rival's preview, and bars thei
     _ = say(ann, coat, "Ours, please.")
     wait(61m)
     _ = say(bo, coat, "No, ours.")
-    expect confirm(staff, "ann", coat).status() == 200
+    expect confirm_exclusive(staff, "ann", coat).status() == 200
     expect feed_of(bo).is_empty()
-    expect confirm(staff, "bo", coat).text_at("error") == "rival_has_exclusive"
+    expect confirm_exclusive(staff, "bo", coat).text_at("error") == "rival_has_exclusive"
     expect bo.get("/conversations").json_at("items.0.is_exclusive") == "false"
   })
 }
@@ -418,7 +416,7 @@ test "an exclusive also holds against a new rival, whichever of the two moves" w
     (ann, bo) = (open_boutique(staff, "ann", 0), open_boutique(staff, "bo", 50_000))
     coat = post_coat(staff)
     _ = say(ann, coat, "Ours, please.")
-    expect confirm(staff, "ann", coat).status() == 200
+    expect confirm_exclusive(staff, "ann", coat).status() == 200
     put_boutique(staff, mover, meters)
     expect feed_of(ann) == [coat] and feed_of(bo).is_empty()
     wait(61m)

@@ -2,42 +2,21 @@
 import json
 import tasks
 import server/scenarios { Reply, TestClient, kill, move_clock, start, wait }
-import ./main
 import ./scenes {
-  add_person, cancel, confirm, confirm_order, feed_of, say, correct, decline, log_in, open_boutique,
-  place, post_coat, set_run, totals,
+  Street, add_person, answer, cancel, confirm_exclusive, confirm_order, correct, decline, feed_of,
+  is_refused, log_in, open_boutique, place, post_coat, say, set_run, totals, with_loden,
+  with_server,
 }
 
-// Alba and Brera are rivals, and Como is nobody's. Alba and Como have Loden for its first hour, and
-// Brera for the next.
-data Street {
-  staff: TestClient,
-  alba: TestClient,
-  brera: TestClient,
-  como: TestClient,
-  loden: Text,
-}
-
-fn with_loden(scene: fn(Street)) {
-  scenarios.run(main.main, settings: scenes.settings, () => {
-    staff = log_in("admin")
-    (alba, brera) = (open_boutique(staff, "alba", 0), open_boutique(staff, "brera", 20))
-    como = open_boutique(staff, "como", 50_000)
-    style =
-      `{"name":"Loden","category":"coats","price":42000,"preview_hours":1,"sizes":["38","40","42"]}`
-    loden = staff.post("/showroom/styles", style).text_at("id")
-    scene(Street { staff, alba, brera, como, loden })
-  })
+// Here each of Loden's waves lasts an hour.
+fn with_sized_loden(scene: fn(Street)) {
+  with_loden(preview_hours: 1, sizes: ["38", "40", "42"], scene)
 }
 
 // An order's status, revision and total.
 fn summary(reply: Reply) -> (Text, Int, Int) {
   expect reply.status() == 200
   (reply.text_at("status"), reply.int_at("revision"), reply.int_at("total"))
-}
-
-fn is_conflict(reply: Reply, code: Str) -> Bool {
-  reply.status() == 409 and reply.text_at("error") == code
 }
 
 // One field of each order in a list, which is read a page at a time.
@@ -54,7 +33,7 @@ fn listed(caller: TestClient, path: Str, field: Str, filter: Str = "") -> List<T
 // ## Buyers
 
 test "a boutique's buyers share one order, which shows the style as their feed did" with scenarios {
-  with_loden(street => {
+  with_sized_loden(street => {
     Street { staff, alba, como, loden, .. } = street
     al = add_person(staff, "/showroom/boutiques/alba/buyers", "al")
     expect summary(place(alba, loden, `{"38":4,"40":6}`)) == ("requested", 1, 420_000)
@@ -82,7 +61,7 @@ test "a boutique's buyers share one order, which shows the style as their feed d
 }
 
 test "without a preview, any order gets an unknown style's 404" with scenarios {
-  with_loden(street => {
+  with_sized_loden(street => {
     Street { brera, loden, .. } = street
     unknown = place(brera, "unknown", `{"38":1}`)
     expect unknown.status() == 404
@@ -96,7 +75,7 @@ test "without a preview, any order gets an unknown style's 404" with scenarios {
 }
 
 test "an order needs 1 to 10,000 units of each of some of the style's sizes" with scenarios {
-  with_loden(street => {
+  with_sized_loden(street => {
     Street { alba, loden, .. } = street
     for quantities in [
       `{}`,
@@ -120,7 +99,7 @@ test "an order needs 1 to 10,000 units of each of some of the style's sizes" wit
 }
 
 test "an order's total may be anything up to 1,000,000,000,000" with scenarios {
-  with_loden(street => {
+  with_sized_loden(street => {
     Street { staff, alba, loden, .. } = street
     for (price, units, status) in [
       (0, 10_000, 200),
@@ -138,11 +117,11 @@ test "an order's total may be anything up to 1,000,000,000,000" with scenarios {
 }
 
 test "an order can be placed again during the preview, and cancelled after it" with scenarios {
-  with_loden(street => {
+  with_sized_loden(street => {
     Street { alba, loden, .. } = street
     expect place(alba, loden, `{"38":1}`).status() == 200
     expect summary(cancel(alba, loden)) == ("cancelled", 1, 42_000)
-    expect is_conflict(cancel(alba, loden), "wrong_status")
+    expect is_refused(cancel(alba, loden), 409, "wrong_status")
     expect summary(place(alba, loden, `{"38":2}`)) == ("requested", 2, 84_000)
 
     wait(61m)
@@ -152,7 +131,7 @@ test "an order can be placed again during the preview, and cancelled after it" w
 }
 
 test "a buyer's list begins with the latest placing, even if the clock is set back" with scenarios {
-  with_loden(street => {
+  with_sized_loden(street => {
     Street { staff, alba, como, .. } = street
     _ = open_boutique(staff, "como2", 90_000)
     coats = List.filled_by(4, _ => post_coat(staff))
@@ -172,11 +151,11 @@ test "a buyer's list begins with the latest placing, even if the clock is set ba
 
 test "staff confirm the revision that they saw, and the buyer can then only read it"
     with scenarios {
-  with_loden(street => {
+  with_sized_loden(street => {
     Street { staff, alba, loden, .. } = street
     expect summary(place(alba, loden, `{"38":4,"40":6}`)) == ("requested", 1, 420_000)
     expect summary(place(alba, loden, `{"40":6,"42":2}`)) == ("requested", 2, 336_000)
-    expect is_conflict(confirm_order(staff, "alba", loden, revision: 1), "order_changed")
+    expect is_refused(confirm_order(staff, "alba", loden, revision: 1), 409, "order_changed")
     confirmed = confirm_order(staff, "alba", loden, revision: 2)
     expect summary(confirmed) == ("confirmed", 2, 336_000)
     expect confirmed.json_at("confirmed_quantities") == `{"40":6,"42":2}`
@@ -187,10 +166,10 @@ test "staff confirm the revision that they saw, and the buyer can then only read
       cancel(alba, loden),
       confirm_order(staff, "alba", loden, revision: 2),
     ] {
-      expect is_conflict(refusal, "wrong_status")
+      expect is_refused(refusal, 409, "wrong_status")
     }
 
-    expect is_conflict(confirm_order(staff, "alba", loden, revision: 1), "order_changed")
+    expect is_refused(confirm_order(staff, "alba", loden, revision: 1), 409, "order_changed")
 
     wait(61m)
     kill()
@@ -203,18 +182,18 @@ test "staff confirm the revision that they saw, and the buyer can then only read
 }
 
 test "staff may confirm any part of what was asked, and then decline it" with scenarios {
-  with_loden(street => {
+  with_sized_loden(street => {
     Street { staff, como, loden, .. } = street
     expect place(como, loden, `{"40":5,"42":15}`).status() == 200
     for part in [`{}`, `{"38":1}`, `{"44":1}`, `{"40":0}`, `{"40":6}`, `{"40":5,"42":16}`] {
       expect confirm_order(staff, "como", loden, part: part).status() == 400
     }
 
-    expect is_conflict(confirm_order(staff, "como", loden, 2, `{"38":1}`), "order_changed")
+    expect is_refused(confirm_order(staff, "como", loden, 2, `{"38":1}`), 409, "order_changed")
     expect summary(confirm_order(staff, "como", loden, part: `{"40":5}`))
       == ("confirmed", 1, 210_000)
 
-    expect is_conflict(decline(staff, "como", loden, revision: 0), "order_changed")
+    expect is_refused(decline(staff, "como", loden, revision: 0), 409, "order_changed")
     expect summary(decline(staff, "como", loden, status: "confirmed")) == ("declined", 1, 840_000)
     for refusal in [
       decline(staff, "como", loden),
@@ -222,7 +201,7 @@ test "staff may confirm any part of what was asked, and then decline it" with sc
       confirm_order(staff, "como", loden),
       cancel(como, loden),
     ] {
-      expect is_conflict(refusal, "wrong_status")
+      expect is_refused(refusal, 409, "wrong_status")
     }
 
     expect summary(place(como, loden, `{"38":1}`)) == ("requested", 2, 42_000)
@@ -231,7 +210,7 @@ test "staff may confirm any part of what was asked, and then decline it" with sc
 
 test "staff can't decide on an order that's missing or cancelled, or without its revision"
     with scenarios {
-  with_loden(street => {
+  with_sized_loden(street => {
     Street { staff, alba, loden, .. } = street
     expect place(alba, loden, `{"38":1}`).status() == 200 and cancel(alba, loden).status() == 200
     for action in ["confirm", "decline"] {
@@ -241,22 +220,22 @@ test "staff can't decide on an order that's missing or cancelled, or without its
 
       path = "/showroom/orders/alba/{loden}/{action}"
       expect staff.post(path, `{}`).status() == 400
-      expect is_conflict(staff.post(path, `{"revision":2}`), "order_changed")
-      expect is_conflict(staff.post(path, `{"revision":1}`), "wrong_status")
+      expect is_refused(staff.post(path, `{"revision":2}`), 409, "order_changed")
+      expect is_refused(staff.post(path, `{"revision":1}`), 409, "wrong_status")
     }
   })
 }
 
 test "a decline from a stale list doesn't undo a colleague's confirmation" with scenarios {
-  with_loden(street => {
+  with_sized_loden(street => {
     Street { staff, alba, loden, .. } = street
     expect summary(place(alba, loden, `{"38":10}`)) == ("requested", 1, 420_000)
     confirmed = confirm_order(add_person(staff, "/showroom/staff", "sam"), "alba", loden)
-    expect is_conflict(decline(staff, "alba", loden), "wrong_status")
+    expect is_refused(decline(staff, "alba", loden), 409, "wrong_status")
     expect alba.get("/orders/{loden}").body == confirmed.body
 
-    expect is_conflict(decline(staff, "alba", loden, 2, "confirmed"), "order_changed")
-    expect is_conflict(decline(staff, "alba", loden, 2, "requested"), "order_changed")
+    expect is_refused(decline(staff, "alba", loden, 2, "confirmed"), 409, "order_changed")
+    expect is_refused(decline(staff, "alba", loden, 2, "requested"), 409, "order_changed")
     for status in ["cancelled", "declined", "Confirmed", ""] {
       for id in ["alba", "nobody"] { expect decline(staff, id, loden, 1, status).status() == 400 }
     }
@@ -266,16 +245,16 @@ test "a decline from a stale list doesn't undo a colleague's confirmation" with 
 }
 
 test "an order that's only requested isn't declined as a confirmed one" with scenarios {
-  with_loden(street => {
+  with_sized_loden(street => {
     Street { staff, como, loden, .. } = street
     expect place(como, loden, `{"38":10}`).status() == 200
-    expect is_conflict(decline(staff, "como", loden, status: "confirmed"), "wrong_status")
+    expect is_refused(decline(staff, "como", loden, status: "confirmed"), 409, "wrong_status")
     expect summary(decline(staff, "como", loden)) == ("declined", 1, 420_000)
   })
 }
 
 test "staff's list begins with the latest placing, and can be filtered" with scenarios {
-  with_loden(street => {
+  with_sized_loden(street => {
     Street { staff, alba, como, loden, .. } = street
     coat = post_coat(staff)
     for (buyer, style, quantities) in [
@@ -312,14 +291,14 @@ test "staff's list begins with the latest placing, and can be filtered" with sce
 
 test "no more is confirmed than the run, but a sold-out style is still dealt and asked for"
     with scenarios {
-  with_loden(street => {
+  with_sized_loden(street => {
     Street { staff, alba, brera, como, loden } = street
     expect set_run(staff, loden, 12).status() == 200
     expect place(alba, loden, `{"38":4,"40":6}`).status() == 200
     expect place(como, loden, `{"40":5,"42":15}`).status() == 200
     expect confirm_order(staff, "alba", loden).status() == 200
-    expect is_conflict(confirm_order(staff, "alba", loden), "wrong_status")
-    expect is_conflict(confirm_order(staff, "como", loden), "over_run")
+    expect is_refused(confirm_order(staff, "alba", loden), 409, "wrong_status")
+    expect is_refused(confirm_order(staff, "como", loden), 409, "over_run")
     for part in [`{"38":1}`, `{"40":6}`] {
       expect confirm_order(staff, "como", loden, part: part).status() == 400
     }
@@ -327,7 +306,7 @@ test "no more is confirmed than the run, but a sold-out style is still dealt and
     partial = confirm_order(staff, "como", loden, part: `{"40":2}`)
     expect summary(partial) == ("confirmed", 1, 84_000)
     expect partial.json_at("quantities") == `{"40":5,"42":15}`
-    expect is_conflict(set_run(staff, loden, 11), "over_run")
+    expect is_refused(set_run(staff, loden, 11), 409, "over_run")
     sums = totals(staff, loden)
     expect sums.int_at("run") == 12
     expect sums.json_at("confirmed")
@@ -336,7 +315,7 @@ test "no more is confirmed than the run, but a sold-out style is still dealt and
 
     wait(61m)
     expect place(brera, loden, `{"38":2}`).status() == 200
-    expect is_conflict(confirm_order(staff, "brera", loden), "over_run")
+    expect is_refused(confirm_order(staff, "brera", loden), 409, "over_run")
     declined = decline(staff, "como", loden, status: "confirmed")
     expect declined.json_at("confirmed_quantities") == "null"
       and declined.int_at("total") == 840_000
@@ -345,7 +324,7 @@ test "no more is confirmed than the run, but a sold-out style is still dealt and
 }
 
 test "a run is 0 or more, or null for no limit" with scenarios {
-  with_loden(street => {
+  with_sized_loden(street => {
     Street { staff, alba, loden, .. } = street
     expect totals(staff, loden).json_at("run") == "null"
     expect totals(staff, "unknown").status() == 404 and set_run(staff, "unknown", 1).status() == 404
@@ -358,7 +337,7 @@ test "a run is 0 or more, or null for no limit" with scenarios {
       expect staff.put(path, body).status() == 400
     }
 
-    expect is_conflict(confirm_order(staff, "alba", loden), "over_run")
+    expect is_refused(confirm_order(staff, "alba", loden), 409, "over_run")
     expect staff.put(path, `{"units":null}`).json_at("run") == "null"
     expect confirm_order(staff, "alba", loden).status() == 200
   })
@@ -366,7 +345,7 @@ test "a run is 0 or more, or null for no limit" with scenarios {
 
 test "an order keeps its price through a correction, and can be confirmed after a withdrawal"
     with scenarios {
-  with_loden(street => {
+  with_sized_loden(street => {
     Street { staff, alba, como, loden, .. } = street
     albas = place(alba, loden, `{"38":10}`)
     expect albas.text_at("details.name") == "Loden" and albas.int_at("details.price") == 42_000
@@ -374,7 +353,7 @@ test "an order keeps its price through a correction, and can be confirmed after 
     expect correct(staff, loden, `{"name":"Loden Long","price":52000}`).status() == 200
     expect alba.get("/orders/{loden}").body == albas.body
 
-    expect is_conflict(place(como, loden, `{"38":1}`), "price_changed")
+    expect is_refused(place(como, loden, `{"38":1}`), 409, "price_changed")
     comos = place(como, loden, `{"38":1}`, price: 52_000)
     expect comos.text_at("details.name") == "Loden Long"
     sums = totals(staff, loden)
@@ -390,7 +369,7 @@ test "an order keeps its price through a correction, and can be confirmed after 
 }
 
 test "an order at a mistyped price is only confirmed by naming that price" with scenarios {
-  scenarios.run(main.main, settings: scenes.settings, () => {
+  with_server(() => {
     staff = log_in("admin")
     alba = open_boutique(staff, "alba", 0)
     mistyped = `{"name":"Loden","category":"coats","price":420}`
@@ -399,9 +378,9 @@ test "an order at a mistyped price is only confirmed by naming that price" with 
     expect summary(placed) == ("requested", 1, 4200)
     expect correct(staff, loden, `{"name":"Loden","price":42000}`).status() == 200
     expect set_run(staff, loden, 5).status() == 200
-    expect is_conflict(confirm_order(staff, "alba", loden), "price_changed")
+    expect is_refused(confirm_order(staff, "alba", loden), 409, "price_changed")
     for price in [42_000, 0, Int.max_value()] {
-      expect is_conflict(confirm_order(staff, "alba", loden, price: price), "price_changed")
+      expect is_refused(confirm_order(staff, "alba", loden, price: price), 409, "price_changed")
     }
 
     for price in ["-1", "420.5", `"420"`, "9223372036854775808"] {
@@ -409,16 +388,16 @@ test "an order at a mistyped price is only confirmed by naming that price" with 
       expect staff.post("/showroom/orders/alba/{loden}/confirm", body).status() == 400
     }
 
-    expect is_conflict(confirm_order(staff, "alba", loden, price: 420), "over_run")
+    expect is_refused(confirm_order(staff, "alba", loden, price: 420), 409, "over_run")
     expect alba.get("/orders/{loden}").body == placed.body
     expect summary(confirm_order(staff, "alba", loden, 1, `{"one":5}`, 420))
       == ("confirmed", 1, 2100)
-    expect is_conflict(confirm_order(staff, "alba", loden), "wrong_status")
+    expect is_refused(confirm_order(staff, "alba", loden), 409, "wrong_status")
   })
 }
 
 test "of two orders that are confirmed at once, only one gets the last of the run" with scenarios {
-  with_loden(street => {
+  with_sized_loden(street => {
     Street { staff, alba, como, loden, .. } = street
     expect set_run(staff, loden, 10).status() == 200
     for buyer in [alba, como] { expect place(buyer, loden, `{"40":6}`).status() == 200 }
@@ -429,13 +408,13 @@ test "of two orders that are confirmed at once, only one gets the last of the ru
     ids = ["alba", "como"]
     replies = simulate(only: [], () => tasks.map(ids, id => confirm_order(staff, id, loden)))
     loser = if replies[0].status() == 200 { 1 } else { 0 }
-    expect replies[1 - loser].status() == 200 and is_conflict(replies[loser], "over_run")
+    expect replies[1 - loser].status() == 200 and is_refused(replies[loser], 409, "over_run")
     expect listed(staff, "/showroom/orders", "boutique", "status=requested") == [ids[loser]]
   })
 }
 
 test "a buyer can't use staff's routes, even for their own order" with scenarios {
-  with_loden(street => {
+  with_sized_loden(street => {
     Street { alba, loden, .. } = street
     expect place(alba, loden, `{"40":6}`).status() == 200
     for refusal in [
@@ -453,88 +432,87 @@ test "a buyer can't use staff's routes, even for their own order" with scenarios
 // ## Exclusives
 
 test "a rival's confirmed order bars an exclusive, until it's declined" with scenarios {
-  with_loden(street => {
+  with_sized_loden(street => {
     Street { staff, alba, brera, loden, .. } = street
     expect place(alba, loden, `{"38":1}`).status() == 200
     expect confirm_order(staff, "alba", loden).status() == 200
     wait(61m)
-    expect confirm(staff, "brera", loden).status() == 404
+    expect confirm_exclusive(staff, "brera", loden).status() == 404
     expect say(brera, loden, "Ours, please").status() == 201
-    expect is_conflict(confirm(staff, "brera", loden), "rival_has_order")
+    expect is_refused(confirm_exclusive(staff, "brera", loden), 409, "rival_has_order")
     expect feed_of(brera) == [loden]
 
     expect decline(staff, "alba", loden, status: "confirmed").status() == 200
-    expect confirm(staff, "brera", loden).status() == 200
+    expect confirm_exclusive(staff, "brera", loden).status() == 200
   })
 }
 
 test "a rival's exclusive bars a confirmation, but later rivals keep what they have"
     with scenarios {
-  with_loden(street => {
+  with_sized_loden(street => {
     Street { staff, alba, brera, como, loden } = street
     albas = place(alba, loden, `{"38":1}`)
     expect place(como, loden, `{"38":1}`).status() == 200
     expect say(alba, loden, "Ours, please").status() == 201
     wait(61m)
     expect say(brera, loden, "No, ours").status() == 201
-    expect confirm(staff, "brera", loden).status() == 200
+    expect confirm_exclusive(staff, "brera", loden).status() == 200
     expect alba.get("/orders/{loden}").body == albas.body
-    expect is_conflict(confirm_order(staff, "alba", loden), "rival_has_exclusive")
+    expect is_refused(confirm_order(staff, "alba", loden), 409, "rival_has_exclusive")
     comos = confirm_order(staff, "como", loden)
     expect summary(comos) == ("confirmed", 1, 42_000)
 
     expect staff.put("/showroom/boutiques/brera/agreements/como", "").status() == 204
     expect como.get("/orders/{loden}").body == comos.body
-    expect confirm(staff, "brera", loden).status() == 200
+    expect confirm_exclusive(staff, "brera", loden).status() == 200
 
     // Each of these has a second reason to be refused, which comes later.
     expect set_run(staff, loden, 1).status() == 200
     expect staff.put("/showroom/boutiques/alba/agreements/como", "").status() == 204
-    expect is_conflict(confirm_order(staff, "alba", loden), "rival_has_exclusive")
-    expect is_conflict(confirm_order(staff, "como", loden), "wrong_status")
-    expect is_conflict(confirm_order(staff, "alba", loden, price: 1), "price_changed")
-    expect is_conflict(confirm(staff, "alba", loden), "rival_has_exclusive")
+    expect is_refused(confirm_order(staff, "alba", loden), 409, "rival_has_exclusive")
+    expect is_refused(confirm_order(staff, "como", loden), 409, "wrong_status")
+    expect is_refused(confirm_order(staff, "alba", loden, price: 1), 409, "price_changed")
+    expect is_refused(confirm_exclusive(staff, "alba", loden), 409, "rival_has_exclusive")
   })
 }
 
 test "of an order and a rival's exclusive that are confirmed at once, only one stands"
     with scenarios {
-  with_loden(street => {
+  with_sized_loden(street => {
     Street { staff, alba, brera, loden, .. } = street
     expect place(alba, loden, `{"38":1}`).status() == 200
     wait(61m)
     expect say(brera, loden, "Ours, please").status() == 201
     (order, exclusive) = simulate(only: [], () => {
-      tasks.all(() => confirm_order(staff, "alba", loden), () => confirm(staff, "brera", loden))
+      tasks.all(
+        () => confirm_order(staff, "alba", loden),
+        () => confirm_exclusive(staff, "brera", loden),
+      )
     })
 
-    expect (order.status() == 200 and is_conflict(exclusive, "rival_has_order"))
-      or (exclusive.status() == 200 and is_conflict(order, "rival_has_exclusive"))
+    expect (order.status() == 200 and is_refused(exclusive, 409, "rival_has_order"))
+      or (exclusive.status() == 200 and is_refused(order, 409, "rival_has_exclusive"))
   })
 }
 
 // ## Conversations
 
-fn write_to(staff: TestClient, boutique: Str, style: Str) -> Reply {
-  staff.post("/showroom/conversations/{boutique}/{style}/messages", `{"text":"About Loden"}`)
-}
-
 test "staff may open a conversation about an order, even after the preview" with scenarios {
-  with_loden(street => {
+  with_sized_loden(street => {
     Street { staff, alba, como, loden, .. } = street
     expect place(alba, loden, `{"38":1}`).status() == 200
     wait(61m)
-    opening = write_to(staff, "alba", loden)
+    opening = answer(staff, "alba", loden, "About Loden")
     expect opening.status() == 201 and opening.int_at("number") == 1
     expect say(alba, loden, "Yes?").int_at("number") == 2
-    expect write_to(staff, "como", loden).status() == 404
+    expect answer(staff, "como", loden, "About Loden").status() == 404
     expect say(como, loden, "Is it too late?").status() == 404
   })
 }
 
 test "so may the buyer, whatever became of the order" with scenarios {
   status = each("requested", "confirmed", "cancelled", "declined")
-  with_loden(street => {
+  with_sized_loden(street => {
     Street { staff, alba, loden, .. } = street
     other = post_coat(staff)
     placed = place(alba, loden, `{"38":1}`)

@@ -2,16 +2,10 @@
 import json
 import tasks
 import server/scenarios { Reply, TestClient, anonymous, checkpoint, move_clock, start, write_file }
-import ./main
-import ./scenes { add_person, invite, join, join_by_code, log_in, put_boutique }
-
-fn with_server(scene: fn()) { scenarios.run(main.main, settings: scenes.settings, scene) }
-
-fn admin_settings(name: Str) -> List<Text> {
-  ["ADMIN_NAME={name}", "ADMIN_PASSWORD={name} password"]
+import ./scenes {
+  add_person, correct, invite, is_refused, join, join_by_code, log_in, place, put_boutique,
+  restart_with_admin, try_login, with_admin, with_older_data, with_server,
 }
-
-fn restart_with_admin(name: Str) { start(admin_settings(name)) }
 
 // Restarts, and says whether the log warns about the admin's name.
 fn warns_on_restart(name: Str) -> Bool {
@@ -20,22 +14,9 @@ fn warns_on_restart(name: Str) -> Bool {
   since.was_logged("no working admin has the admin's name")
 }
 
-fn try_login(name: Str) -> Reply {
-  login = json.object().put("name", name).put("password", "{name} password").finish()
-  anonymous().post("/login", login)
-}
-
 fn id_of(name: Str) -> Text { try_login(name).text_at("id") }
 
 fn remove(caller: TestClient, id: Str) -> Reply { caller.delete("/showroom/people/{id}") }
-
-fn is_outranked(reply: Reply) -> Bool {
-  reply.status() == 403 and reply.text_at("error") == "outranked"
-}
-
-fn is_bad_code(reply: Reply) -> Bool {
-  reply.status() == 403 and reply.text_at("error") == "bad_code"
-}
 
 test "a new admin removes the old one, who stays out" with scenarios {
   with_server(() => {
@@ -43,12 +24,13 @@ test "a new admin removes the old one, who stays out" with scenarios {
     for_sam = invite(admin, "/showroom/staff", "sam")
     restart_with_admin("boss")
     (boss, boss_id) = (log_in("boss"), id_of("boss"))
-    expect is_outranked(remove(admin, boss_id)) and is_outranked(remove(boss, boss_id))
+    expect is_refused(remove(admin, boss_id), 403, "outranked")
+      and is_refused(remove(boss, boss_id), 403, "outranked")
 
     expect remove(boss, admin_id).status() == 204
     expect admin.get("/showroom/conversations").status() == 401
     expect try_login("admin").status() == 401
-    expect is_bad_code(join("sam", for_sam))
+    expect is_refused(join("sam", for_sam), 403, "bad_code")
 
     for name in ["admin", "ADMIN"] {
       restart_with_admin(name)
@@ -58,11 +40,14 @@ test "a new admin removes the old one, who stays out" with scenarios {
 }
 
 test "admins rank by when they were first added" with scenarios {
-  scenarios.run(main.main, settings: admin_settings("first"), () => {
+  with_admin("first", () => {
     for name in ["second", "third", "first"] { restart_with_admin(name) }
     (first, second, third) = (log_in("first"), log_in("second"), log_in("third"))
-    for name in ["second", "third"] { expect is_outranked(remove(first, id_of(name))) }
-    expect is_outranked(remove(second, id_of("third")))
+    for name in ["second", "third"] {
+      expect is_refused(remove(first, id_of(name)), 403, "outranked")
+    }
+
+    expect is_refused(remove(second, id_of("third")), 403, "outranked")
 
     expect remove(second, id_of("first")).status() == 204
     expect remove(third, id_of("second")).status() == 204
@@ -73,7 +58,7 @@ test "a restart only warns of a name that belongs to no working admin" with scen
   with_server(() => {
     for name in ["admin", "boss", "admin"] { expect not warns_on_restart(name) }
     boss = log_in("boss")
-    expect is_outranked(remove(log_in("admin"), id_of("boss")))
+    expect is_refused(remove(log_in("admin"), id_of("boss")), 403, "outranked")
     expect remove(boss, id_of("admin")).status() == 204
 
     put_boutique(boss, "alba", 0)
@@ -92,9 +77,7 @@ test "nor does it warn of an admin's name in any form that they can log in with"
     ("zoe\u{301}", "zoe\u{301}"),
   )
 
-  scenarios.run(main.main, settings: admin_settings(first), () => {
-    expect not warns_on_restart(again)
-  })
+  with_admin(first, () => { expect not warns_on_restart(again) })
 }
 
 // Each name in the list of people, with its `invited_by` and `inviter_removed`.
@@ -156,12 +139,12 @@ test "an admin who invites and joins while being removed keeps no hidden way in"
 
     expect removal.status() == 204
     if for_tim.status() == 201 {
-      expect is_bad_code(join("tim", for_tim))
+      expect is_refused(join("tim", for_tim), 403, "bad_code")
     } else {
       expect for_tim.status() == 401 and not inviters(boss).has("tim")
     }
 
-    expect joining.status() == 204 or is_bad_code(joining)
+    expect joining.status() == 204 or is_refused(joining, 403, "bad_code")
     expect try_login("sam").status() == if joining.status() == 204 { 200 } else { 401 }
     expect inviters(boss)["sam"] == (some(admin_id), true)
   })
@@ -175,29 +158,20 @@ const older_files = embed "../test/before_ranks/"
 const tims_code = "6b4fa85e7d020f0671de886170acc7f7"
 const beas_code = "0386cd92df82a246813d24acf7a982ce"
 
-fn with_older_data(scene: fn()) {
-  scenarios.run(main.main, autostart: false, () => {
-    for (name, contents) in older_files { write_file("data/{name}", contents) }
-    move_clock(1h)
-    restart_with_admin("admin")
-    scene()
-  })
-}
-
 test "admins in older data are equal, and below a new one" with scenarios {
-  with_older_data(() => {
+  with_older_data(older_files, age: 1h, () => {
     (admin, second) = (log_in("admin"), log_in("second"))
-    expect is_outranked(remove(admin, id_of("second")))
-    expect is_outranked(remove(second, id_of("admin")))
+    expect is_refused(remove(admin, id_of("second")), 403, "outranked")
+    expect is_refused(remove(second, id_of("admin")), 403, "outranked")
 
     restart_with_admin("boss")
-    expect is_outranked(remove(second, id_of("boss")))
+    expect is_refused(remove(second, id_of("boss")), 403, "outranked")
     for name in ["admin", "second"] { expect remove(log_in("boss"), id_of(name)).status() == 204 }
   })
 }
 
 test "older invitations work while whoever may have sent them stays" with scenarios {
-  with_older_data(() => {
+  with_older_data(older_files, age: 1h, () => {
     for name in ["deputy", "boss"] { restart_with_admin(name) }
     for name in ["deputy", "anna"] { expect remove(log_in("boss"), id_of(name)).status() == 204 }
     expect join_by_code("tim", tims_code).status() == 204
@@ -206,14 +180,14 @@ test "older invitations work while whoever may have sent them stays" with scenar
 }
 
 test "an older invitation to staff ends with the admin who sent it" with scenarios {
-  with_older_data(() => {
+  with_older_data(older_files, age: 1h, () => {
     sam = log_in("sam")
     restart_with_admin("boss")
     boss = log_in("boss")
     for_uma = invite(log_in("second"), "/showroom/staff", "uma")
     expect remove(boss, id_of("admin")).status() == 204
     start([])
-    expect is_bad_code(join_by_code("tim", tims_code))
+    expect is_refused(join_by_code("tim", tims_code), 403, "bad_code")
 
     // Nobody else is put out, and Tim can be invited again.
     expect sam.get("/showroom/conversations").status() == 200
@@ -224,7 +198,7 @@ test "an older invitation to staff ends with the admin who sent it" with scenari
 }
 
 test "older data shows who invited its buyers, but not its staff" with scenarios {
-  with_older_data(() => {
+  with_older_data(older_files, age: 1h, () => {
     restart_with_admin("boss")
     (boss, sam_id) = (log_in("boss"), id_of("sam"))
     expect remove(boss, id_of("admin")).status() == 204
@@ -237,20 +211,20 @@ test "older data shows who invited its buyers, but not its staff" with scenarios
 }
 
 test "a style in older data can be corrected" with scenarios {
-  with_older_data(() => {
+  with_older_data(older_files, age: 1h, () => {
     sam = log_in("sam")
     coat = sam.get("/showroom/styles").text_at("items.0.id")
-    expect scenes.correct(sam, coat, `{"name":"Loden","price":1}`).text_at("style.name") == "Loden"
+    expect correct(sam, coat, `{"name":"Loden","price":1}`).text_at("style.name") == "Loden"
   })
 }
 
 test "a style in older data has one size, and can be ordered" with scenarios {
-  with_older_data(() => {
+  with_older_data(older_files, age: 1h, () => {
     anna = log_in("anna")
     feed = anna.get("/feed")
     expect feed.json_at("previews.0.style.sizes") == `["one"]`
     (coat, price) = (feed.text_at("previews.0.id"), feed.int_at("previews.0.style.price"))
-    expect scenes.place(anna, coat, `{"one":2}`, price).int_at("total") == 2 * price
+    expect place(anna, coat, `{"one":2}`, price).int_at("total") == 2 * price
   })
 }
 
@@ -341,7 +315,7 @@ fn Model.join(edit self, at: Int) {
   account = copy @accounts[at]
   reply = join_by_code(account.name, account.code else return)
   if account.is_removed or @has_lost_sender(account) {
-    expect is_bad_code(reply)
+    expect is_refused(reply, 403, "bad_code")
   } else {
     expect reply.status() == 204
     @accounts[at] = Account { ..account, code: none, client: log_in(account.name) }

@@ -5,19 +5,17 @@ import server/access_test { Customer }
 import server/request_search
 import server/scenarios { Reply, TestClient, anonymous, checkpoint, wait }
 import server/two_worlds
-import ./main
 import ./scenes {
-  add_person, confirm, feed_of, invite, join, log_in, open_boutique, place, post_coat, put_boutique,
-  put_customers, say,
+  add_person, answer, confirm_exclusive, confirm_order, decline, feed_of, invite, join, log_in,
+  open_boutique, place, post_coat, profile_at, put_boutique, put_customers, say, second_look,
+  set_run, with_server,
 }
-
-fn with_server(scene: fn()) { scenarios.run(main.main, settings: scenes.settings, scene) }
 
 // A boutique that has a preview, a conversation, an exclusive and an order. It carries a category
 // of its own, so that its style is in nobody else's feed.
 fn set_up_customer(name: Str) -> Customer {
   staff = log_in("admin")
-  profile = scenes.profile_at(name, 0).replace("coats", name)
+  profile = profile_at(name, 0).replace("coats", name)
   expect staff.put("/showroom/boutiques/{name}", profile).status() == 200
   buyer = add_person(staff, "/showroom/boutiques/{name}/buyers", name)
   put_customers(staff, name, ["{name}'s customer"])
@@ -30,13 +28,13 @@ fn set_up_customer(name: Str) -> Customer {
   expect say(buyer, coat, "{name} would like twelve").status() == 201
   expect staff.post("/showroom/conversations/{name}/{coat}/messages", `{"text":"Yes"}`).status()
     == 201
-  expect confirm(staff, name, coat).status() == 200
+  expect confirm_exclusive(staff, name, coat).status() == 200
   expect place(buyer, coat, `{"38":2,"40":1}`, price: 100).status() == 200
-  expect scenes.set_run(staff, coat, 2).status() == 200
-  expect scenes.confirm_order(staff, name, coat, part: `{"38":1,"40":1}`).status() == 200
-  expect scenes.decline(staff, name, coat, status: "confirmed").status() == 200
+  expect set_run(staff, coat, 2).status() == 200
+  expect confirm_order(staff, name, coat, part: `{"38":1,"40":1}`).status() == 200
+  expect decline(staff, name, coat, status: "confirmed").status() == 200
   expect place(buyer, coat, `{"38":1}`, price: 100).status() == 200
-  expect scenes.second_look(staff, name, coat).status() == 200
+  expect second_look(staff, name, coat).status() == 200
 
   invitation = invite(staff, "/showroom/boutiques/{name}/buyers", "{name}2")
   expect join("{name}2", invitation).status() == 204
@@ -82,8 +80,8 @@ test "a buyer can't tell who their rival is" with scenarios {
     _ = worlds.secretly_either(
       owner: staff,
       outsiders: [zed, anonymous()],
-      () => staff.put("/showroom/boutiques/ann", scenes.profile_at("ann", 20)),
-      () => staff.put("/showroom/boutiques/bo", scenes.profile_at("bo", 500)),
+      () => staff.put("/showroom/boutiques/ann", profile_at("ann", 20)),
+      () => staff.put("/showroom/boutiques/bo", profile_at("bo", 500)),
     )
 
     coat = post_coat(staff)
@@ -91,11 +89,6 @@ test "a buyer can't tell who their rival is" with scenarios {
     wait(61m)
     expect say(zed, coat, "Six").status() == 201
   })
-}
-
-fn answer(staff: TestClient, boutique: Str, style: Str, text: Str) -> Reply {
-  message = json.object().put("text", text).finish()
-  staff.post("/showroom/conversations/{boutique}/{style}/messages", message)
 }
 
 test "nobody else can tell that staff answered Ann" with scenarios {
@@ -172,7 +165,7 @@ test "a rival's exclusive looks just like a withdrawal" with scenarios {
     _ = worlds.secretly_either(
       owner: ann,
       outsiders: [bo, cy, anonymous()],
-      () => confirm(staff, "ann", coat),
+      () => confirm_exclusive(staff, "ann", coat),
       () => staff.post("/showroom/styles/{coat}/withdraw", ""),
     )
 
@@ -196,7 +189,7 @@ test "an exclusive doesn't show to a rival who has had the style, or to a shop f
     _ = worlds.secretly(
       owner: bo,
       outsiders: [ann, cy, anonymous()],
-      () => confirm(staff, "bo", coat),
+      () => confirm_exclusive(staff, "bo", coat),
     )
 
     expect feed_of(cy) == [coat]
@@ -226,7 +219,7 @@ test "nobody else can tell that Ann ordered, even from a cursor" with scenarios 
     expect place(bo, coats[0], `{"one":1}`).status() == 200
     _ = worlds.secretly(owner: ann, outsiders: [bo, anonymous()], () => {
       placed = place(ann, coats[1], `{"one":12}`)
-      expect scenes.confirm_order(staff, "ann", coats[1]).status() == 200
+      expect confirm_order(staff, "ann", coats[1]).status() == 200
       placed
     })
 
@@ -242,15 +235,11 @@ test "a buyer can't tell that a style has a run, or that it's sold out" with sce
     ann = open_boutique(staff, "ann", 0)
     put_boutique(staff, "bo", 9000)
     coat = post_coat(staff)
-    _ = worlds.secretly(
-      owner: staff,
-      outsiders: [ann, anonymous()],
-      () => scenes.set_run(staff, coat, 0),
-    )
+    _ = worlds.secretly(owner: staff, outsiders: [ann, anonymous()], () => set_run(staff, coat, 0))
     expect place(ann, coat, `{"one":12}`).status() == 200
 
     // two_worlds can't make up arguments for these.
-    expect scenes.confirm_order(ann, "ann", coat).status() == 403
+    expect confirm_order(ann, "ann", coat).status() == 403
     agreement = "/showroom/boutiques/ann/agreements/bo"
     expect ann.put(agreement, "").status() == 403 and ann.delete(agreement).status() == 403
   })
@@ -267,7 +256,7 @@ test "nobody else can tell that Ann has a second look, even in the same wave" wi
     _ = worlds.secretly(
       owner: ann,
       outsiders: [bo, cy, anonymous()],
-      () => scenes.second_look(staff, "ann", coat),
+      () => second_look(staff, "ann", coat),
     )
 
     expect say(cy, coat, "Six").status() == 201

@@ -1,13 +1,68 @@
 // Helpers for the tests that run the real server, on a simulated network, disk and clock.
 import json
-import server/scenarios { Reply, TestClient, anonymous, as_user }
+import server/scenarios { Reply, TestClient, anonymous, as_user, move_clock, start, write_file }
+import ./main
 
-pub const settings: List<Text> = ["ADMIN_NAME=admin", "ADMIN_PASSWORD=admin password"]
+// ## Starting the server
 
-pub fn log_in(name: Str) -> TestClient {
-  login = json.object().put("name", name).put("password", "{name} password").finish()
-  as_user(name).with_login(anonymous().post("/login", login))
+pub fn admin_settings(name: Str) -> List<Text> {
+  ["ADMIN_NAME={name}", "ADMIN_PASSWORD={name} password"]
 }
+
+pub fn with_admin(name: Str, scene: fn()) {
+  scenarios.run(main.main, settings: admin_settings(name), scene)
+}
+
+pub fn with_server(scene: fn()) { with_admin("admin", scene) }
+
+pub fn restart_with_admin(name: Str) { start(admin_settings(name)) }
+
+// Starts the server on the `files` that an older build wrote in a scene, `age` after that began.
+pub fn with_older_data(files: [(Str, [u8])], age: Duration, scene: fn()) {
+  scenarios.run(main.main, autostart: false, settings: admin_settings("admin"), () => {
+    for (name, contents) in files { write_file("data/{name}", contents) }
+    move_clock(age)
+    start([])
+    scene()
+  })
+}
+
+// Alba and Brera are rivals, and Como is nobody's. Loden's first wave is Alba and Como, and its
+// second is Brera.
+pub data Street {
+  staff: TestClient,
+  alba: TestClient,
+  brera: TestClient,
+  como: TestClient,
+  loden: Text,
+}
+
+// Whatever isn't given is left out of the post, so by default a wave lasts 48 hours.
+pub fn with_loden(preview_hours: Int? = none, sizes: [Str] = [], scene: fn(Street)) {
+  with_server(() => {
+    staff = log_in("admin")
+    (alba, brera) = (open_boutique(staff, "alba", 0), open_boutique(staff, "brera", 20))
+    como = open_boutique(staff, "como", 50_000)
+    var style = json.object().put("name", "Loden").put("category", "coats").put("price", 42_000)
+    if preview_hours is some(hours) { style = style.put("preview_hours", hours) }
+    if not sizes.is_empty() { style = style.put("sizes", sizes) }
+    loden = staff.post("/showroom/styles", style.finish()).text_at("id")
+    scene(Street { staff, alba, brera, como, loden })
+  })
+}
+
+pub fn is_refused(reply: Reply, status: Int, code: Str) -> Bool {
+  reply.status() == status and reply.text_at("error") == code
+}
+
+// ## People
+
+pub fn try_login(name: Str) -> Reply {
+  login = json.object().put("name", name).put("password", "{name} password").finish()
+  anonymous().post("/login", login)
+}
+
+pub fn log_in(name: Str) -> TestClient { as_user(name).with_login(try_login(name)) }
 
 pub fn invite(staff: TestClient, path: Str, name: Str) -> Reply {
   staff.post(path, json.object().put("name", name).finish())
@@ -28,6 +83,8 @@ pub fn add_person(staff: TestClient, path: Str, name: Str) -> TestClient {
   log_in(name)
 }
 
+// ## Boutiques
+
 // A boutique that sells coats, `meters` along one long street that runs north.
 pub fn profile_at(name: Str, meters: Int) -> Text {
   json.object()
@@ -47,16 +104,6 @@ pub fn put_boutique(staff: TestClient, id: Str, meters: Int) {
   expect staff.put("/showroom/boutiques/{id}", profile_at(id, meters)).status() == 200
 }
 
-// Posts a style whose waves last an hour, and returns its id.
-pub fn post_coat(staff: TestClient) -> Text {
-  coat = `{"name":"Loden coat","category":"coats","price":42000,"preview_hours":1}`
-  staff.post("/showroom/styles", coat).text_at("id")
-}
-
-pub fn holders(staff: TestClient, style: Str) -> List<Text> {
-  json.decode<List<Text>>(staff.get("/showroom/styles/{style}").json_at("holders"))
-}
-
 // A boutique's recent waits, and its first looks this season.
 pub fn standing_of(staff: TestClient, id: Str) -> (Int, Int) {
   standing = staff.get("/showroom/boutiques/{id}/standing")
@@ -67,6 +114,18 @@ pub fn standing_of(staff: TestClient, id: Str) -> (Int, Int) {
 pub fn open_boutique(staff: TestClient, id: Str, meters: Int) -> TestClient {
   put_boutique(staff, id, meters)
   add_person(staff, "/showroom/boutiques/{id}/buyers", id)
+}
+
+// ## Styles
+
+// Posts a style whose waves last an hour, and returns its id.
+pub fn post_coat(staff: TestClient) -> Text {
+  coat = `{"name":"Loden coat","category":"coats","price":42000,"preview_hours":1}`
+  staff.post("/showroom/styles", coat).text_at("id")
+}
+
+pub fn holders(staff: TestClient, style: Str) -> List<Text> {
+  json.decode<List<Text>>(staff.get("/showroom/styles/{style}").json_at("holders"))
 }
 
 // The ids of the styles in a buyer's feed.
@@ -84,14 +143,24 @@ pub fn second_look(caller: TestClient, boutique: Str, style: Str) -> Reply {
   caller.post("/showroom/styles/{style}/second-look", body)
 }
 
+// ## Conversations
+
 // Sends a buyer's message.
 pub fn say(buyer: TestClient, style: Str, text: Str) -> Reply {
   buyer.post("/conversations/{style}/messages", json.object().put("text", text).finish())
 }
 
-pub fn confirm(staff: TestClient, boutique: Str, style: Str) -> Reply {
+// Sends staff's message.
+pub fn answer(staff: TestClient, boutique: Str, style: Str, text: Str) -> Reply {
+  message = json.object().put("text", text).finish()
+  staff.post("/showroom/conversations/{boutique}/{style}/messages", message)
+}
+
+pub fn confirm_exclusive(staff: TestClient, boutique: Str, style: Str) -> Reply {
   staff.put("/showroom/conversations/{boutique}/{style}/exclusive", "")
 }
+
+// ## Orders
 
 // Places a buyer's order, by default at the price that `post_coat` gives.
 pub fn place(buyer: TestClient, style: Str, quantities: Str, price: Int = 42_000) -> Reply {

@@ -1,30 +1,8 @@
 // These run the real server, where staff give a boutique a second look at a style.
 import server/scenarios { Reply, TestClient, anonymous, kill, move_clock, start, wait, write_file }
-import ./main
 import ./scenes {
-  confirm, correct, feed_of, holders, log_in, open_boutique, place, post_coat, profile_at,
-  put_boutique, say, second_look, standing_of,
-}
-
-// Alba and Brera are rivals, and Como is nobody's. Alba and Como have Loden for its first 48 hours,
-// and Brera for the next.
-data Street {
-  staff: TestClient,
-  alba: TestClient,
-  brera: TestClient,
-  como: TestClient,
-  loden: Text,
-}
-
-fn with_loden(scene: fn(Street)) {
-  scenarios.run(main.main, settings: scenes.settings, () => {
-    staff = log_in("admin")
-    (alba, brera) = (open_boutique(staff, "alba", 0), open_boutique(staff, "brera", 20))
-    como = open_boutique(staff, "como", 50_000)
-    style = `{"name":"Loden","category":"coats","price":42000}`
-    loden = staff.post("/showroom/styles", style).text_at("id")
-    scene(Street { staff, alba, brera, como, loden })
-  })
+  Street, confirm_exclusive, correct, feed_of, holders, log_in, place, post_coat, profile_at,
+  put_boutique, say, second_look, standing_of, with_loden, with_older_data,
 }
 
 fn show(staff: TestClient, style: Str) -> Reply { staff.get("/showroom/styles/{style}") }
@@ -179,7 +157,7 @@ test "an exclusive ends a rival's second look, and bars another" with scenarios 
     expect say(alba, loden, "Ours, please.").status() == 201
     wait(97h)
     expect second_look(staff, "brera", loden).status() == 200
-    expect confirm(staff, "alba", loden).status() == 200
+    expect confirm_exclusive(staff, "alba", loden).status() == 200
     expect feed_of(brera).is_empty() and refusal(staff, "brera", loden) == "rival_has_exclusive"
     wait(49h)
     expect refusal(staff, "brera", loden) == "rival_has_exclusive"
@@ -260,7 +238,7 @@ test "a boutique that's added after the waves gets the style, unless it's barred
   with_loden(street => {
     Street { staff, como, loden, .. } = street
     expect say(como, loden, "Ours, please.").status() == 201
-    expect confirm(staff, "como", loden).status() == 200
+    expect confirm_exclusive(staff, "como", loden).status() == 200
     wait(97h)
     for (id, meters) in [("dora", 50_020), ("elba", 40), ("fano", 60)] {
       put_boutique(staff, id, meters)
@@ -283,10 +261,7 @@ const older_files = embed "../test/before_second_looks/"
 
 test "in older data, a style that's over counts as withdrawn, and one that's running doesn't"
     with scenarios {
-  scenarios.run(main.main, autostart: false, settings: scenes.settings, () => {
-    for (name, contents) in older_files { write_file("data/{name}", contents) }
-    move_clock(3h)
-    start([])
+  with_older_data(older_files, age: 3h, () => {
     staff = log_in("admin")
     styles = staff.get("/showroom/styles")
     ids = List.filled_by(3, at => styles.text_at("items.{at}.id"))

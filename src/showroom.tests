@@ -34,7 +34,7 @@ type Step =
   | correct(style: u8, price: Tier)
   | end_wave(style: u8)
   | withdraw(style: u8)
-  | confirm(style: u8, Shop)
+  | confirm_exclusive(style: u8, Shop)
   | look_again(style: u8, Shop)
   | pass(Days)
 
@@ -287,7 +287,7 @@ fn take_step(edit showroom: Showroom, edit model: Model, step: Step) {
       showroom.withdraw_style("{style}")
       model.withdraw(style)
     }
-    :confirm(pick, shop) => {
+    :confirm_exclusive(pick, shop) => {
       style = model.pick_style(pick) else return
       exclusives = copy model.styles[style].exclusives
       is_barred = exclusives.any(other => model.compete(shop, other))
@@ -495,7 +495,7 @@ type Trade =
   | deal(Step)
   | place(style: u8, Shop, [Count; 2], seen: Tier)
   | cancel(order: u8)
-  | accept(order: u8, part: [Count; 2]?, seen: Tier, price: Tier?)
+  | confirm_order(order: u8, part: [Count; 2]?, seen: Tier, price: Tier?)
   | decline(order: u8, seen: Tier, Declinable)
   | set_run(style: u8, Made?)
   | give_exclusive(order: u8, Shop)
@@ -525,7 +525,7 @@ fn Model.place(edit self, shop: Int, style: Int, price: Int, asked: [Int; 2]) ->
   "ok"
 }
 
-fn Model.accept(edit self, at: Int, revision: Int, given: [Int; 2], named: Int?) -> Str {
+fn Model.confirm_order(edit self, at: Int, revision: Int, given: [Int; 2], named: Int?) -> Str {
   order = copy @orders[at]
   ModelStyle { exclusives, run, price, .. } = copy @styles[order.style]
   if revision != order.revision { return "order_changed" }
@@ -573,7 +573,7 @@ fn trade(edit showroom: Showroom, edit model: Model, step: Trade) {
       expect answer == if order.status == "requested" { "ok" } else { "wrong_status" }
       if answer == "ok" { order.status = "cancelled" }
     }
-    :accept(pick, counts, seen, price) => {
+    :confirm_order(pick, counts, seen, price) => {
       at = model.pick_order(pick) else return
       ModelOrder { shop, style, revision, asked, .. } = copy model.orders[at]
       given = if counts is some(part) { [Int(part[0]), Int(part[1])] } else { asked }
@@ -581,7 +581,7 @@ fn trade(edit showroom: Showroom, edit model: Model, step: Trade) {
       part = if counts is none { none } else { some(quantities) }
       sent = revision - seen / 2
       expect answer_to(() => showroom.confirm_order("{shop}", "{style}", sent, part, price))
-        == model.accept(at, sent, given, price)
+        == model.confirm_order(at, sent, given, price)
     }
     :decline(pick, seen, status) => {
       edit order = model.orders[model.pick_order(pick) else return]
@@ -603,7 +603,7 @@ fn trade(edit showroom: Showroom, edit model: Model, step: Trade) {
     }
     :give_exclusive(pick, shop) => {
       style = model.orders[model.pick_order(pick) else return].style
-      take_step(edit showroom, edit model, :confirm(u8(style), shop))
+      take_step(edit showroom, edit model, :confirm_exclusive(u8(style), shop))
     }
   }
 }
@@ -657,7 +657,7 @@ test "the showroom takes orders as the model does" (blocks: [Block; 6], steps: L
   everyone = List.filled_by(6, shop => Trade.place(0, shop, [1, 2], seen: 0))
   opening = [Trade.deal(:post(:coats, price: 1))] + everyone + [Trade.deal(:end_wave(0))] + everyone
   for step in opening { trade(edit showroom, edit model, step) }
-  trade(edit showroom, edit model, :accept(0, none, seen: 0, price: none))
+  trade(edit showroom, edit model, :confirm_order(0, none, seen: 0, price: none))
   for step in steps {
     trade(edit showroom, edit model, step)
     expect_same(showroom, model)

@@ -1,10 +1,7 @@
 // These run the real server, where rivals with different ranges take turns at the first look.
 import json
 import server/scenarios { TestClient, move_clock, start, wait, write_file }
-import ./main
-import ./scenes { holders, log_in, profile_at, standing_of }
-
-fn with_server(scene: fn()) { scenarios.run(main.main, settings: scenes.settings, scene) }
+import ./scenes { holders, log_in, profile_at, standing_of, with_older_data, with_server }
 
 fn put_range(staff: TestClient, id: Str, meters: Int, categories: [Text], min_price: Int = 0) {
   profile = profile_at(id, meters)
@@ -238,10 +235,7 @@ test "a standing shows just the categories that are carried, and keeps the rest"
 const older_files = embed "../test/before_categories/"
 
 test "a wait in older data counts in every category, and is cleared in each apart" with scenarios {
-  scenarios.run(main.main, autostart: false, settings: scenes.settings, () => {
-    for (name, contents) in older_files { write_file("data/{name}", contents) }
-    move_clock(1h)
-    start([])
+  with_older_data(older_files, age: 1h, () => {
     staff = log_in("admin")
     expect waits_of(staff, "brera") == `{"coats":1,"hats":1}`
       and standing_of(staff, "brera") == (1, 0)
