@@ -2,8 +2,8 @@
 import json
 import server/scenarios { TestClient, anonymous, kill, start, wait }
 import ./scenes {
-  add_person, confirm_exclusive, correct, feed_of, holders, log_in, open_boutique, post_coat,
-  profile_at, say, standing_of, with_server,
+  Shop, confirm_exclusive, correct, feed_of, holders, log_in, open_boutique, post_coat, say,
+  standing_of, with_server,
 }
 
 const loden = `{"name": "Loden", "price": 42000}`
@@ -19,12 +19,6 @@ fn post_slip(staff: TestClient) -> Text {
     .put("preview_hours", 1)
     .put("sizes", ["38", "40"])
   staff.post("/showroom/styles", slip.finish()).text_at("id")
-}
-
-fn open_with_price(staff: TestClient, id: Str, meters: Int, bound: Str, price: Int) -> TestClient {
-  profile = profile_at(id, meters).replace(`"name"`, "\"{bound}\":{price},\"name\"")
-  expect staff.put("/showroom/boutiques/{id}", profile).status() == 200
-  add_person(staff, "/showroom/boutiques/{id}/buyers", id)
 }
 
 test "a correction shows at once, and costs nobody a turn" with scenarios {
@@ -63,9 +57,9 @@ test "a correction shows at once, and costs nobody a turn" with scenarios {
 test "the running wave stays, and later ones go by the corrected price" with scenarios {
   with_server(() => {
     staff = log_in("admin")
-    alba = open_with_price(staff, "alba", 0, "max_price", 5000)
-    _ = open_with_price(staff, "brera", 20, "max_price", 5000)
-    como = open_with_price(staff, "como", 50_000, "min_price", 10_000)
+    alba = open_boutique(staff, "alba", 0, Shop { max_price: 5000 })
+    _ = open_boutique(staff, "brera", 20, Shop { max_price: 5000 })
+    como = open_boutique(staff, "como", 50_000, Shop { min_price: 10_000 })
     coat = post_slip(staff)
     expect holders(staff, coat) == ["alba"]
     until = alba.get("/feed").text_at("previews.0.until")
@@ -86,7 +80,7 @@ test "the running wave stays, and later ones go by the corrected price" with sce
 test "a price that suits nobody is accepted, and leaves an exclusive as it was" with scenarios {
   with_server(() => {
     staff = log_in("admin")
-    alba = open_with_price(staff, "alba", 0, "max_price", 5000)
+    alba = open_boutique(staff, "alba", 0, Shop { max_price: 5000 })
     coat = post_slip(staff)
     expect say(alba, coat, "Ours, please").status() == 201
     expect confirm_exclusive(staff, "alba", coat).status() == 200
@@ -107,7 +101,7 @@ test "a style that's withdrawn or has ended may be corrected, and isn't dealt ag
     buyers = [
       open_boutique(staff, "alba", 0),
       open_boutique(staff, "brera", 20),
-      open_with_price(staff, "como", 50_000, "min_price", 10_000),
+      open_boutique(staff, "como", 50_000, Shop { min_price: 10_000 }),
     ]
 
     coat = post_slip(staff)

@@ -4,8 +4,8 @@ import server/scenarios {
   Reply, TestClient, becomes_true, kill, move_clock, power_loss, start, wait,
 }
 import ./scenes {
-  add_person, cancel, confirm_exclusive, confirm_order, correct, decline, feed_of, holders, log_in,
-  open_boutique, place, post_coat, profile_at, put_boutique, say, second_look, set_run, totals,
+  Shop, add_person, cancel, confirm_exclusive, confirm_order, correct, decline, feed_of, holders,
+  log_in, open_boutique, place, post_coat, put_boutique, say, second_look, set_run, totals,
   with_server,
 }
 
@@ -131,8 +131,7 @@ test "a style that's corrected just as its wave ends is dealt once, by one price
   with_server(() => {
     staff = log_in("admin")
     for id in ["ann", "bo"] { put_boutique(staff, id, 0) }
-    cheap = profile_at("cy", 9000).replace(`"name"`, `"max_price":5000,"name"`)
-    expect staff.put("/showroom/boutiques/cy", cheap).status() == 200
+    put_boutique(staff, "cy", 9000, Shop { max_price: 5000 })
     coat = post_coat(staff)
     (_, reply) = simulate(only: [], () => {
       tasks.all(() => move_clock(1h), () => correct(staff, coat, `{"name":"Coat","price":4200}`))

@@ -4,17 +4,12 @@ import server/saved_state
 import server/scenarios { Reply, TestClient, wait }
 import ./main
 import ./scenes {
-  add_person, admin_settings, confirm_exclusive, holders, log_in, post_coat, profile_at, say,
-  second_look,
+  Shop, add_person, admin_settings, confirm_exclusive, holders, log_in, post_coat, put_boutique,
+  say, second_look,
 }
 import ./state { store_options }
 
 fn shop_id(number: Int) -> Text { number.zero_pad(40) }
-
-fn put_shop(staff: TestClient, number: Int, meters: Int, radius: Int = 0) -> Reply {
-  profile = profile_at("shop", meters).replace(`"name"`, "\"radius_m\":{radius},\"name\"")
-  staff.put("/showroom/boutiques/{shop_id(number)}", profile)
-}
 
 // It has room for a hundredth of the largest change, so that ten styles stand for 1,000.
 fn small_server() -> u8 {
@@ -27,7 +22,10 @@ test "new rivals are parted in every wave, after 999 boutiques have been cut sho
   set_time_limit(5m)
   scenarios.run(small_server, settings: admin_settings("admin"), () => {
     staff = log_in("admin")
-    for number in 0..1000 { expect put_shop(staff, number, number * 100).status() == 200 }
+    for number in 0..1000 {
+      put_boutique(staff, shop_id(number), number * 100, Shop { radius_m: 0 })
+    }
+
     ann = add_person(staff, "/showroom/boutiques/{shop_id(0)}/buyers", "ann")
     coats = List.filled_by(10, _ => post_coat(staff))
     for coat in coats {
@@ -36,11 +34,11 @@ test "new rivals are parted in every wave, after 999 boutiques have been cut sho
     }
 
     // Ann's radius takes in everyone for a moment, so they all have to wait for the second wave.
-    for radius in [200_000, 0] { expect put_shop(staff, 0, 0, radius).status() == 200 }
+    for radius_m in [200_000, 0] { put_boutique(staff, shop_id(0), 0, Shop { radius_m }) }
     wait(61m)
     expect coats.all(coat => holders(staff, coat).size == 999)
 
-    expect put_shop(staff, 2, meters: 100).status() == 200
+    put_boutique(staff, shop_id(2), 100, Shop { radius_m: 0 })
     expect coats.all(coat => not holders(staff, coat).has(shop_id(2)))
   })
 }
@@ -50,11 +48,11 @@ test "a second look is given among 1,000 boutiques, in a wave of 500 and after i
   scenarios.run(small_server, settings: admin_settings("admin"), () => {
     // They stand in pairs, apart from the first and the last, who are nobody's rivals.
     staff = log_in("admin")
-    expect put_shop(staff, 0, 0, radius: 10).status() == 200
+    put_boutique(staff, shop_id(0), 0, Shop { radius_m: 10 })
     missed = post_coat(staff)
     wait(61m)
     for number in 1..1000 {
-      expect put_shop(staff, number, (number + 1) / 2 * 100, radius: 10).status() == 200
+      put_boutique(staff, shop_id(number), (number + 1) / 2 * 100, Shop { radius_m: 10 })
     }
 
     coat = post_coat(staff)

@@ -4,8 +4,8 @@ import server/scenarios {
   TestClient, anonymous, becomes_true, count_writes_containing, set_disk_fault, stored_rows, wait,
 }
 import ./scenes {
-  add_person, confirm_exclusive, feed_of, holders, invite, join, log_in, open_boutique, post_coat,
-  profile_at, put_boutique, put_customers, say, with_server,
+  Shop, add_person, confirm_exclusive, feed_of, holders, invite, join, log_in, open_boutique,
+  post_coat, profile_at, put_boutique, put_customers, say, with_server,
 }
 
 test "only staff can save a boutique" with scenarios {
@@ -56,8 +56,7 @@ test "boutiques are rivals if either is within the other's radius" with scenario
     expect rivals_of(staff, "ann") == `[{"id":"bo","reasons":["distance"]}]`
     expect rivals_of(staff, "cy") == "[]"
 
-    wide = profile_at("cy", -1010).replace(`"name"`, `"radius_m":1500,"name"`)
-    expect staff.put("/showroom/boutiques/cy", wide).status() == 200
+    put_boutique(staff, "cy", -1010, Shop { radius_m: 1500 })
     expect rivals_of(staff, "cy") == `[{"id":"ann","reasons":["distance"]}]`
     expect rivals_of(staff, "ann").contains("cy")
   })

@@ -6,7 +6,7 @@ import server/request_search
 import server/scenarios { Reply, TestClient, anonymous, checkpoint, wait }
 import server/two_worlds
 import ./scenes {
-  add_person, answer, confirm_exclusive, confirm_order, decline, feed_of, invite, join, log_in,
+  Shop, answer, confirm_exclusive, confirm_order, decline, feed_of, invite, join, log_in,
   open_boutique, place, post_coat, profile_at, put_boutique, put_customers, say, second_look,
   set_run, with_server,
 }
@@ -15,9 +15,7 @@ import ./scenes {
 // of its own, so that its style is in nobody else's feed.
 fn set_up_customer(name: Str) -> Customer {
   staff = log_in("admin")
-  profile = profile_at(name, 0).replace("coats", name)
-  expect staff.put("/showroom/boutiques/{name}", profile).status() == 200
-  buyer = add_person(staff, "/showroom/boutiques/{name}/buyers", name)
+  buyer = open_boutique(staff, name, 0, Shop { categories: [name] })
   put_customers(staff, name, ["{name}'s customer"])
   put_boutique(staff, "{name}-rival", 0)
   agreement = "/showroom/boutiques/{name}/agreements/{name}-rival"

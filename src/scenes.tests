@@ -85,14 +85,35 @@ pub fn add_person(staff: TestClient, path: Str, name: Str) -> TestClient {
 
 // ## Boutiques
 
-// A boutique that sells coats, `meters` along one long street that runs north.
-pub fn profile_at(name: Str, meters: Int) -> Text {
-  json.object()
+// What a test may vary in a profile. A none is left out, so the server's default applies.
+pub data Shop {
+  categories: List<Text> = ["coats"],
+  radius_m: Int? = none,
+  min_price: Int? = none,
+  max_price: Int? = none,
+}
+
+// A boutique that stands `meters` along one long street, which runs north.
+pub fn profile_at(name: Str, meters: Int, shop: Shop = Shop {}) -> Text {
+  var profile = json.object()
     .put("name", "Chez {name}")
     .put("latitude", 45.0 + F64(meters) / 111_195.0)
     .put("longitude", 9.0)
-    .put("categories", ["coats"])
-    .finish()
+    .put("categories", shop.categories)
+  if shop.radius_m is some(radius) { profile = profile.put("radius_m", radius) }
+  if shop.min_price is some(price) { profile = profile.put("min_price", price) }
+  if shop.max_price is some(price) { profile = profile.put("max_price", price) }
+  profile.finish()
+}
+
+pub fn put_boutique(staff: TestClient, id: Str, meters: Int, shop: Shop = Shop {}) {
+  expect staff.put("/showroom/boutiques/{id}", profile_at(id, meters, shop)).status() == 200
+}
+
+// Adds a boutique and a buyer of the same name, and returns the buyer.
+pub fn open_boutique(staff: TestClient, id: Str, meters: Int, shop: Shop = Shop {}) -> TestClient {
+  put_boutique(staff, id, meters, shop)
+  add_person(staff, "/showroom/boutiques/{id}/buyers", id)
 }
 
 pub fn put_customers(staff: TestClient, id: Str, customers: [Text]) {
@@ -100,20 +121,10 @@ pub fn put_customers(staff: TestClient, id: Str, customers: [Text]) {
   expect staff.put("/showroom/boutiques/{id}/customers", body).status() == 204
 }
 
-pub fn put_boutique(staff: TestClient, id: Str, meters: Int) {
-  expect staff.put("/showroom/boutiques/{id}", profile_at(id, meters)).status() == 200
-}
-
 // A boutique's recent waits, and its first looks this season.
 pub fn standing_of(staff: TestClient, id: Str) -> (Int, Int) {
   standing = staff.get("/showroom/boutiques/{id}/standing")
   (standing.int_at("recent_waits"), standing.int_at("first_looks_this_season"))
-}
-
-// Adds a boutique and a buyer of the same name, and returns the buyer.
-pub fn open_boutique(staff: TestClient, id: Str, meters: Int) -> TestClient {
-  put_boutique(staff, id, meters)
-  add_person(staff, "/showroom/boutiques/{id}/buyers", id)
 }
 
 // ## Styles

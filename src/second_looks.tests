@@ -1,7 +1,7 @@
 // These run the real server, where staff give a boutique a second look at a style.
 import server/scenarios { Reply, TestClient, anonymous, kill, move_clock, start, wait, write_file }
 import ./scenes {
-  Street, confirm_exclusive, correct, feed_of, holders, log_in, place, post_coat, profile_at,
+  Shop, Street, confirm_exclusive, correct, feed_of, holders, log_in, place, post_coat,
   put_boutique, say, second_look, standing_of, with_loden, with_older_data,
 }
 
@@ -9,11 +9,6 @@ fn show(staff: TestClient, style: Str) -> Reply { staff.get("/showroom/styles/{s
 
 fn withdraw(staff: TestClient, style: Str) {
   expect staff.post("/showroom/styles/{style}/withdraw", "").status() == 204
-}
-
-fn retire(staff: TestClient, boutique: Str, meters: Int) {
-  profile = profile_at(boutique, meters).replace(`"coats"`, "")
-  expect staff.put("/showroom/boutiques/{boutique}", profile).status() == 200
 }
 
 // Asks for a second look that gets 409 and changes nothing, and returns its code.
@@ -125,7 +120,7 @@ test "a second look needs staff, and a style that still suits the boutique" with
   with_loden(street => {
     Street { staff, como, loden, .. } = street
     wait(49h)
-    retire(staff, "como", 50_000)
+    put_boutique(staff, "como", 50_000, Shop { categories: [] })
     expect refusal(staff, "como", loden) == "not_suited"
     expect second_look(staff, "como", "no-such-style").status() == 404
     for unknown in ["dora", "Como", "", "x".repeat(60_000)] {
@@ -196,8 +191,7 @@ test "whoever came after the last wave is dealt to when a second look's wave end
 // Brera's category is mistyped as wave 1 ends, so the waves end without it, and is then mended.
 fn end_waves_without_brera(staff: TestClient, loden: Str) {
   expect refusal(staff, "brera", loden) == "not_had_yet"
-  mistyped = profile_at("brera", 20).replace("coats", "coat")
-  expect staff.put("/showroom/boutiques/brera", mistyped).status() == 200
+  put_boutique(staff, "brera", 20, Shop { categories: ["coat"] })
   wait(49h)
   expect show(staff, loden).json_at("wave_ends") == "null"
   expect refusal(staff, "brera", loden) == "not_suited"

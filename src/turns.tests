@@ -1,19 +1,13 @@
 // These run the real server, where rivals with different ranges take turns at the first look.
 import json
 import server/scenarios { TestClient, move_clock, start, wait, write_file }
-import ./scenes { holders, log_in, profile_at, standing_of, with_older_data, with_server }
-
-fn put_range(staff: TestClient, id: Str, meters: Int, categories: [Text], min_price: Int = 0) {
-  profile = profile_at(id, meters)
-    .replace(`["coats"]`, "{json.encode(categories)},\"min_price\":{min_price}")
-  expect staff.put("/showroom/boutiques/{id}", profile).status() == 200
-}
+import ./scenes { Shop, holders, log_in, put_boutique, standing_of, with_older_data, with_server }
 
 // Alba carries coats and hats, and Brera, across the street, carries only coats.
 fn open_street() -> TestClient {
   staff = log_in("admin")
-  put_range(staff, "alba", 0, ["coats", "hats"])
-  put_range(staff, "brera", 20, ["coats"])
+  put_boutique(staff, "alba", 0, Shop { categories: ["coats", "hats"] })
+  put_boutique(staff, "brera", 20)
   staff
 }
 
@@ -53,8 +47,8 @@ test "rivals share twenty coats evenly, though one also has twenty hats" with sc
 test "a wider range of prices doesn't cost a boutique its turn" with scenarios {
   with_server(() => {
     staff = log_in("admin")
-    put_range(staff, "alba", 0, ["coats"])
-    put_range(staff, "brera", 20, ["coats"], min_price: 50_000)
+    put_boutique(staff, "alba", 0)
+    put_boutique(staff, "brera", 20, Shop { min_price: 50_000 })
     waves = [60_000, 20_000, 60_000, 20_000, 60_000].map(price => post(staff, "coats", price))
     expect waves == ["alba", "alba", "brera", "alba", "alba"]
   })
@@ -67,14 +61,9 @@ const dear = 60_000
 // Alba carries all coats, and Brera, across the street, only dear ones.
 fn open_street_of_coats() -> TestClient {
   staff = log_in("admin")
-  put_range(staff, "alba", 0, ["coats"])
-  put_range(staff, "brera", 20, ["coats"], min_price: dear)
+  put_boutique(staff, "alba", 0)
+  put_boutique(staff, "brera", 20, Shop { min_price: dear })
   staff
-}
-
-fn put_cheap_shop(staff: TestClient, id: Str, meters: Int) {
-  profile = profile_at(id, meters).replace(`"name"`, "\"max_price\":{cheap},\"name\"")
-  expect staff.put("/showroom/boutiques/{id}", profile).status() == 200
 }
 
 fn post_coats(staff: TestClient, prices: [Int]) -> List<Text> {
@@ -84,7 +73,7 @@ fn post_coats(staff: TestClient, prices: [Int]) -> List<Text> {
 test "sharing a first look with a boutique that's no rival clears no waits" with scenarios {
   with_server(() => {
     staff = open_street_of_coats()
-    put_cheap_shop(staff, "duomo", 50_000)
+    put_boutique(staff, "duomo", 50_000, Shop { max_price: cheap })
     expect post_coats(staff, [dear, cheap, dear, cheap, dear])
       == ["alba", "alba duomo", "brera", "alba duomo", "alba"]
   })
@@ -93,8 +82,8 @@ test "sharing a first look with a boutique that's no rival clears no waits" with
 test "a first look clears no waits if only someone else's rival waited for it" with scenarios {
   with_server(() => {
     staff = open_street_of_coats()
-    put_cheap_shop(staff, "duomo", 50_000)
-    put_cheap_shop(staff, "emilia", 50_020)
+    put_boutique(staff, "duomo", 50_000, Shop { max_price: cheap })
+    put_boutique(staff, "emilia", 50_020, Shop { max_price: cheap })
     expect post_coats(staff, [dear, dear, cheap, dear]) == ["alba", "brera", "alba duomo", "alba"]
   })
 }
@@ -102,7 +91,7 @@ test "a first look clears no waits if only someone else's rival waited for it" w
 test "a first look that any rival waited for clears a boutique's waits" with scenarios {
   with_server(() => {
     staff = open_street_of_coats()
-    put_cheap_shop(staff, "corso", 40)
+    put_boutique(staff, "corso", 40, Shop { max_price: cheap })
     expect post_coats(staff, [dear, dear, cheap, dear]) == ["alba", "brera", "alba", "brera"]
   })
 }
@@ -111,7 +100,7 @@ test "a rival who only joins a later wave clears no waits" with scenarios {
   with_server(() => {
     staff = open_street_of_coats()
     expect post_coats(staff, [dear, dear, cheap]) == ["alba", "brera", "alba"]
-    put_range(staff, "brera", 20, ["coats"])
+    put_boutique(staff, "brera", 20)
     wait(49h)
     expect standing_of(staff, "alba") == (1, 2) and standing_of(staff, "brera") == (0, 1)
   })
@@ -136,8 +125,8 @@ test "waits that a first look left are forgotten 30 days after the last wait" wi
 test "between rivals who have waited alike, every first look counts" with scenarios {
   with_server(() => {
     staff = log_in("admin")
-    for id in ["alba", "corso"] { put_range(staff, id, 0, ["coats"]) }
-    put_range(staff, "brera", 20, ["coats", "hats"])
+    for id in ["alba", "corso"] { put_boutique(staff, id, 0) }
+    put_boutique(staff, "brera", 20, Shop { categories: ["coats", "hats"] })
 
     // The hat puts Brera behind Corso, who waited for the same coat, but not behind Alba.
     expect post_each(staff, ["coats", "hats", "coats", "coats"])
@@ -148,7 +137,7 @@ test "between rivals who have waited alike, every first look counts" with scenar
 // Alba and Brera both carry coats and hats.
 fn open_street_of_equals() -> TestClient {
   staff = open_street()
-  put_range(staff, "brera", 20, ["coats", "hats"])
+  put_boutique(staff, "brera", 20, Shop { categories: ["coats", "hats"] })
   staff
 }
 
@@ -172,9 +161,9 @@ test "rivals share the coats and the hats, though those are posted in turn" with
 test "a boutique has its share of the belts, though it waits for capes in between" with scenarios {
   with_server(() => {
     staff = log_in("admin")
-    put_range(staff, "como", 0, ["capes"])
-    put_range(staff, "dora", 20, ["capes", "belts"])
-    put_range(staff, "elba", 40, ["belts"])
+    put_boutique(staff, "como", 0, Shop { categories: ["capes"] })
+    put_boutique(staff, "dora", 20, Shop { categories: ["capes", "belts"] })
+    put_boutique(staff, "elba", 40, Shop { categories: ["belts"] })
     counts = post_twenty_rounds(staff, ["capes", "capes", "belts"])
     expect counts["capes como"] == 20 and counts["capes dora"] == 20
     expect counts["belts elba"] == 10 and counts["belts dora"] == 10
@@ -221,7 +210,7 @@ test "a standing shows just the categories that are carried, and keeps the rest"
     ]
 
     for (categories, waits, highest) in cases {
-      put_range(staff, "brera", 20, categories)
+      put_boutique(staff, "brera", 20, Shop { categories })
       expect waits_of(staff, "brera") == waits and standing_of(staff, "brera") == (highest, 0)
     }
 
