@@ -1,12 +1,15 @@
-// These tests run the real server on a simulated network, disk and clock.
+// These run the real server, and follow a style from the boutiques' profiles through its waves to a
+// conversation and an exclusive. The other .tests files are each named for their subject.
 import json
 import server/scenarios {
-  TestClient, anonymous, becomes_true, count_writes_containing, set_disk_fault, stored_rows, wait,
+  TestClient, anonymous, becomes_true, count_writes_containing, set_disk_fault, wait,
 }
 import ./scenes {
-  Shop, add_person, confirm_exclusive, feed_of, holders, invite, join, log_in, open_boutique,
-  post_coat, profile_at, put_boutique, put_customers, say, with_server,
+  Shop, confirm_exclusive, feed_of, holders, log_in, open_boutique, post_coat, profile_at,
+  put_boutique, put_customers, say, with_server,
 }
+
+// ## Boutiques
 
 test "only staff can save a boutique" with scenarios {
   with_server(() => {
@@ -44,6 +47,8 @@ test "boutiques are listed in pages" with scenarios {
     expect staff.get("/showroom/boutiques/di").status() == 404
   })
 }
+
+// ## Rivals
 
 fn rivals_of(staff: TestClient, id: Str) -> Text {
   staff.get("/showroom/boutiques/{id}/rivals").json_at("rivals")
@@ -121,50 +126,7 @@ test "a shared customer is found, whatever case or accents each list is typed wi
   })
 }
 
-test "a buyer joins once by invitation, and is shut out when removed" with scenarios {
-  with_server(() => {
-    staff = log_in("admin")
-    expect invite(staff, "/showroom/boutiques/ann/buyers", "ann").status() == 404
-    put_boutique(staff, "ann", 0)
-    invitation = invite(staff, "/showroom/boutiques/ann/buyers", "ann")
-    expect join("ann", invitation).status() == 204
-    expect join("mallory", invitation).status() == 403
-    expect invite(staff, "/showroom/boutiques/ann/buyers", "ann").status() == 409
-
-    ann = log_in("ann")
-    expect ann.get("/showroom/boutiques").status() == 403
-    expect staff.get("/showroom/people").contains(`"name":"ann","boutique":"ann","has_joined":true`)
-    expect staff.delete("/showroom/people/{invitation.text_at("id")}").status() == 204
-    expect ann.post("/logout", "").status() == 401
-  })
-}
-
-test "only the admin adds and removes staff, whose invitations end with them" with scenarios {
-  with_server(() => {
-    admin = log_in("admin")
-    for_sam = invite(admin, "/showroom/staff", "sam")
-    expect join("sam", for_sam).status() == 204
-    (sam, tim) = (log_in("sam"), add_person(admin, "/showroom/staff", "tim"))
-    expect invite(sam, "/showroom/staff", "uma").status() == 403
-
-    put_boutique(sam, "ann", 0)
-    for_ann = invite(sam, "/showroom/boutiques/ann/buyers", "ann")
-    expect tim.delete("/showroom/people/{for_sam.text_at("id")}").status() == 403
-    expect admin.delete("/showroom/people/{for_sam.text_at("id")}").status() == 204
-    expect join("ann", for_ann).status() == 403
-  })
-}
-
-test "someone invited as staff, and then as a buyer, is only a buyer" with scenarios {
-  with_server(() => {
-    admin = log_in("admin")
-    put_boutique(admin, "ann", 0)
-    mistake = invite(admin, "/showroom/staff", "ann")
-    ann = add_person(admin, "/showroom/boutiques/ann/buyers", "ann")
-    expect ann.get("/showroom/boutiques").status() == 403
-    expect join("ann", mistake).status() == 403
-  })
-}
+// ## Waves and feeds
 
 test "a style goes to one wave after another until everyone has had it" with scenarios {
   with_server(() => {
@@ -333,6 +295,8 @@ test "a boutique that becomes a holder's rival leaves the wave, and has its turn
   })
 }
 
+// ## Conversations
+
 test "a reply opens a private conversation, which outlasts the preview" with scenarios {
   with_server(() => {
     staff = log_in("admin")
@@ -368,6 +332,8 @@ test "it's too late to open a conversation once the preview is over" with scenar
     expect say(ann, coat, "Is it too late?").status() == 404
   })
 }
+
+// ## Exclusives
 
 test "a confirmed exclusive keeps the style out of rivals' later waves, and nobody else's"
     with scenarios {

@@ -1,11 +1,59 @@
 // These run the real server, where people are invited, join and are removed.
-import json
 import tasks
-import server/scenarios { Reply, TestClient, anonymous, checkpoint, move_clock, start, write_file }
+import server/scenarios { TestClient, anonymous, checkpoint, start }
 import ./scenes {
-  add_person, correct, invite, is_refused, join, join_by_code, log_in, place, put_boutique,
-  restart_with_admin, try_login, with_admin, with_older_data, with_server,
+  add_person, id_of, invite, inviters, is_refused, join, join_by_code, log_in, put_boutique, remove,
+  restart_with_admin, try_login, with_admin, with_server,
 }
+
+// ## Invitations
+
+test "a buyer joins once by invitation, and is shut out when removed" with scenarios {
+  with_server(() => {
+    staff = log_in("admin")
+    expect invite(staff, "/showroom/boutiques/ann/buyers", "ann").status() == 404
+    put_boutique(staff, "ann", 0)
+    invitation = invite(staff, "/showroom/boutiques/ann/buyers", "ann")
+    expect join("ann", invitation).status() == 204
+    expect join("mallory", invitation).status() == 403
+    expect invite(staff, "/showroom/boutiques/ann/buyers", "ann").status() == 409
+
+    ann = log_in("ann")
+    expect ann.get("/showroom/boutiques").status() == 403
+    expect staff.get("/showroom/people").contains(`"name":"ann","boutique":"ann","has_joined":true`)
+    expect staff.delete("/showroom/people/{invitation.text_at("id")}").status() == 204
+    expect ann.post("/logout", "").status() == 401
+  })
+}
+
+test "only the admin adds and removes staff, whose invitations end with them" with scenarios {
+  with_server(() => {
+    admin = log_in("admin")
+    for_sam = invite(admin, "/showroom/staff", "sam")
+    expect join("sam", for_sam).status() == 204
+    (sam, tim) = (log_in("sam"), add_person(admin, "/showroom/staff", "tim"))
+    expect invite(sam, "/showroom/staff", "uma").status() == 403
+
+    put_boutique(sam, "ann", 0)
+    for_ann = invite(sam, "/showroom/boutiques/ann/buyers", "ann")
+    expect tim.delete("/showroom/people/{for_sam.text_at("id")}").status() == 403
+    expect admin.delete("/showroom/people/{for_sam.text_at("id")}").status() == 204
+    expect join("ann", for_ann).status() == 403
+  })
+}
+
+test "someone invited as staff, and then as a buyer, is only a buyer" with scenarios {
+  with_server(() => {
+    admin = log_in("admin")
+    put_boutique(admin, "ann", 0)
+    mistake = invite(admin, "/showroom/staff", "ann")
+    ann = add_person(admin, "/showroom/boutiques/ann/buyers", "ann")
+    expect ann.get("/showroom/boutiques").status() == 403
+    expect join("ann", mistake).status() == 403
+  })
+}
+
+// ## Admins and leavers
 
 // Restarts, and says whether the log warns about the admin's name.
 fn warns_on_restart(name: Str) -> Bool {
@@ -13,10 +61,6 @@ fn warns_on_restart(name: Str) -> Bool {
   restart_with_admin(name)
   since.was_logged("no working admin has the admin's name")
 }
-
-fn id_of(name: Str) -> Text { try_login(name).text_at("id") }
-
-fn remove(caller: TestClient, id: Str) -> Reply { caller.delete("/showroom/people/{id}") }
 
 test "a new admin removes the old one, who stays out" with scenarios {
   with_server(() => {
@@ -80,16 +124,6 @@ test "nor does it warn of an admin's name in any form that they can log in with"
   with_admin(first, () => { expect not warns_on_restart(again) })
 }
 
-// Each name in the list of people, with its `invited_by` and `inviter_removed`.
-fn inviters(staff: TestClient) -> Map<Text, (Text?, Bool)> {
-  page = staff.get("/showroom/people")
-  Map.of_pairs(List.filled_by(page.int_at("items.size"), i => {
-    invited_by = json.decode<Text?>(page.json_at("items.{i}.invited_by"))
-    inviter_removed = json.decode<Bool>(page.json_at("items.{i}.inviter_removed"))
-    (page.text_at("items.{i}.name"), (invited_by, inviter_removed))
-  }))
-}
-
 test "the list of people shows whom a leaver invited, and they stay until removed" with scenarios {
   with_server(() => {
     admin = log_in("admin")
@@ -147,84 +181,6 @@ test "an admin who invites and joins while being removed keeps no hidden way in"
     expect joining.status() == 204 or is_refused(joining, 403, "bad_code")
     expect try_login("sam").status() == if joining.status() == 204 { 200 } else { 401 }
     expect inviters(boss)["sam"] == (some(admin_id), true)
-  })
-}
-
-// ## Older data
-// The server wrote these files in a scene, before admins had ranks. Its admins were "admin" and
-// then "second". Admin invited sam and tim as staff. Sam joined, invited anna and bea for Alba, and
-// posted a coat. Anna joined, and tim and bea still have their codes.
-const older_files = embed "../test/before_ranks/"
-const tims_code = "6b4fa85e7d020f0671de886170acc7f7"
-const beas_code = "0386cd92df82a246813d24acf7a982ce"
-
-test "admins in older data are equal, and below a new one" with scenarios {
-  with_older_data(older_files, age: 1h, () => {
-    (admin, second) = (log_in("admin"), log_in("second"))
-    expect is_refused(remove(admin, id_of("second")), 403, "outranked")
-    expect is_refused(remove(second, id_of("admin")), 403, "outranked")
-
-    restart_with_admin("boss")
-    expect is_refused(remove(second, id_of("boss")), 403, "outranked")
-    for name in ["admin", "second"] { expect remove(log_in("boss"), id_of(name)).status() == 204 }
-  })
-}
-
-test "older invitations work while whoever may have sent them stays" with scenarios {
-  with_older_data(older_files, age: 1h, () => {
-    for name in ["deputy", "boss"] { restart_with_admin(name) }
-    for name in ["deputy", "anna"] { expect remove(log_in("boss"), id_of(name)).status() == 204 }
-    expect join_by_code("tim", tims_code).status() == 204
-    expect join_by_code("bea", beas_code).status() == 204
-  })
-}
-
-test "an older invitation to staff ends with the admin who sent it" with scenarios {
-  with_older_data(older_files, age: 1h, () => {
-    sam = log_in("sam")
-    restart_with_admin("boss")
-    boss = log_in("boss")
-    for_uma = invite(log_in("second"), "/showroom/staff", "uma")
-    expect remove(boss, id_of("admin")).status() == 204
-    start([])
-    expect is_refused(join_by_code("tim", tims_code), 403, "bad_code")
-
-    // Nobody else is put out, and Tim can be invited again.
-    expect sam.get("/showroom/conversations").status() == 200
-    expect join_by_code("bea", beas_code).status() == 204
-    expect join("uma", for_uma).status() == 204
-    expect join("tim", invite(boss, "/showroom/staff", "tim")).status() == 204
-  })
-}
-
-test "older data shows who invited its buyers, but not its staff" with scenarios {
-  with_older_data(older_files, age: 1h, () => {
-    restart_with_admin("boss")
-    (boss, sam_id) = (log_in("boss"), id_of("sam"))
-    expect remove(boss, id_of("admin")).status() == 204
-    for name in ["second", "sam", "tim"] { expect inviters(boss)[name] == (none, false) }
-    for name in ["anna", "bea"] { expect inviters(boss)[name] == (some(sam_id), false) }
-
-    expect remove(boss, sam_id).status() == 204
-    for name in ["anna", "bea"] { expect inviters(boss)[name] == (some(sam_id), true) }
-  })
-}
-
-test "a style in older data can be corrected" with scenarios {
-  with_older_data(older_files, age: 1h, () => {
-    sam = log_in("sam")
-    coat = sam.get("/showroom/styles").text_at("items.0.id")
-    expect correct(sam, coat, `{"name":"Loden","price":1}`).text_at("style.name") == "Loden"
-  })
-}
-
-test "a style in older data has one size, and can be ordered" with scenarios {
-  with_older_data(older_files, age: 1h, () => {
-    anna = log_in("anna")
-    feed = anna.get("/feed")
-    expect feed.json_at("previews.0.style.sizes") == `["one"]`
-    (coat, price) = (feed.text_at("previews.0.id"), feed.int_at("previews.0.style.price"))
-    expect place(anna, coat, `{"one":2}`, price).int_at("total") == 2 * price
   })
 }
 

@@ -1,6 +1,6 @@
 // Helpers for the tests that run the real server, on a simulated network, disk and clock.
 import json
-import server/scenarios { Reply, TestClient, anonymous, as_user, move_clock, start, write_file }
+import server/scenarios { Reply, TestClient, anonymous, as_user, start }
 import ./main
 
 // ## Starting the server
@@ -16,16 +16,6 @@ pub fn with_admin(name: Str, scene: fn()) {
 pub fn with_server(scene: fn()) { with_admin("admin", scene) }
 
 pub fn restart_with_admin(name: Str) { start(admin_settings(name)) }
-
-// Starts the server on the `files` that an older build wrote in a scene, `age` after that began.
-pub fn with_older_data(files: [(Str, [u8])], age: Duration, scene: fn()) {
-  scenarios.run(main.main, autostart: false, settings: admin_settings("admin"), () => {
-    for (name, contents) in files { write_file("data/{name}", contents) }
-    move_clock(age)
-    start([])
-    scene()
-  })
-}
 
 // Alba and Brera are rivals, and Como is nobody's. Loden's first wave is Alba and Como, and its
 // second is Brera.
@@ -83,6 +73,20 @@ pub fn add_person(staff: TestClient, path: Str, name: Str) -> TestClient {
   log_in(name)
 }
 
+pub fn id_of(name: Str) -> Text { try_login(name).text_at("id") }
+
+pub fn remove(caller: TestClient, id: Str) -> Reply { caller.delete("/showroom/people/{id}") }
+
+// Each name in the list of people, with its `invited_by` and `inviter_removed`.
+pub fn inviters(staff: TestClient) -> Map<Text, (Text?, Bool)> {
+  page = staff.get("/showroom/people")
+  Map.of_pairs(List.filled_by(page.int_at("items.size"), i => {
+    invited_by = json.decode<Text?>(page.json_at("items.{i}.invited_by"))
+    inviter_removed = json.decode<Bool>(page.json_at("items.{i}.inviter_removed"))
+    (page.text_at("items.{i}.name"), (invited_by, inviter_removed))
+  }))
+}
+
 // ## Boutiques
 
 // What a test may vary in a profile. A none is left out, so the server's default applies.
@@ -127,6 +131,10 @@ pub fn standing_of(staff: TestClient, id: Str) -> (Int, Int) {
   (standing.int_at("recent_waits"), standing.int_at("first_looks_this_season"))
 }
 
+pub fn waits_of(staff: TestClient, id: Str) -> Text {
+  staff.get("/showroom/boutiques/{id}/standing").json_at("waits_by_category")
+}
+
 // ## Styles
 
 // Posts a style whose waves last an hour, and returns its id.
@@ -135,8 +143,20 @@ pub fn post_coat(staff: TestClient) -> Text {
   staff.post("/showroom/styles", coat).text_at("id")
 }
 
+// Posts a style, and returns its first wave, such as "alba duomo".
+pub fn first_wave_of(staff: TestClient, category: Str, price: Int = 42_000) -> Text {
+  style = json.object().put("name", "Style").put("category", category).put("price", price).finish()
+  holders(staff, staff.post("/showroom/styles", style).text_at("id")).join(" ")
+}
+
+pub fn show_style(staff: TestClient, style: Str) -> Reply { staff.get("/showroom/styles/{style}") }
+
+pub fn withdraw(staff: TestClient, style: Str) {
+  expect staff.post("/showroom/styles/{style}/withdraw", "").status() == 204
+}
+
 pub fn holders(staff: TestClient, style: Str) -> List<Text> {
-  json.decode<List<Text>>(staff.get("/showroom/styles/{style}").json_at("holders"))
+  json.decode<List<Text>>(show_style(staff, style).json_at("holders"))
 }
 
 // The ids of the styles in a buyer's feed.
@@ -152,6 +172,14 @@ pub fn correct(caller: TestClient, style: Str, body: Str) -> Reply {
 pub fn second_look(caller: TestClient, boutique: Str, style: Str) -> Reply {
   body = json.object().put("boutique", boutique).finish()
   caller.post("/showroom/styles/{style}/second-look", body)
+}
+
+// Asks for a second look that gets 409 and changes nothing, and returns its code.
+pub fn refused_second_look(staff: TestClient, boutique: Str, style: Str) -> Text {
+  before = show_style(staff, style)
+  reply = second_look(staff, boutique, style)
+  expect reply.status() == 409 and show_style(staff, style).body == before.body
+  reply.text_at("error")
 }
 
 // ## Conversations

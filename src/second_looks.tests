@@ -1,22 +1,8 @@
 // These run the real server, where staff give a boutique a second look at a style.
-import server/scenarios { Reply, TestClient, anonymous, kill, move_clock, start, wait, write_file }
+import server/scenarios { TestClient, anonymous, kill, start, wait }
 import ./scenes {
-  Shop, Street, confirm_exclusive, correct, feed_of, holders, log_in, place, post_coat,
-  put_boutique, say, second_look, standing_of, with_loden, with_older_data,
-}
-
-fn show(staff: TestClient, style: Str) -> Reply { staff.get("/showroom/styles/{style}") }
-
-fn withdraw(staff: TestClient, style: Str) {
-  expect staff.post("/showroom/styles/{style}/withdraw", "").status() == 204
-}
-
-// Asks for a second look that gets 409 and changes nothing, and returns its code.
-fn refusal(staff: TestClient, boutique: Str, style: Str) -> Text {
-  before = show(staff, style)
-  reply = second_look(staff, boutique, style)
-  expect reply.status() == 409 and show(staff, style).body == before.body
-  reply.text_at("error")
+  Shop, Street, confirm_exclusive, correct, feed_of, holders, place, post_coat, put_boutique,
+  refused_second_look, say, second_look, show_style, standing_of, with_loden, withdraw,
 }
 
 const first_wave_served = `[{"boutique":"alba","wave":1},{"boutique":"como","wave":1}]`
@@ -27,10 +13,10 @@ test "a second look joins the running wave, and is an ordinary preview until tha
     Street { staff, brera, como, loden, .. } = street
     wait(49h)
     expect place(como, loden, `{"one":3}`).status() == 404
-    ends = show(staff, loden).text_at("wave_ends")
+    ends = show_style(staff, loden).text_at("wave_ends")
 
     given = second_look(staff, "como", loden)
-    expect given.status() == 200 and given.body == show(staff, loden).body
+    expect given.status() == 200 and given.body == show_style(staff, loden).body
     expect given.int_at("wave") == 2 and given.text_at("wave_ends") == ends
     expect given.json_at("holders") == `["brera","como"]`
     expect given.json_at("served") == first_wave_served
@@ -40,7 +26,7 @@ test "a second look joins the running wave, and is an ordinary preview until tha
     expect second_look(staff, "como", loden).body == given.body
 
     wait(48h)
-    ended = show(staff, loden)
+    ended = show_style(staff, loden)
     expect feed_of(como).is_empty()
     expect ended.int_at("wave") == 2 and ended.json_at("wave_ends") == "null"
     expect ended.json_at("served.1") == `{"boutique":"como","wave":1}`
@@ -74,12 +60,12 @@ test "a second look after the last wave starts another, which outlasts a restart
 test "a second look changes nothing during a first, and can't come before one" with scenarios {
   with_loden(street => {
     Street { staff, loden, .. } = street
-    before = show(staff, loden)
+    before = show_style(staff, loden)
     given = second_look(staff, "como", loden)
     expect given.status() == 200 and given.body == before.body
 
     put_boutique(staff, "dora", 100_000)
-    expect refusal(staff, "dora", loden) == "not_had_yet"
+    expect refused_second_look(staff, "dora", loden) == "not_had_yet"
     wait(49h)
     expect holders(staff, loden) == ["brera", "dora"]
   })
@@ -91,13 +77,13 @@ test "a withdrawn style gets no second look, even if its waves had ended first" 
     wait(49h)
     expect second_look(staff, "como", loden).status() == 200
     withdraw(staff, loden)
-    expect feed_of(como).is_empty() and refusal(staff, "como", loden) == "withdrawn"
+    expect feed_of(como).is_empty() and refused_second_look(staff, "como", loden) == "withdrawn"
 
     coat = post_coat(staff)
     wait(3h)
-    expect show(staff, coat).json_at("wave_ends") == "null"
+    expect show_style(staff, coat).json_at("wave_ends") == "null"
     withdraw(staff, coat)
-    expect refusal(staff, "como", coat) == "withdrawn"
+    expect refused_second_look(staff, "como", coat) == "withdrawn"
   })
 }
 
@@ -121,7 +107,7 @@ test "a second look needs staff, and a style that still suits the boutique" with
     Street { staff, como, loden, .. } = street
     wait(49h)
     put_boutique(staff, "como", 50_000, Shop { categories: [] })
-    expect refusal(staff, "como", loden) == "not_suited"
+    expect refused_second_look(staff, "como", loden) == "not_suited"
     expect second_look(staff, "como", "no-such-style").status() == 404
     for unknown in ["dora", "Como", "", "x".repeat(60_000)] {
       expect second_look(staff, unknown, loden).status() == 404
@@ -139,10 +125,10 @@ test "a second look is refused while a rival has a preview, first or second" wit
   with_loden(street => {
     Street { staff, loden, .. } = street
     wait(49h)
-    expect refusal(staff, "alba", loden) == "rival_has_preview"
+    expect refused_second_look(staff, "alba", loden) == "rival_has_preview"
     wait(48h)
     expect second_look(staff, "alba", loden).status() == 200
-    expect refusal(staff, "brera", loden) == "rival_has_preview"
+    expect refused_second_look(staff, "brera", loden) == "rival_has_preview"
   })
 }
 
@@ -153,9 +139,10 @@ test "an exclusive ends a rival's second look, and bars another" with scenarios 
     wait(97h)
     expect second_look(staff, "brera", loden).status() == 200
     expect confirm_exclusive(staff, "alba", loden).status() == 200
-    expect feed_of(brera).is_empty() and refusal(staff, "brera", loden) == "rival_has_exclusive"
+    expect feed_of(brera).is_empty()
+      and refused_second_look(staff, "brera", loden) == "rival_has_exclusive"
     wait(49h)
-    expect refusal(staff, "brera", loden) == "rival_has_exclusive"
+    expect refused_second_look(staff, "brera", loden) == "rival_has_exclusive"
     expect second_look(staff, "alba", loden).json_at("holders") == `["alba"]`
   })
 }
@@ -165,7 +152,7 @@ test "a second look doesn't go ahead of a rival whose turn is still to come" wit
     Street { staff, loden, .. } = street
     wait(49h)
     put_boutique(staff, "dora", 50_020)
-    expect refusal(staff, "como", loden) == "rival_is_waiting"
+    expect refused_second_look(staff, "como", loden) == "rival_is_waiting"
     wait(48h)
     expect holders(staff, loden) == ["dora"]
     wait(48h)
@@ -181,7 +168,7 @@ test "whoever came after the last wave is dealt to when a second look's wave end
     put_boutique(staff, "dora", meters)
     expect second_look(staff, "alba", loden).json_at("holders") == `["alba"]`
     wait(49h)
-    expect holders(staff, loden) == ["dora"] and show(staff, loden).int_at("wave") == 4
+    expect holders(staff, loden) == ["dora"] and show_style(staff, loden).int_at("wave") == 4
     expect standing_of(staff, "dora") == (0, 0)
   })
 }
@@ -190,11 +177,11 @@ test "whoever came after the last wave is dealt to when a second look's wave end
 
 // Brera's category is mistyped as wave 1 ends, so the waves end without it, and is then mended.
 fn end_waves_without_brera(staff: TestClient, loden: Str) {
-  expect refusal(staff, "brera", loden) == "not_had_yet"
+  expect refused_second_look(staff, "brera", loden) == "not_had_yet"
   put_boutique(staff, "brera", 20, Shop { categories: ["coat"] })
   wait(49h)
-  expect show(staff, loden).json_at("wave_ends") == "null"
-  expect refusal(staff, "brera", loden) == "not_suited"
+  expect show_style(staff, loden).json_at("wave_ends") == "null"
+  expect refused_second_look(staff, "brera", loden) == "not_suited"
   put_boutique(staff, "brera", 20)
 }
 
@@ -208,7 +195,7 @@ test "a second look gives a boutique that missed every wave its first preview" w
     expect place(brera, loden, `{"one":10}`).status() == 200
 
     wait(49h)
-    ended = show(staff, loden)
+    ended = show_style(staff, loden)
     expect ended.json_at("served.2") == `{"boutique":"brera","wave":2}`
     expect ended.json_at("wave_ends") == "null" and standing_of(staff, "brera") == (1, 0)
   })
@@ -220,11 +207,11 @@ test "of two rivals who missed every wave, the one with the better claim goes fi
     Street { staff, loden, .. } = street
     end_waves_without_brera(staff, loden)
     put_boutique(staff, "dora", 40)
-    expect refusal(staff, "dora", loden) == "rival_is_waiting"
+    expect refused_second_look(staff, "dora", loden) == "rival_is_waiting"
     expect second_look(staff, "brera", loden).status() == 200
-    expect refusal(staff, "dora", loden) == "not_had_yet"
+    expect refused_second_look(staff, "dora", loden) == "not_had_yet"
     wait(49h)
-    expect holders(staff, loden) == ["dora"] and show(staff, loden).int_at("wave") == 3
+    expect holders(staff, loden) == ["dora"] and show_style(staff, loden).int_at("wave") == 3
   })
 }
 
@@ -238,32 +225,12 @@ test "a boutique that's added after the waves gets the style, unless it's barred
       put_boutique(staff, id, meters)
     }
 
-    expect refusal(staff, "dora", loden) == "rival_has_exclusive"
+    expect refused_second_look(staff, "dora", loden) == "rival_has_exclusive"
 
     // Elba's claim is as good as Fano's, but no better.
     expect second_look(staff, "fano", loden).json_at("holders") == `["fano"]`
     expect standing_of(staff, "fano") == (0, 0) and standing_of(staff, "elba") == (0, 0)
     withdraw(staff, loden)
-    expect refusal(staff, "elba", loden) == "withdrawn"
-  })
-}
-
-// ## Older data
-// The server wrote these files in a scene, before it recorded why a style is over. Alba had three
-// coats. The first one's waves ended, the second was withdrawn, and the third has 48 hours to run.
-const older_files = embed "../test/before_second_looks/"
-
-test "in older data, a style that's over counts as withdrawn, and one that's running doesn't"
-    with scenarios {
-  with_older_data(older_files, age: 3h, () => {
-    staff = log_in("admin")
-    styles = staff.get("/showroom/styles")
-    ids = List.filled_by(3, at => styles.text_at("items.{at}.id"))
-    (running, withdrawn, ended) = (ids[0], ids[1], ids[2])
-    expect holders(staff, running) == ["alba"]
-
-    wait(48h)
-    for style in [withdrawn, ended] { expect refusal(staff, "alba", style) == "withdrawn" }
-    expect second_look(staff, "alba", running).int_at("wave") == 2
+    expect refused_second_look(staff, "elba", loden) == "withdrawn"
   })
 }

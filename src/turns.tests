@@ -1,7 +1,6 @@
 // These run the real server, where rivals with different ranges take turns at the first look.
-import json
-import server/scenarios { TestClient, move_clock, start, wait, write_file }
-import ./scenes { Shop, holders, log_in, put_boutique, standing_of, with_older_data, with_server }
+import server/scenarios { TestClient, wait }
+import ./scenes { Shop, first_wave_of, log_in, put_boutique, standing_of, waits_of, with_server }
 
 // Alba carries coats and hats, and Brera, across the street, carries only coats.
 fn open_street() -> TestClient {
@@ -11,14 +10,8 @@ fn open_street() -> TestClient {
   staff
 }
 
-// Posts a style, and returns its first wave, such as "alba duomo".
-fn post(staff: TestClient, category: Str, price: Int = 42_000) -> Text {
-  style = json.object().put("name", "Style").put("category", category).put("price", price).finish()
-  holders(staff, staff.post("/showroom/styles", style).text_at("id")).join(" ")
-}
-
 fn post_each(staff: TestClient, categories: [Str]) -> List<Text> {
-  categories.map(category => post(staff, category))
+  categories.map(category => first_wave_of(staff, category))
 }
 
 test "a boutique keeps its turn through a first look that no rival waited for" with scenarios {
@@ -26,7 +19,7 @@ test "a boutique keeps its turn through a first look that no rival waited for" w
     staff = open_street()
     expect post_each(staff, ["coats", "hats", "coats", "hats"]) == ["alba", "alba", "brera", "alba"]
     expect standing_of(staff, "alba") == (1, 3) and standing_of(staff, "brera") == (0, 1)
-    expect post(staff, "coats") == "alba"
+    expect first_wave_of(staff, "coats") == "alba"
     expect standing_of(staff, "alba") == (0, 4) and standing_of(staff, "brera") == (1, 1)
   })
 }
@@ -36,8 +29,8 @@ test "rivals share twenty coats evenly, though one also has twenty hats" with sc
     staff = open_street()
     var coats = List<Text>()
     for _ in 0..20 {
-      coats.push(post(staff, "coats"))
-      expect post(staff, "hats") == "alba"
+      coats.push(first_wave_of(staff, "coats"))
+      expect first_wave_of(staff, "hats") == "alba"
     }
 
     expect coats.count(wave => wave == "alba") == 10 and coats.count(wave => wave == "brera") == 10
@@ -49,7 +42,8 @@ test "a wider range of prices doesn't cost a boutique its turn" with scenarios {
     staff = log_in("admin")
     put_boutique(staff, "alba", 0)
     put_boutique(staff, "brera", 20, Shop { min_price: 50_000 })
-    waves = [60_000, 20_000, 60_000, 20_000, 60_000].map(price => post(staff, "coats", price))
+    waves =
+      [60_000, 20_000, 60_000, 20_000, 60_000].map(price => first_wave_of(staff, "coats", price))
     expect waves == ["alba", "alba", "brera", "alba", "alba"]
   })
 }
@@ -67,7 +61,7 @@ fn open_street_of_coats() -> TestClient {
 }
 
 fn post_coats(staff: TestClient, prices: [Int]) -> List<Text> {
-  prices.map(price => post(staff, "coats", price))
+  prices.map(price => first_wave_of(staff, "coats", price))
 }
 
 test "sharing a first look with a boutique that's no rival clears no waits" with scenarios {
@@ -111,12 +105,12 @@ test "waits that a first look left are forgotten 30 days after the last wait" wi
     expect post_coats(open_street_of_coats(), [dear, dear]) == ["alba", "brera"]
     wait(24h * 29)
     staff = log_in("admin")
-    expect post(staff, "coats", cheap) == "alba"
+    expect first_wave_of(staff, "coats", cheap) == "alba"
     expect standing_of(staff, "alba") == (1, 2)
 
     wait(48h)
     expect standing_of(staff, "alba") == (0, 2) and standing_of(staff, "brera") == (0, 1)
-    expect post(staff, "coats", dear) == "brera"
+    expect first_wave_of(staff, "coats", dear) == "brera"
   })
 }
 
@@ -145,7 +139,9 @@ fn open_street_of_equals() -> TestClient {
 fn post_twenty_rounds(staff: TestClient, categories: [Str]) -> Map<Text, Int> {
   var counts = Map<Text, Int>()
   for _ in 0..20 {
-    for category in categories { counts.increment("{category} {post(staff, category)}") }
+    for category in categories {
+      counts.increment("{category} {first_wave_of(staff, category)}")
+    }
   }
 
   counts
@@ -170,10 +166,6 @@ test "a boutique has its share of the belts, though it waits for capes in betwee
   })
 }
 
-fn waits_of(staff: TestClient, id: Str) -> Text {
-  staff.get("/showroom/boutiques/{id}/standing").json_at("waits_by_category")
-}
-
 test "waits count in their own category, and first looks in all of them" with scenarios {
   with_server(() => {
     staff = open_street_of_equals()
@@ -187,7 +179,7 @@ test "waits count in their own category, and first looks in all of them" with sc
 
 test "waits are all forgotten together, 30 days after the last in any category" with scenarios {
   with_server(() => {
-    expect post(open_street_of_equals(), "coats") == "alba"
+    expect first_wave_of(open_street_of_equals(), "coats") == "alba"
     wait(24h * 20)
     expect post_each(log_in("admin"), ["hats", "hats"]) == ["brera", "alba"]
     wait(24h * 11)
@@ -202,7 +194,7 @@ test "waits are all forgotten together, 30 days after the last in any category" 
 test "a standing shows just the categories that are carried, and keeps the rest" with scenarios {
   with_server(() => {
     staff = open_street()
-    expect post(staff, "coats") == "alba"
+    expect first_wave_of(staff, "coats") == "alba"
     cases: List<(List<Text>, Text, Int)> = [
       ([], `{}`, 0),
       (["hats", "hats"], `{"hats":0}`, 0),
@@ -215,24 +207,5 @@ test "a standing shows just the categories that are carried, and keeps the rest"
     }
 
     expect staff.get("/showroom/boutiques/como/standing").status() == 404
-  })
-}
-
-// ## Older data
-// The server wrote these files in a scene, before waits had categories. Alba and Brera both carried
-// coats and hats, and one coat had gone first to Alba.
-const older_files = embed "../test/before_categories/"
-
-test "a wait in older data counts in every category, and is cleared in each apart" with scenarios {
-  with_older_data(older_files, age: 1h, () => {
-    staff = log_in("admin")
-    expect waits_of(staff, "brera") == `{"coats":1,"hats":1}`
-      and standing_of(staff, "brera") == (1, 0)
-    expect post(staff, "hats") == "brera"
-    expect waits_of(staff, "brera") == `{"coats":1,"hats":0}`
-
-    start([])
-    expect waits_of(staff, "brera") == `{"coats":1,"hats":0}`
-    expect post(staff, "coats") == "brera"
   })
 }

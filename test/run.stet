@@ -1,5 +1,6 @@
 // Runs the built server at its limits: 1,000 boutiques, 1,000 styles in preview, and the longest
-// texts, lists and orders. Tests of behavior, races and failures are in src/main.tests.
+// texts, lists and orders. Behavior is tested in src/*.tests, and races and failures in
+// src/faults.tests.
 //
 // It's run in an empty folder, with the program's path in PROGRAM and its address in URL.
 import exec
