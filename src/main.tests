@@ -5,8 +5,9 @@ import server/scenarios {
   TestClient, anonymous, becomes_true, count_writes_containing, set_disk_fault, wait,
 }
 import ./scenes {
-  Shop, confirm_exclusive, feed_of, holders, log_in, open_boutique, post_coat, profile_at,
-  put_boutique, put_customers, say, with_server,
+  Shop, Street, confirm_exclusive, confirm_order, feed_of, holders, is_refused, log_in,
+  open_boutique, place, post_coat, profile_at, put_boutique, put_customers, refused_second_look,
+  say, show_style, with_loden, with_server,
 }
 
 // ## Boutiques
@@ -123,6 +124,34 @@ test "a shared customer is found, whatever case or accents each list is typed wi
     put_customers(staff, "ann", [anns])
     put_customers(staff, "bo", [bos])
     expect holders(staff, post_coat(staff)) == ["ann"]
+  })
+}
+
+test "customers whose keys differ in an accent or a Turkish i aren't shared" with scenarios {
+  (albas, comos) = each(("IŞIK", "Işık"), ("İPEK", "ipek"), ("Émile", "Emile"))
+  with_server(() => {
+    staff = log_in("admin")
+    for (id, meters) in [("alba", 0), ("como", 50_000)] { put_boutique(staff, id, meters) }
+    put_customers(staff, "alba", [albas])
+    put_customers(staff, "como", [comos])
+    expect rivals_of(staff, "alba") == "[]"
+  })
+}
+
+test "a rival is listed once, with every reason in order" with scenarios {
+  with_server(() => {
+    staff = log_in("admin")
+    for (id, meters) in [("alba", 0), ("brera", 20), ("como", 50_000)] {
+      put_boutique(staff, id, meters)
+    }
+
+    for (id, customer) in [("como", "Emile"), ("alba", "ÉMILE"), ("brera", "émile")] {
+      put_customers(staff, id, [customer])
+    }
+
+    expect staff.put("/showroom/boutiques/brera/agreements/alba", "").status() == 204
+    expect rivals_of(staff, "alba")
+      == `[{"id":"brera","reasons":["distance","shared_customers","agreed_exclusive"]}]`
   })
 }
 
@@ -386,5 +415,34 @@ test "an exclusive also holds against a new rival, whichever of the two moves" w
     expect feed_of(ann) == [coat] and feed_of(bo).is_empty()
     wait(61m)
     expect feed_of(bo).is_empty()
+  })
+}
+
+test "two with exclusives who become rivals keep them, and neither gets the style" with scenarios {
+  with_loden(street => {
+    Street { staff, alba, como, loden, .. } = street
+    for (id, buyer) in [("alba", alba), ("como", como)] {
+      expect say(buyer, loden, "Ours, please.").status() == 201
+      expect confirm_exclusive(staff, id, loden).status() == 200
+    }
+
+    expect place(alba, loden, `{"one":10}`).status() == 200
+    ends = show_style(staff, loden).text_at("wave_ends")
+    put_boutique(staff, "como", 40)
+    parted = show_style(staff, loden)
+    expect parted.json_at("holders") == "[]"
+    for list in ["cut_short", "exclusives"] { expect parted.json_at(list) == `["alba","como"]` }
+    expect is_refused(confirm_order(staff, "alba", loden), 409, "rival_has_exclusive")
+
+    // The empty wave runs its full time.
+    wait(47h)
+    expect show_style(staff, loden).text_at("wave_ends") == ends
+    wait(2h)
+    ended = show_style(staff, loden)
+    expect ended.json_at("wave_ends") == "null" and ended.int_at("wave") == 1
+    expect ended.json_at("served") == "[]"
+    for id in ["alba", "como"] {
+      expect refused_second_look(staff, id, loden) == "rival_has_exclusive"
+    }
   })
 }

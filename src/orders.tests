@@ -253,6 +253,21 @@ test "an order that's only requested isn't declined as a confirmed one" with sce
   })
 }
 
+test "a null status is refused, but a null price or quantities names none" with scenarios {
+  with_loden(street => {
+    Street { staff, alba, loden, .. } = street
+    expect place(alba, loden, `{"one":10}`).status() == 200
+    path = "/showroom/orders/alba/{loden}"
+    expect staff.post("{path}/decline", `{"revision":1,"status":null}`).status() == 400
+
+    nulls = `{"revision":1,"price":null,"quantities":null}`
+    expect correct(staff, loden, `{"name":"Loden","price":45000}`).status() == 200
+    expect is_refused(staff.post("{path}/confirm", nulls), 409, "price_changed")
+    expect correct(staff, loden, `{"name":"Loden","price":42000}`).status() == 200
+    expect summary(staff.post("{path}/confirm", nulls)) == ("confirmed", 1, 420_000)
+  })
+}
+
 test "staff's list begins with the latest placing, and can be filtered" with scenarios {
   with_sized_loden(street => {
     Street { staff, alba, como, loden, .. } = street

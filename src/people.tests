@@ -1,6 +1,6 @@
 // These run the real server, where people are invited, join and are removed.
 import tasks
-import server/scenarios { TestClient, anonymous, checkpoint, start }
+import server/scenarios { TestClient, anonymous, checkpoint, start, wait }
 import ./scenes {
   add_person, id_of, invite, inviters, is_refused, join, join_by_code, log_in, put_boutique, remove,
   restart_with_admin, try_login, with_admin, with_server,
@@ -50,6 +50,48 @@ test "someone invited as staff, and then as a buyer, is only a buyer" with scena
     ann = add_person(admin, "/showroom/boutiques/ann/buyers", "ann")
     expect ann.get("/showroom/boutiques").status() == 403
     expect join("ann", mistake).status() == 403
+  })
+}
+
+test "an invitation lasts seven days, and can then be sent again" with scenarios {
+  with_server(() => {
+    staff = log_in("admin")
+    put_boutique(staff, "alba", 0)
+    path = "/showroom/boutiques/alba/buyers"
+    (for_ann, for_bea) = (invite(staff, path, "ann"), invite(staff, path, "bea"))
+    wait(167h)
+    expect join("ann", for_ann).status() == 204
+    wait(2h)
+    expect is_refused(join("bea", for_bea), 403, "bad_code")
+    expect join("bea", invite(staff, path, "bea")).status() == 204
+  })
+}
+
+test "an invitation for another boutique replaces the first" with scenarios {
+  with_server(() => {
+    staff = log_in("admin")
+    for (id, meters) in [("brera", 20), ("como", 50_000)] { put_boutique(staff, id, meters) }
+    first = invite(staff, "/showroom/boutiques/brera/buyers", "bea")
+    second = invite(staff, "/showroom/boutiques/como/buyers", "bea")
+    expect first.text_at("id") == second.text_at("id")
+    expect is_refused(join("bea", first), 403, "bad_code")
+    expect join("bea", second).status() == 204
+
+    people = staff.get("/showroom/people")
+    expect people.int_at("items.size") == 2 and people.contains(`"name":"bea","boutique":"como"`)
+  })
+}
+
+test "logging out ends that token alone, even after a restart" with scenarios {
+  with_server(() => {
+    staff = log_in("admin")
+    put_boutique(staff, "alba", 0)
+    first = add_person(staff, "/showroom/boutiques/alba/buyers", "ann")
+    second = log_in("ann")
+    expect first.post("/logout", "").status() == 204
+    expect first.get("/feed").status() == 401 and second.get("/feed").status() == 200
+    start([])
+    expect first.get("/feed").status() == 401 and second.get("/feed").status() == 200
   })
 }
 

@@ -234,3 +234,23 @@ test "a boutique that's added after the waves gets the style, unless it's barred
     expect refused_second_look(staff, "elba", loden) == "withdrawn"
   })
 }
+
+test "a late first preview that's cut short waits for the next wave" with scenarios {
+  with_loden(street => {
+    Street { staff, loden, .. } = street
+    wait(97h)
+    put_boutique(staff, "dora", 100_000)
+    for id in ["dora", "como"] { expect second_look(staff, id, loden).status() == 200 }
+    put_boutique(staff, "dora", 50_020)
+    parted = show_style(staff, loden)
+    expect parted.int_at("wave") == 3 and parted.json_at("holders") == `["como"]`
+    expect parted.json_at("cut_short") == `["dora"]`
+
+    wait(49h)
+    expect show_style(staff, loden).int_at("wave") == 4 and holders(staff, loden) == ["dora"]
+    wait(48h)
+    ended = show_style(staff, loden)
+    expect ended.json_at("served.3") == `{"boutique":"dora","wave":4}`
+    expect ended.json_at("wave_ends") == "null" and standing_of(staff, "dora") == (0, 0)
+  })
+}

@@ -1,5 +1,5 @@
 // These run the real server, where rivals with different ranges take turns at the first look.
-import server/scenarios { TestClient, wait }
+import server/scenarios { TestClient, move_clock, wait }
 import ./scenes { Shop, first_wave_of, log_in, put_boutique, standing_of, waits_of, with_server }
 
 // Alba carries coats and hats, and Brera, across the street, carries only coats.
@@ -111,6 +111,23 @@ test "waits that a first look left are forgotten 30 days after the last wait" wi
     wait(48h)
     expect standing_of(staff, "alba") == (0, 2) and standing_of(staff, "brera") == (0, 1)
     expect first_wave_of(staff, "coats", dear) == "brera"
+  })
+}
+
+test "a new season forgets first looks, but not waits" with scenarios {
+  with_server(() => {
+    move_clock(24h * 110)  // A scene begins on 1 March, so this is 19 June.
+    staff = log_in("admin")
+    for (id, meters) in [("alba", 0), ("brera", 20), ("como", 50_000)] {
+      put_boutique(staff, id, meters)
+    }
+
+    expect first_wave_of(staff, "coats") == "alba como"
+    expect standing_of(staff, "alba") == (0, 1) and standing_of(staff, "brera") == (1, 0)
+
+    wait(24h * 12)
+    expect standing_of(staff, "alba") == (0, 0) and standing_of(staff, "brera") == (1, 0)
+    expect first_wave_of(staff, "coats") == "brera como"
   })
 }
 
