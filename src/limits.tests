@@ -1,13 +1,19 @@
 // The largest changes that the limits allow. test/run.stet can't make those that need hours to
 // pass.
+import bytes { Bytes }
 import server/saved_state
-import server/scenarios { Reply, TestClient, wait }
+import server/scenarios { wait }
+import ./boutique { Profile }
 import ./main
+import ./rotation { Rotation }
 import ./scenes {
   Shop, add_person, admin_settings, confirm_exclusive, holders, log_in, post_coat, put_boutique,
   say, second_look,
 }
+import ./showroom { Showroom, max_boutiques, max_running }
 import ./state { store_options }
+import ./style { Style }
+import ./wave_model { answer_to }
 
 fn shop_id(number: Int) -> Text { number.zero_pad(40) }
 
@@ -67,4 +73,50 @@ test "a second look is given among 1,000 boutiques, in a wave of 500 and after i
     given = second_look(staff, shop_id(1), coat)
     expect given.int_at("holders.size") == 1 and given.int_at("served.size") == 1000
   })
+}
+
+data SavedRow is Bytes { style: Text, rotation: Rotation }
+
+test "every running wave fits in one change, however full its lists are" {
+  ids = List.filled_by(max_boutiques, number => shop_id(number))
+  (everyone, now) = (Set.of(ids), Moment.from_seconds(1_800_000_000))
+
+  // Second looks can make everyone both a holder and served, and can add any number of waves.
+  last_wave = Size(1 << 56)
+  fullest = Rotation {
+    posted_at: now,
+    wave: last_wave,
+    ends: now,
+    holders: everyone,
+    served: Map.of(ids, id => (id, last_wave)),
+    cut_short: everyone,
+    exclusives: everyone,
+  }
+
+  // The edited boutique and its customers take well under a megabyte more.
+  size = bytes.encode(SavedRow { style: "0".repeat(32), rotation: fullest }).size
+  expect size * max_running + 1_000_000 <= store_options.max_change_bytes
+}
+
+test "a second look can't start a wave while 1,000 styles are in preview, but can join one" {
+  var showroom = Showroom.new()
+  now = Moment.from_seconds(1_800_000_000)
+  shop = Profile { name: "Shop", latitude: 0.0, longitude: 0.0, categories: ["coats"] }
+  showroom.set_profile("0", shop)
+  coat = Style { name: "Coat", category: "coats", price: 1 }
+  showroom.post_style("ended", coat, now)
+  showroom.advance("ended", now)
+  for number in 0..1000 { showroom.post_style("{number}", coat, now) }
+  expect answer_to(() => showroom.give_second_look("ended", "0", now)) == "too_many_styles"
+
+  showroom.set_profile("1", Profile { ..shop, latitude: 1.0 })
+  expect answer_to(() => showroom.give_second_look("ended", "1", now)) == "too_many_styles"
+  showroom.advance("0", now)
+  showroom.give_second_look("0", "0", now)
+  expect showroom.rotation("0").holders == Set.of(["0", "1"])
+
+  // A style that's revived takes up a place like any other.
+  showroom.withdraw_style("1")
+  showroom.give_second_look("ended", "0", now)
+  expect answer_to(() => showroom.post_style("extra", coat, now)) == "too_many_styles"
 }

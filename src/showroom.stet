@@ -15,7 +15,7 @@ import ./standing { Standing }
 import ./style { Correction, Style }
 
 // A wave is dealt in one change, which may compare every pair of boutiques.
-const max_boutiques = 1000
+pub const max_boutiques = 1000
 
 pub type Showroom {
   pub readonly boutiques: store.Table<Text, Boutique> = store.Table(),
@@ -126,7 +126,7 @@ fn Showroom.separate(edit self, style: Str, id: Str, rivals: Set<Text>) {
   }
 }
 
-fn Showroom.rivals_of(self, id: Str) -> Set<Text> {
+pub fn Showroom.rivals_of(self, id: Str) -> Set<Text> {
   claim if succeeds {
     every other: Text { result.has(other) == compete(@boutiques, id, other) }
   }

@@ -4,7 +4,7 @@ part of showroom
 import ./dealing { Candidate }
 
 // One edit to a boutique may have to change every rotation that's running.
-const max_running = 1000
+pub const max_running = 1000
 
 pub fn Showroom.style(self, id: Str) -> Style { error.found(@styles.get(id)) }
 pub fn Showroom.rotation(self, id: Str) -> Rotation { error.found(@rotations.get(id)) }
