@@ -1,11 +1,11 @@
 // The largest changes that the limits allow. test/run.stet can't make those that need hours to
 // pass.
-import bytes { Bytes }
+import bytes
 import server/saved_state
 import server/scenarios { wait }
 import ./boutique { Profile }
 import ./main
-import ./rotation { Rotation }
+import ./rotation { Rotation, fullest }
 import ./scenes {
   Shop, add_person, admin_settings, confirm_exclusive, holders, log_in, post_coat, put_boutique,
   say, second_look,
@@ -75,27 +75,15 @@ test "a second look is given among 1,000 boutiques, in a wave of 500 and after i
   })
 }
 
-data SavedRow is Bytes { style: Text, rotation: Rotation }
+data SavedRow { style: Text, rotation: Rotation }
 
 test "every running wave fits in one change, however full its lists are" {
   ids = List.filled_by(max_boutiques, number => shop_id(number))
-  (everyone, now) = (Set.of(ids), Moment.from_seconds(1_800_000_000))
-
-  // Second looks can make everyone both a holder and served, and can add any number of waves.
-  last_wave = Size(1 << 56)
-  fullest = Rotation {
-    posted_at: now,
-    wave: last_wave,
-    ends: now,
-    holders: everyone,
-    served: Map.of(ids, id => (id, last_wave)),
-    cut_short: everyone,
-    exclusives: everyone,
-  }
 
   // The edited boutique and its customers take well under a megabyte more.
-  size = bytes.encode(SavedRow { style: "0".repeat(32), rotation: fullest }).size
-  expect size * max_running + 1_000_000 <= store_options.max_change_bytes
+  var row = List<u8>()
+  bytes.write_row(SavedRow { style: "0".repeat(32), rotation: fullest(ids) }, edit row)
+  expect row.size * max_running + 1_000_000 <= store_options.max_change_bytes
 }
 
 test "a second look can't start a wave while 1,000 styles are in preview, but can join one" {

@@ -2,16 +2,23 @@
 import error
 import server/store
 
-pub data Rotation {
-  posted_at: Moment,
-  wave: Size = 0,                   // the latest one, counting from 1
-  ends: Moment? = none,             // when that wave ends, or none once the rotation is over
-  holders: Set<Text> = Set(),       // the boutiques in that wave
-  served: Map<Text, Size> = Map(),  // those who have had their preview, and the wave of their first
-  cut_short: Set<Text> = Set(),     // those who have lost a preview partway through
-  exclusives: Set<Text> = Set(),    // those whose rivals are kept from the style
-  has_finished: Bool = false,       // whether it's over only because nobody was left waiting
+// Where a style stands. Its first wave sets it running, and it has ended once nobody is left
+// waiting. A second look can set it running again, but never once it's withdrawn.
+pub type Stage = not_dealt | running(until: Moment) | ended | withdrawn
+
+// `wave`, `ends` and `has_finished` are how its stage is saved. Read that by `stage`.
+pub type Rotation {
+  pub readonly posted_at: Moment,
+  pub readonly wave: Size = 0,                   // the latest one, counting from 1
+  pub readonly ends: Moment? = none,             // when that wave ends, if it's running
+  pub readonly holders: Set<Text> = Set(),       // the boutiques in that wave
+  pub readonly served: Map<Text, Size> = Map(),  // those who have had it, by their first wave
+  pub readonly cut_short: Set<Text> = Set(),     // those who have lost a preview partway through
+  pub readonly exclusives: Set<Text> = Set(),    // those whose rivals are kept from the style
+  pub readonly has_finished: Bool = false,       // whether it ended, and wasn't withdrawn
 }
+
+pub Rotation is store.Row
 
 pub data RotationIndexes { posted: store.Index<Moment>, ends: store.Due }
 
@@ -22,8 +29,16 @@ pub RotationIndexes is store.Indexes<Text, Rotation> {
   }
 }
 
-// Older data doesn't say why a style is over, so there it counts as withdrawn.
-pub fn Rotation.is_withdrawn(self) -> Bool { @ends is none and not @has_finished }
+// ## Stages
+
+pub fn Rotation.new(posted_at: Moment) -> Rotation { Rotation { posted_at } }
+
+// Older data has no `has_finished`, so a style that's over there counts as withdrawn.
+pub fn Rotation.stage(self) -> Stage {
+  if @wave == 0 { return :not_dealt }
+  if @ends is some(ends) { return :running(until: ends) }
+  if @has_finished { :ended } else { :withdrawn }
+}
 
 pub fn Rotation.start_wave(edit self, take holders: Set<Text>, ends: Moment) {
   @wave += 1
@@ -32,8 +47,9 @@ pub fn Rotation.start_wave(edit self, take holders: Set<Text>, ends: Moment) {
   @has_finished = false
 }
 
+// Ends the running wave. The style has then ended, unless another is started.
 pub fn Rotation.end_wave(edit self) {
-  claim @holders.is_empty() and @ends is none
+  claim @holders.is_empty() and @ends is none and @has_finished
   claim @wave == old @wave and identical(@exclusives, old @exclusives)
   claim every boutique: Text {
     @served.has(boutique) == ((old @served).has(boutique) or (old @holders).has(boutique))
@@ -45,6 +61,21 @@ pub fn Rotation.end_wave(edit self) {
 
   @holders = Set()
   @ends = none
+  @has_finished = true
+}
+
+pub fn Rotation.withdraw(edit self) {
+  @end_wave()
+  @has_finished = false
+}
+
+// ## Who holds it
+
+pub fn Rotation.join_wave(edit self, boutique: Str) { @holders.add(boutique) }
+
+pub fn Rotation.add_exclusive(edit self, boutique: Str, rivals: Set<Text>) {
+  @exclusives.add(boutique)
+  @separate(boutique, rivals)
 }
 
 pub fn Rotation.check_no_exclusive(self, rivals: Set<Text>) {

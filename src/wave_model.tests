@@ -336,7 +336,8 @@ pub fn expect_same(showroom: Showroom, model: Model) {
 
   for style, expected in model.styles {
     rotation = showroom.rotation("{style}")
-    expect rotation.ends == expected.ends and rotation.is_withdrawn() == expected.is_withdrawn
+    expect rotation.ends == expected.ends
+      and (rotation.stage() is :withdrawn) == expected.is_withdrawn
     expect rotation.wave == expected.wave
     is_running = expected.ends is some(ends) and model.now < ends
     for shop in 0..6 {

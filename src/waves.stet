@@ -43,9 +43,9 @@ pub fn Showroom.post_style(edit self, id: Str, style: Style, now: Moment) {
 
   @check_room_to_run()
   @styles.insert(id, style)
-  @rotations.insert(id, Rotation { posted_at: now })
+  @rotations.insert(id, Rotation.new(posted_at: now))
   @deal_next_wave(id, now)
-  if @rotation(id).wave == 0 {
+  if @rotation(id).stage() is :not_dealt {
     fail error.conflict("no boutique carries that category at that price", code: "suits_nobody")
   }
 }
@@ -87,7 +87,11 @@ pub fn Showroom.advance(edit self, id: Str, now: Moment) {
   // A style that runs out of boutiques can still have a second look.
   claim if succeeds { @is_withdrawn(id) == (old self).is_withdrawn(id) }
 
-  if @rotation(id).ends is not none { @deal_next_wave(id, now) }
+  match @rotation(id).stage() {
+    :not_dealt => panic("a style is only saved once it has had a wave")
+    :running(_) => @deal_next_wave(id, now)
+    :ended | :withdrawn => {}
+  }
 }
 
 // Ends the style's wave, and starts another if anyone is still waiting. A wave that starts late,
@@ -151,9 +155,7 @@ fn Showroom.deal_next_wave(edit self, id: Str, now: Moment) {
   rotation.end_wave()
 
   waiting = @waiting_for(style, rotation, now)
-  if waiting.is_empty() {
-    rotation.has_finished = true
-  } else {
+  if not waiting.is_empty() {
     holders = @choose(waiting, style.category, now)
     rotation.start_wave(holders, ends: now + style.preview_hours * 1h)
     if rotation.wave == 1 {
@@ -172,8 +174,7 @@ pub fn Showroom.withdraw_style(edit self, id: Str) {
   }
 
   var rotation = @rotation(id)
-  rotation.end_wave()
-  rotation.has_finished = false
+  rotation.withdraw()
   @rotations.put(id, rotation)
 }
 
@@ -200,19 +201,19 @@ pub fn Showroom.give_second_look(edit self, id: Str, boutique: Str, now: Moment)
   }
 
   (style, profile) = (@style(id), @boutique(boutique).profile)
-  if @rotation(id).wave == 0 { panic("a style is only saved once it has had a wave") }
+  if @rotation(id).stage() is :not_dealt { panic("a style is only saved once it has had a wave") }
 
   // The job may be late. Nobody can join a wave whose time is up, and those who are waiting go
   // next.
-  if @rotation(id).ends is some(ends) and ends <= now { @deal_next_wave(id, now) }
+  if @rotation(id).stage() is :running(until) and until <= now { @deal_next_wave(id, now) }
 
   var rotation = @rotation(id)
-  if rotation.is_withdrawn() {
+  if rotation.stage() is :withdrawn {
     fail error.conflict("the style has been withdrawn", code: "withdrawn")
   }
 
   if rotation.preview_end(boutique, now) is not none { return }
-  (is_running, has_had_it) = (rotation.ends is not none, rotation.served.has(boutique))
+  (is_running, has_had_it) = (rotation.stage() is :running(_), rotation.served.has(boutique))
   if is_running and not has_had_it {
     fail error.conflict("the boutique hasn't had its preview", code: "not_had_yet")
   }
@@ -237,7 +238,7 @@ pub fn Showroom.give_second_look(edit self, id: Str, boutique: Str, now: Moment)
   }
 
   if is_running {
-    rotation.holders.add(boutique)
+    rotation.join_wave(boutique)
   } else {
     @check_room_to_run()
     rotation.start_wave(Set.of([boutique]), ends: now + style.preview_hours * 1h)
@@ -271,8 +272,7 @@ pub fn Showroom.confirm_exclusive(edit self, style: Str, boutique: Str) {
     fail error.conflict("a rival's order for this style is confirmed", code: "rival_has_order")
   }
 
-  rotation.exclusives.add(boutique)
-  rotation.separate(boutique, rivals)
+  rotation.add_exclusive(boutique, rivals)
   @rotations.put(style, rotation)
 }
 
