@@ -1,6 +1,6 @@
 // The showroom's own records, which buyers see only through access.stet. Only this module can edit
 // them.
-part guarantees, ordering, waves
+part exclusives, first_looks, guarantees, ordering, posting, second_looks, waves
 
 import error
 import server/store
