@@ -84,6 +84,12 @@ pub fn Rotation.check_no_exclusive(self, rivals: Set<Text>) {
   }
 }
 
+pub fn Rotation.check_no_preview(self, rivals: Set<Text>) {
+  if @holders.has_any(rivals) {
+    fail error.conflict("a rival is previewing this style", code: "rival_has_preview")
+  }
+}
+
 // Whether the wave can't stay as it is, now that `boutique` has these rivals.
 pub fn Rotation.clashes(self, boutique: Str, rivals: Set<Text>) -> Bool {
   @must_leave(boutique, rivals) or (@exclusives.has(boutique) and @holders.has_any(rivals))
