@@ -1,15 +1,16 @@
-// The terms in which the showroom's claims are stated. None of this is compiled.
+// What the showroom promises. `State.rules` proves that every change keeps each promise, where
+// `before` is the showroom as that change found it. A promise comes first, and then its own terms.
+// Those that several share are in terms.stet, and the rules' numbers are from NOTES.md.
 part of showroom
 
-type Boutiques = store.Table<Text, Boutique>
+// ## Rivals stay apart (rule 1)
 
-spec fn compete(boutiques: Boutiques, a: Str, b: Str) -> Bool {
-  boutiques.row(a) is some(first)
-    and boutiques.row(b) is some(second)
-    and rivalry.are_rivals(a, first, b, second)
+// Two rivals never hold the same style's preview, nor does one whose rival has it exclusively.
+pub spec fn Showroom.keeps_rivals_apart(self) -> Bool {
+  every style: Text {
+    if @rotations.row(style) is some(rotation) { is_peaceful(@boutiques, rotation) }
+  }
 }
-
-pub spec fn Showroom.are_rivals(self, a: Str, b: Str) -> Bool { compete(@boutiques, a, b) }
 
 // Nobody in the wave has a rival who is in it too, or who has the style exclusively.
 spec fn is_peaceful(boutiques: Boutiques, rotation: Rotation) -> Bool {
@@ -22,96 +23,124 @@ spec fn is_peaceful(boutiques: Boutiques, rotation: Rotation) -> Bool {
   }
 }
 
-// The same, leaving out one boutique.
-spec fn is_peaceful_without(boutiques: Boutiques, rotation: Rotation, left_out: Str) -> Bool {
-  every a: Text {
-    every b: Text {
-      if rotation.holders.has(a) and (rotation.holders.has(b) or rotation.exclusives.has(b)) {
-        a == left_out or b == left_out or not compete(boutiques, a, b)
-      }
-    }
-  }
-}
+// ## The better claim goes first, and everyone is reached (rules 3 and 5)
 
-// The style suits the boutique, which hasn't had its turn and has no rival with an exclusive.
-spec fn is_waiting(boutiques: Boutiques, style: Style, rotation: Rotation, id: Str) -> Bool {
-  boutiques.row(id) is some(boutique)
-    and style.suits(boutique.profile)
-    and not rotation.served.has(id)
-    and not rotation.holders.has(id)
-    and every other: Text {
-      if rotation.exclusives.has(other) { not compete(boutiques, id, other) }
-    }
-}
-
-spec fn Showroom.awaits(self, boutique: Str, id: Str) -> Bool {
-  @styles.row(id) is some(style)
-    and @rotations.row(id) is some(rotation)
-    and is_waiting(@boutiques, style, rotation, boutique)
-}
-
-pub spec fn Showroom.holds(self, boutique: Str, style: Str) -> Bool {
-  @rotations.row(style) is some(rotation) and rotation.holders.has(boutique)
-}
-
-// When the boutique's preview of the style ends, or none if it has none now. It's written apart
-// from `Rotation.preview_end`, so that a slip there can't hide.
-pub spec fn Showroom.preview_until(self, boutique: Str, style: Str, now: Moment) -> Moment? {
-  rotation = try @rotations.row(style)
-  if rotation.holders.has(boutique) and rotation.ends is some(ends) and ends > now {
-    ends
-  } else {
-    none
-  }
-}
-
-// The candidate is a true copy of what's stored.
-spec fn Showroom.describes(self, candidate: Candidate, category: Str, now: Moment) -> Bool {
-  @boutiques.row(candidate.id) is some(boutique)
-    and identical(boutique, candidate.boutique)
-    and candidate.priority == @standing(candidate.id).priority(category, now)
-}
-
-spec fn have_distinct_ids(candidates: [Candidate]) -> Bool {
-  every j in 0..candidates.size {
-    every i in 0..j { candidates[i].id != candidates[j].id }
-  }
-}
-
-spec fn Showroom.category_of(self, style: Str) -> Text { @styles.row(style)?.category else "" }
-
-spec fn Showroom.is_ahead(self, a: Str, b: Str, category: Str, now: Moment) -> Bool {
-  dealing.goes_before(@standing(a).priority(category, now), @standing(b).priority(category, now))
-}
-
-// The boutique has the style, and a rival that could have had it is left waiting.
-spec fn Showroom.keeps_rival_waiting(self, boutique: Str, style: Str) -> Bool {
-  @holds(boutique, style) and any rival: Text {
-    @awaits(rival, style) and compete(@boutiques, boutique, rival)
-  }
-}
-
-spec fn Showroom.has_been_dealt(self, style: Str) -> Bool {
-  @rotations.row(style) is some(rotation) and rotation.wave > 0
-}
-
-spec fn Showroom.recent_waits(self, boutique: Str, category: Str, now: Moment) -> Int {
-  @standing(boutique).recent_waits(category, now)
-}
-
-// No boutique has lost a recent wait since `before`, unless it has had the turn that it waited for:
-// the first look at a new style in that category, ahead of a rival. `State.rules` proves this of
-// every change.
-pub spec fn Showroom.keeps_turns(self, before: Showroom, now: Moment) -> Bool {
-  every boutique: Text {
-    every category: Text {
-      if @recent_waits(boutique, category, now) < before.recent_waits(boutique, category, now) {
-        any style: Text {
-          not before.has_been_dealt(style)
-            and category == @category_of(style)
-            and @keeps_rival_waiting(boutique, style)
+// Each preview either began fairly since `before`, or still ends when it did then.
+pub spec fn Showroom.deals_in_turn(self, before: Showroom, now: Moment) -> Bool {
+  every style: Text {
+    every boutique: Text {
+      if @holds(boutique, style) {
+        if @looks_again(before, boutique, style) {
+          @restarts_fairly(before, boutique, style, now)
+        } else if before.holds(boutique, style) {
+          @rotations.row(style)?.ends == before.rotations.row(style)?.ends
+        } else {
+          @starts_fairly(before, boutique, style, now)
         }
       }
+    }
+  }
+}
+
+// The boutique may start a preview of the style at `now`, and has been given just the style's
+// hours.
+spec fn Showroom.starts_fairly(
+  self,
+  before: Showroom,
+  boutique: Str,
+  id: Str,
+  now: Moment,
+) -> Bool {
+  @styles.row(id) is some(style)
+    and @boutiques.row(boutique) is some(own)
+    and style.suits(own.profile)
+    and not before.has_served(boutique, id)
+    and @has_been_dealt(id)  // or a first look could go uncounted
+    and @rotations.row(id)?.ends == some(now + style.preview_hours * 1h)
+    and @passes_no_rival(before, boutique, id, now)
+}
+
+// The boutique may start a second look at `now`. It ends with the running wave, or if there's none,
+// after the style's hours. Once a style is over, only a boutique that missed it has to take its
+// turn.
+spec fn Showroom.restarts_fairly(
+  self,
+  before: Showroom,
+  boutique: Str,
+  id: Str,
+  now: Moment,
+) -> Bool {
+  @styles.row(id) is some(style)
+    and @boutiques.row(boutique) is some(own)
+    and style.suits(own.profile)
+    and before.preview_until(boutique, id, now) is none
+    and @rotations.row(id)?.ends
+      == some(before.running_until(id, now) else (now + style.preview_hours * 1h))
+    and ((before.is_over(id) and before.has_served(boutique, id))
+      or @passes_no_rival(before, boutique, id, now))
+}
+
+// None of the boutique's rivals who are still waiting for the style had a better claim.
+spec fn Showroom.passes_no_rival(
+  self,
+  before: Showroom,
+  boutique: Str,
+  id: Str,
+  now: Moment,
+) -> Bool {
+  every rival: Text {
+    if @awaits(rival, id) and compete(@boutiques, rival, boutique) {
+      not before.is_ahead(rival, boutique, @category_of(id), now)
+    }
+  }
+}
+
+// Nobody is marked as having had a style that they didn't hold, and no mark is lost.
+pub spec fn Showroom.skips_nobody(self, before: Showroom) -> Bool {
+  every style: Text {
+    every boutique: Text {
+      if before.has_served(boutique, style) {
+        @has_served(boutique, style)
+      } else if @has_served(boutique, style) {
+        before.holds(boutique, style)
+      } else {
+        true
+      }
+    }
+  }
+}
+
+// ## Turns are counted truly (rule 4)
+
+// A style has only one first wave, which is counted once, and nothing else alters a standing.
+// A change that posted two styles would need a wider rule.
+pub spec fn Showroom.counts_truly(self, before: Showroom, now: Moment) -> Bool {
+  (every style: Text {
+    if before.has_been_dealt(style) { @has_been_dealt(style) }
+  })
+    and (every style: Text {
+      if @is_newly_dealt(before, style) { @counts_first_wave(before, style, now) }
+    })
+    and (every a: Text {
+      every b: Text {
+        if @is_newly_dealt(before, a) and @is_newly_dealt(before, b) { a == b }
+      }
+    })
+    and (identical(@standings, before.standings)
+      or any style: Text { @is_newly_dealt(before, style) })
+}
+
+// The standings are those of `before`, with just the style's first wave added.
+spec fn Showroom.counts_first_wave(self, before: Showroom, style: Str, now: Moment) -> Bool {
+  category = @category_of(style)
+  every boutique: Text {
+    (standing, was) = (@standing(boutique), before.standing(boutique))
+    if @holds(boutique, style) {
+      adds_first_look(standing, was, category, now, @keeps_rival_waiting(boutique, style))
+    } else if @awaits(boutique, style) {
+      adds_wait(standing, was, category, now)
+    } else {
+      identical(standing, was)
     }
   }
 }
@@ -144,191 +173,23 @@ spec fn adds_wait(standing: Standing, was: Standing, category: Str, now: Moment)
     }
 }
 
-// The candidate's standing has the first wave in which `holders` were chosen from `waiting`.
-spec fn is_counted(
-  own: Candidate,
-  standing: Standing,
-  was: Standing,
-  waiting: [Candidate],
-  holders: Set<Text>,
-  category: Str,
-  now: Moment,
-) -> Bool {
-  if not holders.has(own.id) { return adds_wait(standing, was, category, now) }
-  rival_waited = any other in waiting { not holders.has(other.id) and own.competes_with(other) }
-  adds_first_look(standing, was, category, now, rival_waited)
-}
-
-// The standings are those of `before`, with just the style's first wave added.
-spec fn Showroom.counts_first_wave(self, before: Showroom, style: Str, now: Moment) -> Bool {
-  category = @category_of(style)
+// No boutique has lost a recent wait since `before`, unless it has had the turn that it waited for:
+// the first look at a new style in that category, ahead of a rival.
+pub spec fn Showroom.keeps_turns(self, before: Showroom, now: Moment) -> Bool {
   every boutique: Text {
-    (standing, was) = (@standing(boutique), before.standing(boutique))
-    if @holds(boutique, style) {
-      adds_first_look(standing, was, category, now, @keeps_rival_waiting(boutique, style))
-    } else if @awaits(boutique, style) {
-      adds_wait(standing, was, category, now)
-    } else {
-      identical(standing, was)
-    }
-  }
-}
-
-spec fn Showroom.is_newly_dealt(self, before: Showroom, style: Str) -> Bool {
-  @has_been_dealt(style) and not before.has_been_dealt(style)
-}
-
-// A style has only one first wave, which is counted once, and nothing else alters a standing.
-// `State.rules` proves this of every change. One that posted two styles would need a wider rule.
-pub spec fn Showroom.counts_truly(self, before: Showroom, now: Moment) -> Bool {
-  (every style: Text {
-    if before.has_been_dealt(style) { @has_been_dealt(style) }
-  })
-    and (every style: Text {
-      if @is_newly_dealt(before, style) { @counts_first_wave(before, style, now) }
-    })
-    and (every a: Text {
-      every b: Text {
-        if @is_newly_dealt(before, a) and @is_newly_dealt(before, b) { a == b }
-      }
-    })
-    and (identical(@standings, before.standings)
-      or any style: Text { @is_newly_dealt(before, style) })
-}
-
-spec fn Showroom.has_served(self, boutique: Str, style: Str) -> Bool {
-  @rotations.row(style) is some(rotation) and rotation.served.has(boutique)
-}
-
-// The boutique may start a preview of the style at `now`, and has been given just the style's
-// hours.
-spec fn Showroom.starts_fairly(
-  self,
-  before: Showroom,
-  boutique: Str,
-  id: Str,
-  now: Moment,
-) -> Bool {
-  @styles.row(id) is some(style)
-    and @boutiques.row(boutique) is some(own)
-    and style.suits(own.profile)
-    and not before.has_served(boutique, id)
-    and @has_been_dealt(id)  // or a first look could go uncounted
-    and @rotations.row(id)?.ends == some(now + style.preview_hours * 1h)
-    and @passes_no_rival(before, boutique, id, now)
-}
-
-// None of the boutique's rivals who are still waiting for the style had a better claim.
-spec fn Showroom.passes_no_rival(
-  self,
-  before: Showroom,
-  boutique: Str,
-  id: Str,
-  now: Moment,
-) -> Bool {
-  every rival: Text {
-    if @awaits(rival, id) and compete(@boutiques, rival, boutique) {
-      not before.is_ahead(rival, boutique, @category_of(id), now)
-    }
-  }
-}
-
-// The boutique holds the style by a preview that it didn't have in `before`, though it has had the
-// style already, or the waves had ended.
-spec fn Showroom.looks_again(self, before: Showroom, boutique: Str, style: Str) -> Bool {
-  @holds(boutique, style)
-    and (@has_served(boutique, style) or before.is_over(style))
-    and not (before.holds(boutique, style)
-      and @rotations.row(style)?.ends == before.rotations.row(style)?.ends)
-}
-
-pub spec fn Showroom.has_given_second_look(self, before: Showroom) -> Bool {
-  any style: Text {
-    any boutique: Text { @looks_again(before, boutique, style) }
-  }
-}
-
-// The boutique may start a second look at `now`. It ends with the running wave, or if there's none,
-// after the style's hours. Once a style is over, only a boutique that missed it has to take its
-// turn.
-spec fn Showroom.restarts_fairly(
-  self,
-  before: Showroom,
-  boutique: Str,
-  id: Str,
-  now: Moment,
-) -> Bool {
-  @styles.row(id) is some(style)
-    and @boutiques.row(boutique) is some(own)
-    and style.suits(own.profile)
-    and before.preview_until(boutique, id, now) is none
-    and @rotations.row(id)?.ends
-      == some(before.running_until(id, now) else (now + style.preview_hours * 1h))
-    and ((before.is_over(id) and before.has_served(boutique, id))
-      or @passes_no_rival(before, boutique, id, now))
-}
-
-// When the style's wave ends, or none if it has none or its time is up.
-pub spec fn Showroom.running_until(self, style: Str, now: Moment) -> Moment? {
-  ends = try @rotations.row(style)?.ends
-  if ends > now { ends } else { none }
-}
-
-// Each preview either began fairly since `before`, or still ends when it did then. `State.rules`
-// proves this of every change.
-pub spec fn Showroom.deals_in_turn(self, before: Showroom, now: Moment) -> Bool {
-  every style: Text {
-    every boutique: Text {
-      if @holds(boutique, style) {
-        if @looks_again(before, boutique, style) {
-          @restarts_fairly(before, boutique, style, now)
-        } else if before.holds(boutique, style) {
-          @rotations.row(style)?.ends == before.rotations.row(style)?.ends
-        } else {
-          @starts_fairly(before, boutique, style, now)
+    every category: Text {
+      if @recent_waits(boutique, category, now) < before.recent_waits(boutique, category, now) {
+        any style: Text {
+          not before.has_been_dealt(style)
+            and category == @category_of(style)
+            and @keeps_rival_waiting(boutique, style)
         }
       }
     }
   }
 }
 
-// Nobody is marked as having had a style that they didn't hold, and no mark is lost.
-pub spec fn Showroom.skips_nobody(self, before: Showroom) -> Bool {
-  every style: Text {
-    every boutique: Text {
-      if before.has_served(boutique, style) {
-        @has_served(boutique, style)
-      } else if @has_served(boutique, style) {
-        before.holds(boutique, style)
-      } else {
-        true
-      }
-    }
-  }
-}
-
-pub spec fn Showroom.is_exclusive_to(self, boutique: Str, style: Str) -> Bool {
-  @rotations.row(style) is some(rotation) and rotation.exclusives.has(boutique)
-}
-
-// Every exclusive that had been confirmed in `before` still is.
-pub spec fn Showroom.keeps_exclusives(self, before: Showroom) -> Bool {
-  every style: Text {
-    every boutique: Text {
-      if before.is_exclusive_to(boutique, style) { @is_exclusive_to(boutique, style) }
-    }
-  }
-}
-
-// The style has been withdrawn, or its last wave has ended.
-pub spec fn Showroom.is_over(self, style: Str) -> Bool {
-  @rotations.row(style) is some(rotation) and rotation.ends is none
-}
-
-// It's over, and not because its waves ran their course.
-spec fn Showroom.is_withdrawn(self, style: Str) -> Bool {
-  @rotations.row(style) is some(rotation) and rotation.ends is none and not rotation.has_finished
-}
+// ## A feed is exact (rule 6)
 
 // A style that was over in `before` still is and has no new holder, unless it's running again for a
 // second look alone. One that was withdrawn still is, so it's in no feed.
@@ -355,10 +216,41 @@ spec fn Showroom.is_revived_for_one(self, before: Showroom, style: Str) -> Bool 
   }
 }
 
-// The showroom is as it was `before`, apart from its waves.
-pub spec fn Showroom.is_only_dealt(self, before: Showroom) -> Bool {
-  identical(self, Showroom { ..before, rotations: @rotations })
+// Every style that's been dealt can be shown.
+pub spec fn Showroom.has_every_style(self) -> Bool {
+  every style: Text {
+    if @rotations.row(style) is not none { @styles.row(style) is not none }
+  }
 }
+
+// ## An exclusive holds (rule 7)
+
+// Every exclusive that had been confirmed in `before` still is.
+pub spec fn Showroom.keeps_exclusives(self, before: Showroom) -> Bool {
+  every style: Text {
+    every boutique: Text {
+      if before.is_exclusive_to(boutique, style) { @is_exclusive_to(boutique, style) }
+    }
+  }
+}
+
+// Since `before`, nobody has had an order confirmed against a rival's exclusive, or an exclusive
+// against a rival's confirmed order.
+pub spec fn Showroom.honors_exclusives(self, before: Showroom) -> Bool {
+  every style: Text {
+    every buyer: Text {
+      every holder: Text {
+        if @has_confirmed_order(buyer, style)
+            and @is_exclusive_to(holder, style)
+            and compete(@boutiques, buyer, holder) {
+          before.has_confirmed_order(buyer, style) and before.is_exclusive_to(holder, style)
+        }
+      }
+    }
+  }
+}
+
+// ## Corrections and second looks cost nobody anything (rule 8)
 
 // A style that was posted before `before` no longer reads as it did then.
 pub spec fn Showroom.has_corrected(self, before: Showroom) -> Bool {
@@ -375,42 +267,36 @@ pub spec fn Showroom.is_only_corrected(self, before: Showroom) -> Bool {
   }
 }
 
-// The rotation is as it `was`, except that some boutiques may have left its wave.
-spec fn has_only_shrunk(rotation: Rotation?, was: Rotation?) -> Bool {
-  match (rotation, was) {
-    (some(a), some(b)) => a.wave == b.wave
-      and a.ends == b.ends
-      and a.has_finished == b.has_finished
-      and identical(a.served, b.served)
-      and identical(a.exclusives, b.exclusives)
-      and every boutique in a.holders { b.holders.has(boutique) }
-    else => rotation is none and was is none
+pub spec fn Showroom.has_given_second_look(self, before: Showroom) -> Bool {
+  any style: Text {
+    any boutique: Text { @looks_again(before, boutique, style) }
   }
 }
 
-// Every style that's been dealt can be shown. `State.rules` keeps this true.
-pub spec fn Showroom.has_every_style(self) -> Bool {
-  every style: Text {
-    if @rotations.row(style) is not none { @styles.row(style) is not none }
+// The showroom is as it was `before`, apart from its waves.
+pub spec fn Showroom.is_only_dealt(self, before: Showroom) -> Bool {
+  identical(self, Showroom { ..before, rotations: @rotations })
+}
+
+// ## A confirmed order is firm (rule 9)
+
+// No style has more units confirmed than made.
+pub spec fn Showroom.keeps_within_runs(self) -> Bool {
+  @files_orders() and every style: Text {
+    @units_sold(style) == (@runs.row(style)?.confirmed else 0)
+      and (if @runs.row(style)?.units is some(made) { @units_sold(style) <= made })
   }
 }
 
-// `State.rules` proves that every change keeps this true.
-pub spec fn Showroom.keeps_rivals_apart(self) -> Bool {
-  every style: Text {
-    if @rotations.row(style) is some(rotation) { is_peaceful(@boutiques, rotation) }
+// Each order is stored under its own boutique and style.
+pub spec fn Showroom.files_orders(self) -> Bool {
+  every boutique: Text {
+    every style: Text {
+      if @orders.row((boutique, style)) is some(order) {
+        order.boutique == boutique and order.style == style
+      }
+    }
   }
-}
-
-pub proof fn new_showroom_is_valid() {
-  claim Showroom.new().has_every_style() and Showroom.new().keeps_rivals_apart()
-  claim Showroom.new().keeps_within_runs()
-}
-
-// ## Orders
-
-spec fn Showroom.has_confirmed_order(self, boutique: Str, style: Str) -> Bool {
-  @orders.row((boutique, style)) is some(order) and order.status is :confirmed
 }
 
 // The units in all of the style's confirmed orders. It's written apart from `Order.confirmed_units`
@@ -427,43 +313,8 @@ spec fn units_given(order: Order) -> Int {
   }
 }
 
-// Each order is stored under its own boutique and style.
-pub spec fn Showroom.files_orders(self) -> Bool {
-  every boutique: Text {
-    every style: Text {
-      if @orders.row((boutique, style)) is some(order) {
-        order.boutique == boutique and order.style == style
-      }
-    }
-  }
-}
-
-// No style has more units confirmed than made. `State.rules` keeps this true.
-pub spec fn Showroom.keeps_within_runs(self) -> Bool {
-  @files_orders() and every style: Text {
-    @units_sold(style) == (@runs.row(style)?.confirmed else 0)
-      and (if @runs.row(style)?.units is some(made) { @units_sold(style) <= made })
-  }
-}
-
-// Since `before`, nobody has had an order confirmed against a rival's exclusive, or an exclusive
-// against a rival's confirmed order. `State.rules` proves this of every change.
-pub spec fn Showroom.honors_exclusives(self, before: Showroom) -> Bool {
-  every style: Text {
-    every buyer: Text {
-      every holder: Text {
-        if @has_confirmed_order(buyer, style)
-            and @is_exclusive_to(holder, style)
-            and compete(@boutiques, buyer, holder) {
-          before.has_confirmed_order(buyer, style) and before.is_exclusive_to(holder, style)
-        }
-      }
-    }
-  }
-}
-
 // An order's terms have only changed since `before` if it was placed during a preview, as the next
-// revision and with the style as it then was. `State.rules` proves this of every change.
+// revision and with the style as it then was.
 pub spec fn Showroom.keeps_terms(self, before: Showroom, now: Moment) -> Bool {
   every boutique: Text {
     every style: Text {
@@ -489,4 +340,12 @@ spec fn have_same_terms(a: Order, b: Order) -> Bool {
 pub spec fn Showroom.orders_stand_apart(self, before: Showroom) -> Bool {
   (identical(@orders, before.orders) and identical(@runs, before.runs))
     or identical(self, Showroom { ..before, orders: @orders, runs: @runs })
+}
+
+// ## A new showroom
+
+// It starts out with the promises that a change only has to keep.
+pub proof fn new_showroom_is_valid() {
+  claim Showroom.new().has_every_style() and Showroom.new().keeps_rivals_apart()
+  claim Showroom.new().keeps_within_runs()
 }

@@ -1,6 +1,14 @@
 // The showroom's own records, which buyers see only through access.stet. Only this module can edit
 // them.
-part exclusives, first_looks, guarantees, ordering, posting, second_looks, waves
+part exclusives
+part first_looks
+part guarantees
+part ordering
+part posting
+part proof_helpers
+part second_looks
+part terms
+part waves
 
 import error
 import server/store
