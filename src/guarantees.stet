@@ -175,7 +175,7 @@ spec fn adds_wait(standing: Standing, was: Standing, category: Str, now: Moment)
 
 // No boutique has lost a recent wait since `before`, unless it has had the turn that it waited for:
 // the first look at a new style in that category, ahead of a rival.
-pub spec fn Showroom.keeps_turns(self, before: Showroom, now: Moment) -> Bool {
+spec fn Showroom.keeps_turns(self, before: Showroom, now: Moment) -> Bool {
   every boutique: Text {
     every category: Text {
       if @recent_waits(boutique, category, now) < before.recent_waits(boutique, category, now) {
@@ -187,6 +187,12 @@ pub spec fn Showroom.keeps_turns(self, before: Showroom, now: Moment) -> Bool {
       }
     }
   }
+}
+
+// `counts_truly` restates how turns are counted, so it could share a mistake with the code. This
+// shows that its way of counting does no harm.
+pub proof fn counting_keeps_turns(before: Showroom, after: Showroom, now: Moment) {
+  claim if after.counts_truly(before, now) { after.keeps_turns(before, now) }
 }
 
 // ## A feed is exact (rule 6)

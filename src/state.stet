@@ -128,9 +128,6 @@ pub State is saved_state.Stored {
     if not tx.skips_proof {
       proved require if before.showroom.keeps_rivals_apart() { showroom.keeps_rivals_apart() }
 
-      // Nor can one take away a turn that a boutique has waited for.
-      proved require showroom.keeps_turns(before.showroom, tx.now)
-
       // Nor start a preview out of turn, stretch one, or tick off a boutique that hasn't had one.
       proved require showroom.deals_in_turn(before.showroom, tx.now)
       proved require showroom.skips_nobody(before.showroom)

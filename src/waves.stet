@@ -80,19 +80,6 @@ fn Showroom.deal_next_wave(edit self, id: Str, now: Moment) {
     any a: Text { @holds(a, id) }
   }
 
-  // Nobody loses a wait, except to a first look in that category that keeps a rival waiting.
-  claim if succeeds {
-    every a: Text {
-      every category: Text {
-        if @recent_waits(a, category, now) < (old self).recent_waits(a, category, now) {
-          not (old self).has_been_dealt(id)
-            and category == @category_of(id)
-            and @keeps_rival_waiting(a, id)
-        }
-      }
-    }
-  }
-
   // A first wave is counted once, and a later one isn't.
   claim if succeeds {
     if @is_newly_dealt(old self, id) {
