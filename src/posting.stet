@@ -9,6 +9,9 @@ pub fn Showroom.style(self, id: Str) -> Style { error.found(@styles.get(id)) }
 pub fn Showroom.post_style(edit self, id: Str, style: Style, now: Moment) {
   claim if succeeds { identical(@styles.row(id), some(style)) }
 
+  // `State.rules` needs this.
+  claim if succeeds { @deals_in_turn(old self, now) }
+
   @check_room_to_run()
   @styles.insert(id, style)
   @rotations.insert(id, Rotation.new(posted_at: now))

@@ -1,4 +1,4 @@
-// These tests break each rule in `State.rules` on purpose. The routes never do, so nothing else
+// These tests break each rule in rules.stet on purpose. The routes never do, so nothing else
 // would notice if a rule were weakened.
 import ./boutique { Profile }
 import ./order { Placing }
@@ -50,7 +50,7 @@ fn who_may(before: State, make_edit: fn(edit State) fails error.Error) -> List<T
 const only_staff: List<Text> = ["sam", "boss"]
 const ann_and_staff: List<Text> = ["ann", "sam", "boss"]
 
-// ## What only staff change
+// ## Boutiques, styles and runs
 
 test "only staff can change a boutique" {
   for id in ["ann", "cy"] {
@@ -70,6 +70,8 @@ test "only staff can change a run" {
   expect who_may(usual_state(), state => state.showroom.set_run("coat", 5)) == only_staff
 }
 
+// ## Accounts
+
 test "only staff can say who buys for a boutique" {
   account = BuyerAccount { boutique: "bo", invited_by: "sam" }
   expect who_may(usual_state(), state => state.buyers.put("ann", account)) == only_staff
@@ -79,8 +81,6 @@ test "only staff can say who invited staff" {
   account = StaffAccount { invited_by: "boss" }
   expect who_may(usual_state(), state => state.staff.put("sam", account)) == only_staff
 }
-
-// ## Accounts
 
 test "older invitations to staff stay ended" {
   before = State { has_lost_lowest_admin: true }
