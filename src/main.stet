@@ -51,8 +51,8 @@ pub fn serve(store_options: saved_state.Options) {
   // Check the settings first, since opening the data may upgrade it, and that can't be undone.
   http_config.validate(host)
   with saved_state.Store = database.open(store_options) {
-    admin_role = state.admin_role_for(settings.text("ADMIN_NAME") else "", database.members())
-    members.add_admin_from_env("ADMIN_NAME", "ADMIN_PASSWORD", database, admin_role)
+    role = state.admin_role_for(settings.text("ADMIN_NAME") else "", database.members())
+    members.add_admin_from_env("ADMIN_NAME", "ADMIN_PASSWORD", database, role)
     cores.each(config.core_count(port), _ => {
       http.serve(
         host,

@@ -34,11 +34,18 @@ fn place_order(edit state: State) {
   state.showroom.place_order("ann", "coat", placing, now)
 }
 
-// Which of Ann, Bo, Sam, who is staff, and Boss, who is an admin, the rules allow to make the edit.
+const callers: List<(Text, Int)> = [
+  ("ann", buyer_role),
+  ("bo", buyer_role),
+  ("sam", staff_role),
+  ("boss", lowest_admin_role),
+]
+
+// Which of the callers the rules allow to make the edit.
 fn who_may(before: State, make_edit: fn(edit State) fails error.Error) -> List<Text> {
   var after = copy before, allowed = List<Text>()
   make_edit(edit after)
-  for (user_id, role) in [("ann", 0), ("bo", 0), ("sam", staff_role), ("boss", admin_role)] {
+  for (user_id, role) in callers {
     var tx = saved_state.fake_tx(user_id, now, role)
     saved_state.run_rules(before, after, edit tx)
     if tx.broken_rule is none { allowed.push(user_id) }

@@ -1,5 +1,5 @@
 // The stored data. Each change has to pass rules.stet, and is on disk before its response is sent.
-part access, messaging, privacy, rules
+part access, accounts, messaging, privacy, rules
 
 import time
 import server/jobs
@@ -12,12 +12,13 @@ import ./showroom { Showroom }
 data BuyerAccount { boutique: Text, invited_by: Text }
 data StaffAccount { invited_by: Text }
 
-// The fields are private, so routes reach them only through access.stet and messaging.stet.
+// The fields are private, so routes reach them only through this module's parts.
 pub type State {
   showroom: Showroom = Showroom.new(),
   buyers: store.Table<Text, BuyerAccount> = store.Table(),  // by account id
-  // Older data has no rows here. Its staff were all invited by an admin of the lowest rank.
   staff: store.Table<Text, StaffAccount> = store.Table(),   // by account id
+  // Whether an admin with `lowest_admin_role` has been removed. Staff in older data have no row in
+  // `staff`, and any such admin may have invited them, so this ends their unused invitations.
   has_lost_lowest_admin: Bool = false,
   conversations: store.Table<ConversationKey, Private<Conversation>, store.InMemory, ConversationIndexes> =
     store.Table(),

@@ -10,7 +10,7 @@ import server/password_reset
 import server/saved_state { Draft }
 import server/verbs { Verbs }
 import ../boutique { Code }
-import ../state { admin_permission, database, staff_role }
+import ../state { admin_permission, buyer_role, database, staff_role }
 import ./paging { Page, Paging }
 
 pub fn add_routes(edit router: http.Router<Text>) {
@@ -42,7 +42,7 @@ fn invite_buyer(
     member = password_reset.invite_by_hand(edit tx, invitee.name, code, permission, database)
 
     // Someone who's invited again keeps their account, which may have been meant for staff.
-    members.set_role(edit tx, member.id, 0, permission, database)
+    members.set_role(edit tx, member.id, buyer_role, permission, database)
     state.add_buyer(staff, member.id, boutique)
     http.json_of(201, Invited { id: member.id }).with_token("code", code)
   })
