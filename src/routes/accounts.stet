@@ -30,31 +30,38 @@ pub fn add_routes(edit router: http.Router<Text>) {
 data Invitee is Json { name: Text }
 data Invited is Json { id: Text }
 
+// What someone is invited to be.
+type Job = buyer(boutique: Code) | staff
+
 fn invite_buyer(
   staff: Staff<Text>,
   request: Request,
   boutique: Code,
   invitee: Invitee,
 ) -> Response {
-  code = auth.new_token()
-  database.write(request, staff, (state, tx) => {
-    permission = members.as_staff(staff)
-    member = password_reset.invite_by_hand(edit tx, invitee.name, code, permission, database)
-
-    // Someone who's invited again keeps their account, which may have been meant for staff.
-    members.set_role(edit tx, member.id, buyer_role, permission, database)
-    state.add_buyer(staff, member.id, boutique)
-    http.json_of(201, Invited { id: member.id }).with_token("code", code)
-  })
+  invite(staff, request, invitee, :buyer(boutique))
 }
 
 fn invite_staff(staff: Staff<Text>, request: Request, invitee: Invitee) -> Response {
+  invite(staff, request, invitee, :staff)
+}
+
+fn invite(staff: Staff<Text>, request: Request, invitee: Invitee, job: Job) -> Response {
   code = auth.new_token()
   database.write(request, staff, (state, tx) => {
-    permission = admin_permission(staff)
+    (role, permission) = match job {
+      :buyer(_) => (buyer_role, members.as_staff(staff))
+      :staff => (staff_role, admin_permission(staff))
+    }
+
+    // Someone who's invited again keeps their account, which may have been meant for the other job.
     member = password_reset.invite_by_hand(edit tx, invitee.name, code, permission, database)
-    members.set_role(edit tx, member.id, staff_role, permission, database)
-    state.add_staff(staff, member.id)
+    members.set_role(edit tx, member.id, role, permission, database)
+    match job {
+      :buyer(boutique) => state.add_buyer(staff, member.id, boutique)
+      :staff => state.add_staff(staff, member.id)
+    }
+
     http.json_of(201, Invited { id: member.id }).with_token("code", code)
   })
 }
