@@ -119,3 +119,23 @@ pub fn State.own_mailbox(self, caller: SignedIn<Text>) -> Mailbox {
 pub fn mailbox_for_staff(_: Staff<Text>, boutique: Str) -> Mailbox {
   Mailbox { reader: private_rows.read_as(boutique), side: :showroom }
 }
+
+// ## A buyer's changes
+
+pub fn State.buyer_to_write(self, caller: SignedIn<Text>, tx: Tx) -> Buyer {
+  check_author(caller, tx)
+  @buyer(caller)
+}
+
+pub fn State.mailbox_to_write(self, caller: SignedIn<Text>, tx: Tx) -> Mailbox {
+  check_author(caller, tx)
+  @own_mailbox(caller)
+}
+
+// The rules go by `tx.user_id`, and a route by its caller. The library makes those the same, but
+// the proofs don't know that, so it's checked on every call.
+fn check_author(caller: SignedIn<Text>, tx: Tx) {
+  claim caller.id == tx.user_id
+
+  if caller.id != tx.user_id { panic("a write is made for its caller") }
+}

@@ -39,9 +39,7 @@ fn read_own(
 
 fn reply(caller: SignedIn<Text>, request: Request, style: Str, new: NewMessage) -> Response {
   database.write(request, caller, (state, tx) => {
-    // The proofs of `State.rules` don't know that these two are the same.
-    if caller.id != tx.user_id { panic("a write is made for its caller") }
-    mailbox = state.own_mailbox(caller)
+    mailbox = state.mailbox_to_write(caller, tx)
     http.json_of(201, state.send(mailbox, style, new.text, tx.now))
   })
 }

@@ -34,17 +34,14 @@ fn show_own(caller: SignedIn<Text>, request: Request, style: Str) -> OrderView {
 
 fn place(caller: SignedIn<Text>, request: Request, style: Str, placing: Placing) -> Response {
   database.write(request, caller, (state, tx) => {
-    // The proofs of `State.rules` don't know that these two are the same.
-    if caller.id != tx.user_id { panic("a write is made for its caller") }
-    buyer = state.buyer(caller)
+    buyer = state.buyer_to_write(caller, tx)
     http.json_of(200, state.place_order(buyer, style, placing, tx.now))
   })
 }
 
 fn cancel(caller: SignedIn<Text>, request: Request, style: Str) -> Response {
   database.write(request, caller, (state, tx) => {
-    if caller.id != tx.user_id { panic("a write is made for its caller") }
-    buyer = state.buyer(caller)
+    buyer = state.buyer_to_write(caller, tx)
     http.json_of(200, state.cancel_order(buyer, style))
   })
 }
