@@ -79,11 +79,8 @@ None.
 - A sold-out style is still dealt, and still takes requests.
 - No style, order, conversation or message is ever deleted.
 
-### Customers and accounts
-- Customers' keys are compared without regard to case, surrounding spaces, or whether an accented
-  letter was typed as one character or two. Only hashes are kept.
+### Accounts
 - A login's `role` is higher for a later admin.
 - An invitation works once, for seven days. Inviting a name that hasn't joined yet replaces its
   invitation, even one for another boutique.
 - For a forgotten password, remove the account and invite them again. The conversations stay.
-- Admins in data from before they had ranks are equal to each other, and below any who's added since.
