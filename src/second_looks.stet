@@ -59,6 +59,7 @@ pub fn Showroom.give_second_look(edit self, id: Str, boutique: Str, now: Moment)
   rivals = @rivals_of(boutique)
   rotation.check_no_exclusive(rivals)
   rotation.check_no_preview(rivals)
+  prove if (old self).keeps_rivals_apart() { @keeps_rivals_apart() }
   match kind {
     :joins_wave => {
       @check_turn(boutique, rivals, style, rotation, now)
@@ -72,6 +73,7 @@ pub fn Showroom.give_second_look(edit self, id: Str, boutique: Str, now: Moment)
     }
   }
 
+  prove if (old self).keeps_rivals_apart() { is_peaceful(@boutiques, rotation) }
   @rotations.put(id, rotation)
   prove (old self).is_over(id) or @passes_no_rival(old self, boutique, id, now)
   prove @rotations.row(id)?.ends
